@@ -1,0 +1,22 @@
+# Notes
+
+## Open questions
+- **Does a remark about one cup of a hidden duplicate wait for both cups?** The spec says both "every
+  coffee mentioned" and "a cup that they haven't yet scored". It waits only for the cup that it
+  names. If it waited for the twin too, the moment it arrived would give the duplicate away.
+- **May a taster talk about a cup before scoring it?** Yes, but the speaker is a listener like any
+  other: their own remark, and so the replies to it, reach them once they have scored the cup. It
+  fixes their score as anyone else's remark would.
+- **Who may reveal, and what if a taster never finishes?** The host reveals, once every cup is
+  scored. The host can also reveal anyway. Scoring then ends, and what was still waiting for an
+  unscored cup is never delivered.
+
+## What must always hold
+1. Nobody receives a remark naming a cup that they haven't yet scored.
+2. A translated label always means the same sample.
+3. A reply never arrives before its question.
+4. A score can't be changed once it has unlocked a remark.
+5. No remark is lost: each reaches every taster once, as soon as rules 1 and 3 allow.
+6. Until the reveal, the relay tells no taster what the coffees are, which cups are duplicates, or
+   what anyone else scored. After it, no score changes.
+7. What the relay has confirmed or delivered survives a crash.
