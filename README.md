@@ -1,0 +1,3 @@
+# Tasting Blind, Miles Apart
+
+A chat relay for blind coffee tastings, as SPEC.md describes.

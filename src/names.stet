@@ -1,0 +1,38 @@
+// What hosts call things. Each type is checked once, where it's read from a request or the disk.
+import unicode
+import ./rejection { Rejection }
+
+// The name of a tasting, a table or a taster.
+pub type Name = Text where 1 <= it.size <= 40
+
+pub type Coffee = Text where 1 <= it.size <= 100
+
+// Names are kept in lower case, so that "Oslo" and "oslo" can't become two tables.
+pub fn read_name(word: Str) -> Name {
+  name = unicode.name_key(word)
+  for char in name.chars {
+    is_separator = char.is_space() or unicode.is_punctuation_or_symbol(char)
+    if is_separator and char is not '-' | '_' { fail Rejection.name }
+  }
+
+  Name.of(name) else fail Rejection.name
+}
+
+// Reads a list such as "Huila | Sidama | huila". A coffee that's repeated keeps its first spelling,
+// so that from here on, duplicates are exactly the coffees that are equal.
+pub fn read_coffees(list: Str) -> List<Coffee> {
+  var spellings = Map<Text, Coffee>(), coffees = List<Coffee>()
+  for item in list.split('|') {
+    coffee = Coffee.of(unicode.words(item).list().join(" ")) else fail Rejection.coffees
+    coffees.push(spellings.get_or_insert(unicode.name_key(coffee), coffee))
+  }
+
+  coffees
+}
+
+expect read_name("José") == "josé"
+expect read_name("table_2-b") == "table_2-b"
+expect read_name("ann:") fails Rejection.name
+expect read_name("a".repeat(41)) fails Rejection.name
+expect read_coffees("El Paraíso|Guji | el  PARAÍSO ") == ["El Paraíso", "Guji", "El Paraíso"]
+expect read_coffees("Huila || Guji") fails Rejection.coffees

@@ -1,0 +1,58 @@
+// Turns lines into commands, and lays out replies. README.md describes the protocol.
+import unicode
+import ./names { Coffee, Name, read_coffees, read_name }
+import ./rejection { Rejection }
+
+pub type SignIn = host(token: Text)
+
+pub type HostCommand = pour(tasting: Name, coffees: List<Coffee>) | list
+
+// A line's first word in upper case, and the rest of it.
+pub data Request { verb: Text, rest: Text }
+
+// With a control character, such as CR, one taster's words could pass for a line of the relay's.
+pub fn read_request(line: [u8]) -> Request {
+  text = (line.utf8() else fail Rejection.text).replace("\t", " ")
+  for char in text.chars {
+    if char.is_unsafe_to_print() { fail Rejection.text }
+  }
+
+  (verb, rest) = first_word(text)
+  Request { verb: verb.upper_ascii(), rest }
+}
+
+pub fn Request.as_sign_in(self) -> SignIn {
+  match @verb {
+    "HOST" => :host(@rest)
+    else => fail Rejection.unknown
+  }
+}
+
+pub fn Request.as_host_command(self) -> HostCommand {
+  match (@verb, @rest.words().list()) {
+    ("POUR", [tasting, _, ..]) => :pour(read_name(tasting), read_coffees(first_word(@rest).1))
+    ("LIST", []) => :list
+    ("POUR" | "LIST", _) => fail Rejection.usage
+    else => fail Rejection.unknown
+  }
+}
+
+fn first_word(text: Str) -> (Str, Str) {
+  (word, rest) = unicode.trim(text).cut(' ')
+  (word, unicode.trim(rest else ""))
+}
+
+// "OK" and a count, followed by that many lines.
+pub fn listing(lines: [Text]) -> Text {
+  var reply = "OK {lines.size}"
+  for line in lines { reply.add("\n{line}") }
+
+  reply
+}
+
+pub fn refusal(reason: Rejection) -> Text { "ERR {reason.name} {reason.advice}" }
+
+expect read_request(" pour\tspring  a | b ") == Request { verb: "POUR", rest: "spring  a | b" }
+expect read_request("LIST\rOK") fails Rejection.text
+expect read_request([0xff]) fails Rejection.text
+expect read_request("POUR spring").as_host_command() fails Rejection.usage

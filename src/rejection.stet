@@ -1,0 +1,11 @@
+// Why a request was rejected. The client gets "ERR", the case's name and its advice.
+pub table Rejection | advice: Str {
+  unknown           | "that isn't one of your commands"
+  usage             | "that command takes other arguments"
+  text              | "send UTF-8 without control characters"
+  long              | "that's too long"
+  name              | "a name is up to 40 bytes of letters, digits, - and _"
+  coffees           | "list 1 to 32 coffees of up to 100 bytes each, with | between them"
+  exists            | "you already have a tasting with that name"
+  full              | "there's no room for another"
+}

@@ -1,0 +1,84 @@
+// Handles one connection: it signs the client in, and then answers each line.
+import error
+import net
+import server/auth_throttle
+import server/config
+import server/listener
+import ./host
+import ./protocol { Request, refusal }
+import ./rejection { Rejection }
+
+const max_line_size = 4_096
+
+pub const options: listener.Options = listener.Options {
+  read_timeout: 60s,
+  request_read_timeout: 60s,
+  shutdown_timeout: 4s,
+  files_per_connection: 0,
+}
+
+// Anything but a good sign-in closes the connection, since the client may be speaking some other
+// protocol.
+pub fn handle_connection(edit connection: listener.Connection, hosts: config.Tokens) {
+  connection.mark_idle()
+  line = connection.read_line(max_line_size)
+  sign_in = protocol.read_request(line).as_sign_in() catch _ {
+    return connection.send("ERR unknown begin with HOST token\n")
+  }
+
+  match sign_in {
+    :host(token) => match auth_throttle.verify_token_text(connection.socket, token, hosts) {
+      :valid(name) => serve_host(edit connection, name)
+      :invalid => connection.send("ERR denied that isn't a host's token\n")
+      :try_later => connection.send("ERR busy try again later\n")
+    }
+  }
+}
+
+fn serve_host(edit connection: listener.Connection, name: Str) {
+  connection.send("OK host {name}\n")
+
+  // A tasting has long silences. TCP keepalive drops a dead peer.
+  connection.idle_timeout = forever
+  loop {
+    connection.mark_idle()
+    line = connection.read_line(max_line_size) catch :too_long {
+      skip_long_line(edit connection)
+      continue
+    }
+
+    connection.send(respond(line, request => host.run(name, request.as_host_command())))
+  }
+}
+
+fn skip_long_line(edit connection: listener.Connection) {
+  connection.skip_line()
+  connection.send("{refusal(:long)}\n")
+}
+
+// Returns what to send for a line. A blank one gets nothing, so it can keep a connection alive.
+fn respond(line: [u8], run: fn(Request) -> Text fails Rejection | error.Error) -> Text {
+  if line.trim().is_empty() { return "" }
+  reply = run(protocol.read_request(line)) catch e {
+    match e {
+      Rejection(reason) => refusal(reason)
+      error.Error(failure) => {
+        Log.line("can't save a change: {failure}")
+        if failure.had_no_effect() {
+          "ERR down nothing was saved, so try again later"
+        } else {
+          "ERR unsure that may or may not have been saved"
+        }
+      }
+    }
+  }
+
+  "{reply}\n"
+}
+
+pub fn send_goodbye(socket: net.Conn, reason: listener.EndReason) {
+  match reason {
+    :full => _ = Net.write(socket, "ERR busy try again later\n")
+    :draining | :idle | :too_long | :stopped(_) | :closed | :aborted => {}
+  }
+}
