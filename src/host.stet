@@ -1,6 +1,8 @@
 // What a host can do. A host knows the coffees, and so neither scores nor talks.
+import codec
 import server/rules
 import ./protocol { HostCommand, listing }
+import ./rejection { Rejection }
 import ./state { database }
 import ./tasting { Tasting }
 
@@ -13,5 +15,22 @@ pub fn run(host: Str, command: HostCommand) -> Text {
       "OK"
     }
     :list => listing(database.state().tasting_names(host).map(name => "TASTING {name}"))
+    :seat(name, table_name, taster) => {
+      key = codec.hex(Random.bytes(16))
+      database.change(rules.no_caller(), (state, _) => {
+        seat = state.tasting_to_edit((host, name)).seat(table_name, taster)
+        state.set_key((host, name), seat, key)
+      })
+
+      "OK {key}"
+    }
+    :sheet(name, table_name) => {
+      tasting = database.state().tasting((host, name))
+      sheet = tasting.sheets.first_where(each => each.table_name == table_name)
+        else fail Rejection.missing
+      listing(
+        sheet.serving_order().map(sample => "POUR {sheet.labels[sample]} {tasting.coffees[sample]}")
+      )
+    }
   }
 }

@@ -1,5 +1,7 @@
 // These tests run the real main on a simulated network, disk and clock.
-import server/scenarios { checkpoint, power_loss, send_sigterm, start, write_bytes }
+import server/scenarios {
+  checkpoint, count_writes_containing, power_loss, send_sigterm, start, write_bytes,
+}
 
 with scenarios
 
@@ -29,6 +31,36 @@ fn rejection(connection: Str, line: Str) -> Text {
   }
 }
 
+// Has hana seat a taster in the tasting "spring", and returns their key.
+fn invite(table_name: Str, name: Str) -> Text {
+  send("hana", "SEAT spring {table_name} {name}").strip_prefix("OK ") else panic("there's no key")
+}
+
+// Returns the labels of a table's cups of one coffee.
+fn labels_of(table_name: Str, coffee: Str) -> List<Text> {
+  lines = send("hana", "SHEET spring {table_name}").lines().filter(line => line.ends_with(coffee))
+  lines.map(line => Text(line.words().list()[1]))
+}
+
+// A taster's key, and their table's labels.
+data Guest { key: Text, guji: Text, huila: Text, huila_twin: Text }
+
+// Seats a taster, who joins on a connection with their own name.
+fn arrive(table_name: Str, name: Str) -> Guest {
+  key = invite(table_name, name)
+  expect send(name, "JOIN {key}") == "OK taster {name} {table_name}"
+  huila = labels_of(table_name, "Huila")
+  Guest { key, guji: labels_of(table_name, "Guji")[0], huila: huila[0], huila_twin: huila[1] }
+}
+
+// Starts a tasting of a Guji and two cups of one Huila, with ann in Oslo and bo in Neiva.
+fn with_tasting(scenario: fn(Guest, Guest)) {
+  with_server(() => {
+    expect send("hana", "POUR spring Huila | Guji | Huila") == "OK"
+    scenario(arrive("oslo", "ann"), arrive("neiva", "bo"))
+  })
+}
+
 // ## Hosts and connections
 
 test "each host has their own tastings, which outlast a power failure" {
@@ -55,7 +87,8 @@ test "a tasting has at most 32 samples, and a host at most 100 tastings" {
 
 test "a bad sign-in closes the connection, and the lines after it aren't run" {
   with_server(() => {
-    reply = write_bytes("stranger", "{each("HOST guess", "HOST", "LIST", "")}\nLIST\n", 1s)
+    reply =
+      write_bytes("stranger", "{each("HOST guess", "JOIN guess", "HOST", "LIST", "")}\nLIST\n", 1s)
     expect reply.bytes().utf8_lossy().lines().size == 1 and reply.bytes().starts_with("ERR ")
     expect reply.is_closed()
   })
@@ -76,5 +109,51 @@ test "a shutdown doesn't wait for an idle client" {
     send_sigterm()
     expect since.exit_codes() == [0]
     expect checkpoint().at - since.at < 1000
+  })
+}
+
+// ## Seats
+
+test "a table shares its labels, and a taster sees them in order without the coffees" {
+  with_tasting((ann, bo) => {
+    cy = arrive("oslo", "cy")
+    expect cy.guji == ann.guji and bo.guji != ann.guji
+
+    cups = [ann.guji, ann.huila, ann.huila_twin].sorted().map(label => "CUP {label}")
+    expect send("ann", "CUPS") == "OK 3\n{cups.join("\n")}"
+    expect rejection("ann", "SHEET spring oslo") == "unknown"
+  })
+}
+
+test "a host can't reach another's tasting" {
+  with_tasting((_, _) => {
+    expect send("ivo", "HOST {ivo_token}") == "OK host ivo"
+    expect rejection("ivo", each("SHEET spring oslo", "SEAT spring oslo ivo")) == "missing"
+  })
+}
+
+test "seating a taster again replaces their key, but can't move them" {
+  with_tasting((ann, _) => {
+    expect rejection("hana", "SEAT spring neiva ann") == "seated"
+    expect send("phone", "JOIN {invite("Oslo", "Ann")}") == "OK taster ann oslo"
+    expect rejection("ann", "CUPS") == "denied"
+    expect rejection("thief", "JOIN {ann.key}") == "denied"
+    expect labels_of("oslo", "Guji") == [ann.guji]
+  })
+}
+
+test "a key is never saved or logged" {
+  with_tasting((ann, _) => {
+    since = checkpoint()
+    key = invite("oslo", "cy")
+    expect count_writes_containing(ann.guji) > 0
+    expect count_writes_containing(key) == 0 and not since.was_logged(key)
+  })
+}
+
+test "a tasting seats at most 16" {
+  with_tasting((_, _) => {
+    for number in 3..=16 { _ = invite("table-{number}", "taster-{number}") }
+    expect rejection("hana", "SEAT spring oslo late") == "full"
   })
 }

@@ -3,9 +3,15 @@ import unicode
 import ./names { Coffee, Name, read_coffees, read_name }
 import ./rejection { Rejection }
 
-pub type SignIn = host(token: Text)
+pub type SignIn = host(token: Text) | join(key: Text)
 
-pub type HostCommand = pour(tasting: Name, coffees: List<Coffee>) | list
+pub type HostCommand =
+  | pour(tasting: Name, coffees: List<Coffee>)
+  | list
+  | seat(tasting: Name, table_name: Name, taster: Name)
+  | sheet(tasting: Name, table_name: Name)
+
+pub type TasterCommand = | cups
 
 // A line's first word in upper case, and the rest of it.
 pub data Request { verb: Text, rest: Text }
@@ -24,6 +30,7 @@ pub fn read_request(line: [u8]) -> Request {
 pub fn Request.as_sign_in(self) -> SignIn {
   match @verb {
     "HOST" => :host(@rest)
+    "JOIN" => :join(@rest)
     else => fail Rejection.unknown
   }
 }
@@ -32,7 +39,18 @@ pub fn Request.as_host_command(self) -> HostCommand {
   match (@verb, @rest.words().list()) {
     ("POUR", [tasting, _, ..]) => :pour(read_name(tasting), read_coffees(first_word(@rest).1))
     ("LIST", []) => :list
-    ("POUR" | "LIST", _) => fail Rejection.usage
+    ("SEAT", [tasting, table_name, taster]) =>
+      :seat(read_name(tasting), read_name(table_name), read_name(taster))
+    ("SHEET", [tasting, table_name]) => :sheet(read_name(tasting), read_name(table_name))
+    ("POUR" | "LIST" | "SEAT" | "SHEET", _) => fail Rejection.usage
+    else => fail Rejection.unknown
+  }
+}
+
+pub fn Request.as_taster_command(self) -> TasterCommand {
+  match (@verb, @rest.words().list()) {
+    ("CUPS", []) => :cups
+    ("CUPS", _) => fail Rejection.usage
     else => fail Rejection.unknown
   }
 }

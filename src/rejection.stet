@@ -8,4 +8,7 @@ pub table Rejection | advice: Str {
   coffees           | "list 1 to 32 coffees of up to 100 bytes each, with | between them"
   exists            | "you already have a tasting with that name"
   full              | "there's no room for another"
+  missing           | "you have no tasting or table with that name"
+  denied            | "that key doesn't open a seat"
+  seated            | "a taster with that name is at another table"
 }

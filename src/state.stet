@@ -1,16 +1,30 @@
 // The stored data.
+import sha256
 import server/saved_state
 import server/store
 import ./names { Name }
 import ./rejection { Rejection }
-import ./tasting { Tasting }
+import ./tasting { Seat, Tasting }
 
 const max_tastings_per_host = 100
 
 // A host and their name for the tasting, so no host can name another's.
 pub type TastingId = (Text, Name)
 
-pub type State { tastings: store.Table<TastingId, Tasting> = store.Table() }
+type SeatId = (Text, Name, Seat)
+
+// A seat's key is shown to the host once, and only its hash is kept.
+type KeyHash = [u8; 32]
+data KeyIndexes { hash: store.Index<KeyHash> }
+
+KeyIndexes is store.Indexes<SeatId, KeyHash> {
+  fn add_keys(edit self, _seat: SeatId, hash: KeyHash) { @hash.add_unique(hash) }
+}
+
+pub type State {
+  tastings: store.Table<TastingId, Tasting> = store.Table(),
+  keys: store.Table<SeatId, KeyHash, store.InMemory, KeyIndexes> = store.Table(),
+}
 
 pub State is store.Tables
 
@@ -22,6 +36,15 @@ pub State is saved_state.Stored {
 
 // ## Tastings
 
+pub fn State.tasting(self, id: TastingId) -> Tasting {
+  @tastings.get(id) else fail Rejection.missing
+}
+
+pub fn State.tasting_to_edit(edit self, id: TastingId) -> edit Tasting fails Rejection {
+  edit tasting = @tastings.get_to_edit(id) else fail Rejection.missing
+  tasting
+}
+
 pub fn State.add_tasting(edit self, id: TastingId, take tasting: Tasting) {
   if @tastings.has(id) { fail Rejection.exists }
   if @tastings.count_under(id.0) >= max_tastings_per_host { fail Rejection.full }
@@ -30,4 +53,29 @@ pub fn State.add_tasting(edit self, id: TastingId, take tasting: Tasting) {
 
 pub fn State.tasting_names(self, host: Str) -> List<Name> {
   @tastings.all().under(host).keys().map(id => id.1)
+}
+
+// ## Keys
+
+// What a taster's connection holds. Its key may be replaced while it's open, so each use checks it.
+pub type Pass { tasting: TastingId, pub readonly seat: Seat, hash: KeyHash }
+
+// Any earlier key to the seat stops working.
+pub fn State.set_key(edit self, id: TastingId, seat: Seat, key: Str) {
+  @keys.put((id.0, id.1, seat), sha256.sha256(key))
+}
+
+pub fn State.pass_for(self, key: Str) -> Pass {
+  ((host, name, seat), hash) =
+    @keys.find(it => it.hash, sha256.sha256(key)) else fail Rejection.denied
+  Pass { tasting: (host, name), seat, hash }
+}
+
+fn State.check_pass(self, pass: Pass) {
+  if @keys.get((pass.tasting.0, pass.tasting.1, pass.seat)) != pass.hash { fail Rejection.denied }
+}
+
+pub fn State.tasting_for(self, pass: Pass) -> Tasting {
+  @check_pass(pass)
+  @tasting(pass.tasting)
 }

@@ -7,6 +7,8 @@ import server/listener
 import ./host
 import ./protocol { Request, refusal }
 import ./rejection { Rejection }
+import ./state { database }
+import ./taster
 
 const max_line_size = 4_096
 
@@ -23,10 +25,15 @@ pub fn handle_connection(edit connection: listener.Connection, hosts: config.Tok
   connection.mark_idle()
   line = connection.read_line(max_line_size)
   sign_in = protocol.read_request(line).as_sign_in() catch _ {
-    return connection.send("ERR unknown begin with HOST token\n")
+    return connection.send("ERR unknown begin with JOIN key or HOST token\n")
   }
 
+  // A tasting has long silences. TCP keepalive drops a dead peer.
+  connection.idle_timeout = forever
   match sign_in {
+    :join(key) => serve_taster(edit connection, key) catch Rejection(reason) {
+      connection.send("{refusal(reason)}\n")
+    }
     :host(token) => match auth_throttle.verify_token_text(connection.socket, token, hosts) {
       :valid(name) => serve_host(edit connection, name)
       :invalid => connection.send("ERR denied that isn't a host's token\n")
@@ -38,8 +45,6 @@ pub fn handle_connection(edit connection: listener.Connection, hosts: config.Tok
 fn serve_host(edit connection: listener.Connection, name: Str) {
   connection.send("OK host {name}\n")
 
-  // A tasting has long silences. TCP keepalive drops a dead peer.
-  connection.idle_timeout = forever
   loop {
     connection.mark_idle()
     line = connection.read_line(max_line_size) catch :too_long {
@@ -48,6 +53,20 @@ fn serve_host(edit connection: listener.Connection, name: Str) {
     }
 
     connection.send(respond(line, request => host.run(name, request.as_host_command())))
+  }
+}
+
+fn serve_taster(edit connection: listener.Connection, key: Str) {
+  pass = database.state().pass_for(key)
+  connection.send("{taster.greeting(pass)}\n")
+  loop {
+    connection.mark_idle()
+    line = connection.read_line(max_line_size) catch :too_long {
+      skip_long_line(edit connection)
+      continue
+    }
+
+    connection.send(respond(line, request => taster.run(pass, request.as_taster_command())))
   }
 }
 

@@ -1,0 +1,60 @@
+// The labels on the cups, and which sample each stands for at one table.
+import server/store
+import ./names { Name }
+
+pub const max_samples = 32
+
+// A sample's position in the host's list of coffees. Tasters never see it.
+pub type Sample = Int where 0 <= it < max_samples
+
+// A digit, a letter and a digit, as in 4K7. That's rare enough in ordinary talk to need no marker.
+pub type Label = Text where it.size == label_size
+
+pub const label_size = 3
+
+// This leaves out the letters that look like digits, and those in 2m30s, 3x2 and the like.
+const letters = "ABDEFJKNPQRTUWYZ"
+
+// One table's pour sheet. `labels[sample]` is the label on its cup of that sample.
+pub type Sheet { pub readonly table_name: Name, pub readonly labels: List<Label> }
+  where labels.size <= max_samples and every a in 0..labels.size {
+    every b in 0..a { labels[a] != labels[b] }
+  }
+
+pub Sheet is store.Row, Equal
+
+// Draws a new table's labels at random. None of them is on another table, so a label that's
+// overheard can't be taken for a different cup.
+pub fn Sheet.deal(table_name: Name, samples: Size, others: [Sheet]) -> Sheet {
+  claim result.table_name == table_name and result.labels.size == samples
+
+  var unused = every_label().filter(label => not others.any(other => other.labels.has(label)))
+  var labels = List<Label>()
+  for _ in 0..samples { labels.push(unused.swap_remove(Random.below(unused.size))) }
+
+  Sheet { table_name, labels }
+}
+
+fn every_label() -> List<Label> {
+  var labels = List<Label>()
+  for letter in letters.chars {
+    for number in 0..100 { labels.push("{number / 10}{letter}{number % 10}") }
+  }
+
+  labels
+}
+
+// The samples in the order of their labels. Any other order would be the same at every table, and
+// would show where the host put the duplicates.
+pub fn Sheet.serving_order(self) -> List<Sample> {
+  List.filled_by(@labels.size, sample => Sample(sample)).sorted_by(sample => @labels[sample][..])
+}
+
+test "no label is dealt twice, even at different tables" {
+  var sheets = List<Sheet>()
+  for _ in 0..16 { sheets.push(Sheet.deal("oslo", max_samples, sheets)) }
+
+  expect Set.of(sheets.flat_map(sheet => sheet.labels)).size == 16 * max_samples
+}
+
+expect Sheet { table_name: "oslo", labels: ["9T3", "1A1", "4K7"] }.serving_order() == [1, 2, 0]
