@@ -3,6 +3,7 @@ import codec
 import server/rules
 import ./protocol { HostCommand, listing }
 import ./rejection { Rejection }
+import ./report
 import ./state { database }
 import ./tasting { Tasting }
 
@@ -32,5 +33,6 @@ pub fn run(host: Str, command: HostCommand) -> Text {
         sheet.serving_order().map(sample => "POUR {sheet.labels[sample]} {tasting.coffees[sample]}")
       )
     }
+    :who(name) => listing(report.progress(database.state().tasting((host, name))))
   }
 }

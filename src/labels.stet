@@ -1,6 +1,7 @@
 // The labels on the cups, and which sample each stands for at one table.
 import server/store
 import ./names { Name }
+import ./rejection { Rejection }
 
 pub const max_samples = 32
 
@@ -42,6 +43,13 @@ fn every_label() -> List<Label> {
   }
 
   labels
+}
+
+pub fn Sheet.sample_of(self, label: Str) -> Sample {
+  claim succeeds == @labels.any(each => each == label)
+  claim if succeeds { result < @labels.size and @labels[result] == label }
+
+  @labels.find_where(each => each == label) else fail Rejection.label
 }
 
 // The samples in the order of their labels. Any other order would be the same at every table, and

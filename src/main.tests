@@ -119,7 +119,7 @@ test "a table shares its labels, and a taster sees them in order without the cof
     cy = arrive("oslo", "cy")
     expect cy.guji == ann.guji and bo.guji != ann.guji
 
-    cups = [ann.guji, ann.huila, ann.huila_twin].sorted().map(label => "CUP {label}")
+    cups = [ann.guji, ann.huila, ann.huila_twin].sorted().map(label => "CUP {label} unscored")
     expect send("ann", "CUPS") == "OK 3\n{cups.join("\n")}"
     expect rejection("ann", "SHEET spring oslo") == "unknown"
   })
@@ -155,5 +155,20 @@ test "a tasting seats at most 16" {
   with_tasting((_, _) => {
     for number in 3..=16 { _ = invite("table-{number}", "taster-{number}") }
     expect rejection("hana", "SEAT spring oslo late") == "full"
+  })
+}
+
+// ## Scores
+
+test "a taster scores by their own labels, and others learn only how many" {
+  with_tasting((ann, bo) => {
+    expect send("ann", "SCORE {ann.guji} 68") == "OK"
+    expect send("ann", "score {ann.guji.lower_ascii()} 86.5") == "OK"
+    expect rejection("ann", "SCORE {bo.huila} 80") == "label"
+    expect send("ann", "CUPS").contains("CUP {ann.guji} 86.50")
+    expect send("bo", "CUPS").count("unscored") == 3
+
+    progress = "OK 2\nTASTER ann oslo 1/3\nTASTER bo neiva 0/3"
+    expect send("bo", "WHO") == progress and send("hana", "WHO spring") == progress
   })
 }

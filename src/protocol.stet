@@ -2,6 +2,7 @@
 import unicode
 import ./names { Coffee, Name, read_coffees, read_name }
 import ./rejection { Rejection }
+import ./tasting { Points, Score }
 
 pub type SignIn = host(token: Text) | join(key: Text)
 
@@ -10,8 +11,9 @@ pub type HostCommand =
   | list
   | seat(tasting: Name, table_name: Name, taster: Name)
   | sheet(tasting: Name, table_name: Name)
+  | who(tasting: Name)
 
-pub type TasterCommand = | cups
+pub type TasterCommand = cups | score(label: Text, score: Score) | who
 
 // A line's first word in upper case, and the rest of it.
 pub data Request { verb: Text, rest: Text }
@@ -42,7 +44,8 @@ pub fn Request.as_host_command(self) -> HostCommand {
     ("SEAT", [tasting, table_name, taster]) =>
       :seat(read_name(tasting), read_name(table_name), read_name(taster))
     ("SHEET", [tasting, table_name]) => :sheet(read_name(tasting), read_name(table_name))
-    ("POUR" | "LIST" | "SEAT" | "SHEET", _) => fail Rejection.usage
+    ("WHO", [tasting]) => :who(read_name(tasting))
+    ("POUR" | "LIST" | "SEAT" | "SHEET" | "WHO", _) => fail Rejection.usage
     else => fail Rejection.unknown
   }
 }
@@ -50,9 +53,17 @@ pub fn Request.as_host_command(self) -> HostCommand {
 pub fn Request.as_taster_command(self) -> TasterCommand {
   match (@verb, @rest.words().list()) {
     ("CUPS", []) => :cups
-    ("CUPS", _) => fail Rejection.usage
+    ("SCORE", [label, score]) => :score(label.upper_ascii(), read_score(score))
+    ("WHO", []) => :who
+    ("CUPS" | "SCORE" | "WHO", _) => fail Rejection.usage
     else => fail Rejection.unknown
   }
+}
+
+// Much of the world writes 84.25 as 84,25.
+fn read_score(word: Str) -> Score {
+  points = Points.read(word.replace(",", ".")) else fail Rejection.score
+  Score.of(points) else fail Rejection.score
 }
 
 fn first_word(text: Str) -> (Str, Str) {
@@ -74,3 +85,9 @@ expect read_request(" pour\tspring  a | b ") == Request { verb: "POUR", rest: "s
 expect read_request("LIST\rOK") fails Rejection.text
 expect read_request([0xff]) fails Rejection.text
 expect read_request("POUR spring").as_host_command() fails Rejection.usage
+expect read_score(each("84.25", "84,25")) == 84.25
+expect read_score("0") == 0 and read_score("100") == 100
+
+expect read_score(
+  each("100.01", "-1", "84.125", "good", "99999999999999999999")
+) fails Rejection.score

@@ -11,4 +11,6 @@ pub table Rejection | advice: Str {
   missing           | "you have no tasting or table with that name"
   denied            | "that key doesn't open a seat"
   seated            | "a taster with that name is at another table"
+  label             | "that isn't a label on your table, and CUPS lists those that are"
+  score             | "a score is from 0 to 100, with at most two decimals"
 }

@@ -79,3 +79,8 @@ pub fn State.tasting_for(self, pass: Pass) -> Tasting {
   @check_pass(pass)
   @tasting(pass.tasting)
 }
+
+pub fn State.tasting_to_edit_for(edit self, pass: Pass) -> edit Tasting fails Rejection {
+  @check_pass(pass)
+  @tasting_to_edit(pass.tasting)
+}

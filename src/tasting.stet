@@ -1,10 +1,13 @@
 // One tasting and its rules. Nothing here waits, and other modules can't write its fields.
 import server/store
-import ./labels { Sheet, max_samples }
+import ./labels { Sample, Sheet, max_samples }
 import ./names { Coffee, Name }
 import ./rejection { Rejection }
 
 const max_tasters = 16
+
+pub type Points = Decimal(2)
+pub type Score = Points where 0 <= it <= 100
 
 // A taster's position in `Tasting.tasters`.
 pub type Seat = Size
@@ -12,6 +15,7 @@ pub type Seat = Size
 pub data Taster {
   name: Name,
   sheet: Size,  // the position of their table's sheet
+  scores: Map<Sample, Score> = Map(),
 }
 
 pub type Tasting {
@@ -47,4 +51,11 @@ pub fn Tasting.seat(edit self, table_name: Name, name: Name) -> Seat {
 
   @tasters.push(Taster { name, sheet })
   @tasters.size - 1
+}
+
+// ## Scores
+
+pub fn Tasting.score(edit self, seat: Seat, label: Str, score: Score) {
+  sample = @sheet_of(seat).sample_of(label)
+  @tasters[seat].scores[sample] = score
 }
