@@ -16,6 +16,27 @@ pub const label_size = 3
 // This leaves out the letters that look like digits, and those in 2m30s, 3x2 and the like.
 const letters = "ABDEFJKNPQRTUWYZ"
 
+// Whether the text here has the form of a label, in either case. It needn't be on any table.
+pub fn is_label_at(text: Str, at: Int) -> Bool {
+  [first, letter, last] = text.bytes.slice(at, at + label_size) else return false
+  first.is_digit() and letters.bytes.has(letter.upper_ascii()) and last.is_digit()
+}
+
+pub fn has_label(text: Str) -> Bool {
+  any at in 0..text.size { is_label_at(text, at) }
+}
+
+// A Chinese or Japanese keyboard may type 4K7 as ４Ｋ７.
+pub fn with_ascii_width(text: Str) -> Text {
+  var plain = ""
+  for char in text.chars {
+    is_wide = char is '０'..='９' | 'Ａ'..='Ｚ' | 'ａ'..='ｚ'
+    plain.push_char(if is_wide { Char(u8(Int(char) - Int('０') + Int('0'))) } else { char })
+  }
+
+  plain
+}
+
 // One table's pour sheet. `labels[sample]` is the label on its cup of that sample.
 pub type Sheet { pub readonly table_name: Name, pub readonly labels: List<Label> }
   where labels.size <= max_samples and every a in 0..labels.size {

@@ -1,5 +1,6 @@
 // What hosts call things. Each type is checked once, where it's read from a request or the disk.
 import unicode
+import ./labels
 import ./rejection { Rejection }
 
 // The name of a tasting, a table or a taster.
@@ -15,6 +16,8 @@ pub fn read_name(word: Str) -> Name {
     if is_separator and char is not '-' | '_' { fail Rejection.name }
   }
 
+  // A speaker's name is shown beside their remarks, where it mustn't seem to name a cup.
+  if labels.has_label(labels.with_ascii_width(name)) { fail Rejection.unclear }
   Name.of(name) else fail Rejection.name
 }
 
@@ -32,6 +35,7 @@ pub fn read_coffees(list: Str) -> List<Coffee> {
 
 expect read_name("José") == "josé"
 expect read_name("table_2-b") == "table_2-b"
+expect read_name("ann-4K7") fails Rejection.unclear
 expect read_name("ann:") fails Rejection.name
 expect read_name("a".repeat(41)) fails Rejection.name
 expect read_coffees("El Paraíso|Guji | el  PARAÍSO ") == ["El Paraíso", "Guji", "El Paraíso"]

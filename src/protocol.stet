@@ -1,5 +1,6 @@
 // Turns lines into commands, and lays out replies. README.md describes the protocol.
 import unicode
+import ./labels
 import ./names { Coffee, Name, read_coffees, read_name }
 import ./rejection { Rejection }
 import ./tasting { Points, Score }
@@ -53,16 +54,18 @@ pub fn Request.as_host_command(self) -> HostCommand {
 pub fn Request.as_taster_command(self) -> TasterCommand {
   match (@verb, @rest.words().list()) {
     ("CUPS", []) => :cups
-    ("SCORE", [label, score]) => :score(label.upper_ascii(), read_score(score))
+    ("SCORE", [label, score]) => :score(read_label(label), read_score(score))
     ("WHO", []) => :who
     ("CUPS" | "SCORE" | "WHO", _) => fail Rejection.usage
     else => fail Rejection.unknown
   }
 }
 
+fn read_label(word: Str) -> Text { labels.with_ascii_width(word).upper_ascii() }
+
 // Much of the world writes 84.25 as 84,25.
 fn read_score(word: Str) -> Score {
-  points = Points.read(word.replace(",", ".")) else fail Rejection.score
+  points = Points.read(labels.with_ascii_width(word).replace(",", ".")) else fail Rejection.score
   Score.of(points) else fail Rejection.score
 }
 
