@@ -1,10 +1,11 @@
 // One tasting and its rules. Nothing here waits, and other modules can't write its fields.
 import server/store
-import ./labels { Sample, Sheet, max_samples }
+import ./labels { Label, Sample, Sheet, max_samples }
 import ./names { Coffee, Name }
 import ./rejection { Rejection }
 
 const max_tasters = 16
+const max_remarks = 2_000
 
 pub type Points = Decimal(2)
 pub type Score = Points where 0 <= it <= 100
@@ -12,10 +13,21 @@ pub type Score = Points where 0 <= it <= 100
 // A taster's position in `Tasting.tasters`.
 pub type Seat = Size
 
+// A remark's position in `Tasting.remarks`. Tasters never see it, since the gaps between the ones
+// that they receive would show what's being withheld.
+pub type RemarkId = Size
+
+// A remark's words are stored apart, as a Wording, because a Tasting is saved whole.
+pub data Remark {
+  author: Seat,
+  samples: List<Sample>,  // one for each label in it, in order
+}
+
 pub data Taster {
   name: Name,
   sheet: Size,  // the position of their table's sheet
   scores: Map<Sample, Score> = Map(),
+  inbox: List<RemarkId> = [],  // All that they may be sent, in order. Other remarks are waiting.
 }
 
 pub type Tasting {
@@ -23,6 +35,7 @@ pub type Tasting {
   pub readonly coffees: List<Coffee>,
   pub readonly sheets: List<Sheet> = [],
   pub readonly tasters: List<Taster> = [],
+  pub readonly remarks: List<Remark> = [],
 } where coffees.size <= max_samples
   claim every sheet in @sheets { sheet.labels.size == @coffees.size }
   claim every taster in @tasters { taster.sheet < @sheets.size }
@@ -49,7 +62,9 @@ pub fn Tasting.seat(edit self, table_name: Name, name: Name) -> Seat {
   sheet = @sheets.find_where(each => each.table_name == table_name) else @sheets.size
   if sheet == @sheets.size { @sheets.push(Sheet.deal(table_name, @coffees.size, @sheets)) }
 
-  @tasters.push(Taster { name, sheet })
+  var taster = Taster { name, sheet }
+  taster.catch_up(@remarks)
+  @tasters.push(taster)
   @tasters.size - 1
 }
 
@@ -57,5 +72,57 @@ pub fn Tasting.seat(edit self, table_name: Name, name: Name) -> Seat {
 
 pub fn Tasting.score(edit self, seat: Seat, label: Str, score: Score) {
   sample = @sheet_of(seat).sample_of(label)
-  @tasters[seat].scores[sample] = score
+  edit taster = @tasters[seat]
+
+  // A client that lost the reply can send the same score again.
+  if taster.scores.get(sample) == score { return }
+  if taster.is_locked(sample, @remarks) { fail Rejection.locked }
+  taster.scores[sample] = score
+  taster.catch_up(@remarks)
+}
+
+// A score is locked once its remark is in the inbox, even if the taster isn't connected. The relay
+// can't know which of the lines that it sent were read.
+pub fn Taster.is_locked(self, sample: Sample, remarks: [Remark]) -> Bool {
+  @inbox.any(id => remarks[id].samples.has(sample))
+}
+
+// ## Remarks
+
+// Adds a remark that has these labels of the speaker's. The speaker is a listener like any other.
+pub fn Tasting.say(edit self, author: Seat, mentions: [Label]) -> RemarkId {
+  if @remarks.size >= max_remarks { fail Rejection.full }
+  samples = mentions.map(label => @sheet_of(author).sample_of(label))
+  remark = Remark { author, samples }
+  id = @remarks.size
+  for edit taster in @tasters {
+    if taster.is_ready_for(remark) { taster.inbox.push(id) }
+  }
+
+  @remarks.push(remark)
+  id
+}
+
+fn Taster.is_ready_for(self, remark: Remark) -> Bool {
+  remark.samples.all(sample => @scores.has(sample))
+}
+
+// Releases the waiting remarks that the taster is now ready for, oldest first.
+fn Taster.catch_up(edit self, remarks: [Remark]) {
+  for id, remark in remarks {
+    if not @inbox.has(id) and @is_ready_for(remark) { @inbox.push(id) }
+  }
+}
+
+// A remark as one listener gets it.
+pub data Delivery { id: RemarkId, author: Name, mentions: List<Label> }
+
+pub fn Tasting.delivery(self, listener: Seat, position: Size) -> Delivery {
+  id = @tasters[listener].inbox[position]
+  remark = @remarks[id]
+  Delivery {
+    id,
+    author: @tasters[remark.author].name,
+    mentions: remark.samples.map(sample => @sheet_of(listener).labels[sample]),
+  }
 }
