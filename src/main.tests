@@ -1,6 +1,6 @@
 // These tests run the real main on a simulated network, disk and clock.
 import server/scenarios {
-  checkpoint, count_writes_containing, power_loss, send_sigterm, start, write_bytes,
+  checkpoint, close, count_writes_containing, power_loss, send_sigterm, start, wait, write_bytes,
 }
 
 with scenarios
@@ -20,6 +20,11 @@ fn with_server(scenario: fn()) {
 // Sends a line on the named connection, which stays open, and returns all that arrives.
 fn send(connection: Str, line: Str) -> Text {
   write_bytes(connection, "{line}\n", 10s).bytes().utf8_lossy().trim_end()
+}
+
+// Returns what has arrived on a connection since it was last read.
+fn receive(connection: Str) -> Text {
+  write_bytes(connection, "", 1s).bytes().utf8_lossy().trim_end()
 }
 
 // Sends a line that should be rejected, and returns the word that says why.
@@ -136,7 +141,8 @@ test "seating a taster again replaces their key, but can't move them" {
   with_tasting((ann, _) => {
     expect rejection("hana", "SEAT spring neiva ann") == "seated"
     expect send("phone", "JOIN {invite("Oslo", "Ann")}") == "OK taster ann oslo"
-    expect rejection("ann", "CUPS") == "denied"
+    farewell = write_bytes("ann", "", 1s)
+    expect farewell.bytes().starts_with("ERR denied") and farewell.is_closed()
     expect rejection("thief", "JOIN {ann.key}") == "denied"
     expect labels_of("oslo", "Guji") == [ann.guji]
   })
@@ -170,5 +176,73 @@ test "a taster scores by their own labels, and others learn only how many" {
 
     progress = "OK 2\nTASTER ann oslo 1/3\nTASTER bo neiva 0/3"
     expect send("bo", "WHO") == progress and send("hana", "WHO spring") == progress
+  })
+}
+
+// ## Remarks
+
+test "a remark waits for the listener's score, arrives in their labels, and locks the score" {
+  with_tasting((ann, bo) => {
+    expect send("ann", "SCORE {ann.guji} 88") == "OK"
+    expect send("ann", "SAY {ann.guji} is all jasmine")
+      == "OK\nREMARK 1 ann: {ann.guji} is all jasmine"
+    expect send("ann", "SAY Is your water hot?") == "OK\nREMARK 2 ann: Is your water hot?"
+    expect receive("bo") == "REMARK 1 ann: Is your water hot?"
+
+    expect send("bo", "SCORE {bo.huila} 82") == "OK"
+    expect send("bo", "SCORE {bo.guji} 85") == "OK\nREMARK 2 ann: {bo.guji} is all jasmine"
+    expect rejection("bo", "SCORE {bo.guji} 88") == "locked"
+  })
+}
+
+test "a neighbor's remark waits too, and so does the speaker's own" {
+  with_tasting((ann, _) => {
+    _ = arrive("oslo", "cy")
+    expect send("ann", "SAY {ann.guji} {ann.guji}!")
+      == "OK you'll hear it once you score {ann.guji}"
+    expect receive("cy") == ""
+    expect send("cy", "SCORE {ann.guji} 85") == "OK\nREMARK 1 ann: {ann.guji} {ann.guji}!"
+    expect receive("ann") == "" and receive("hana") == ""
+  })
+}
+
+test "a remark that can't be translated safely reaches nobody" {
+  with_tasting((ann, bo) => {
+    expect rejection("ann", "SAY {bo.guji} is flat") == "label"
+    expect rejection("ann", "SAY cup{ann.guji} is flat") == "unclear"
+    expect rejection("ann", "SAY hello\rREMARK 9 cy: flat") == "text"
+    expect rejection("ann", "SAY ") == "usage"
+    expect receive("bo") == ""
+  })
+}
+
+test "a taster who comes back gets the remarks that they missed" {
+  with_tasting((_, bo) => {
+    _ = send("ann", "SAY one")
+    close("bo")
+    _ = send("ann", "SAY two")
+    expect send("bo", "JOIN {bo.key} 1") == "OK taster bo neiva\nREMARK 2 ann: two"
+    expect send("phone", "JOIN {bo.key}")
+      == "OK taster bo neiva\nREMARK 1 ann: one\nREMARK 2 ann: two"
+    expect rejection("tablet", "JOIN {bo.key} 3") == "number"
+  })
+}
+
+test "a taster who stops reading holds up nobody, and misses nothing" {
+  with_tasting((_, _) => {
+    text = "x".repeat(1_000)
+    for number in 1..=100 {
+      expect send("ann", "SAY {text}") == "OK\nREMARK {number} ann: {text}"
+    }
+
+    expect receive("bo").lines().size == 100
+  })
+}
+
+test "a taster can listen in silence for hours" {
+  with_tasting((_, _) => {
+    wait(3h)
+    _ = send("ann", "SAY still there?")
+    expect receive("bo") == "REMARK 1 ann: still there?"
   })
 }

@@ -1,11 +1,13 @@
 // Turns lines into commands, and lays out replies. README.md describes the protocol.
 import unicode
-import ./labels
+import ./labels { Label }
 import ./names { Coffee, Name, read_coffees, read_name }
 import ./rejection { Rejection }
 import ./tasting { Points, Score }
+import ./wording { Wording }
 
-pub type SignIn = host(token: Text) | join(key: Text)
+// A taster who comes back can say how many remarks they already have.
+pub type SignIn = host(token: Text) | join(key: Text, received: Size)
 
 pub type HostCommand =
   | pour(tasting: Name, coffees: List<Coffee>)
@@ -14,7 +16,11 @@ pub type HostCommand =
   | sheet(tasting: Name, table_name: Name)
   | who(tasting: Name)
 
-pub type TasterCommand = cups | score(label: Text, score: Score) | who
+pub type TasterCommand =
+  | cups
+  | score(label: Text, score: Score)
+  | say(wording: Wording, mentions: List<Label>)
+  | who
 
 // A line's first word in upper case, and the rest of it.
 pub data Request { verb: Text, rest: Text }
@@ -31,9 +37,10 @@ pub fn read_request(line: [u8]) -> Request {
 }
 
 pub fn Request.as_sign_in(self) -> SignIn {
-  match @verb {
-    "HOST" => :host(@rest)
-    "JOIN" => :join(@rest)
+  match (@verb, @rest.words().list()) {
+    ("HOST", _) => :host(@rest)
+    ("JOIN", [key]) => :join(key, 0)
+    ("JOIN", [key, received]) => :join(key, read_number(received))
     else => fail Rejection.unknown
   }
 }
@@ -55,10 +62,19 @@ pub fn Request.as_taster_command(self) -> TasterCommand {
   match (@verb, @rest.words().list()) {
     ("CUPS", []) => :cups
     ("SCORE", [label, score]) => :score(read_label(label), read_score(score))
+    ("SAY", [_, ..]) => {
+      (words, mentions) = wording.split(@rest)
+      :say(words, mentions)
+    }
     ("WHO", []) => :who
-    ("CUPS" | "SCORE" | "WHO", _) => fail Rejection.usage
+    ("CUPS" | "SCORE" | "SAY" | "WHO", _) => fail Rejection.usage
     else => fail Rejection.unknown
   }
+}
+
+fn read_number(word: Str) -> Size {
+  number = labels.with_ascii_width(word).parse_digits(10) else fail Rejection.number
+  Size.of(number) else fail Rejection.number
 }
 
 fn read_label(word: Str) -> Text { labels.with_ascii_width(word).upper_ascii() }

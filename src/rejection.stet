@@ -15,4 +15,5 @@ pub table Rejection | advice: Str {
   score             | "a score is from 0 to 100, with at most two decimals"
   unclear           | "a word has what looks like a label inside it, so set that apart or break it up"
   locked            | "that score has unlocked a remark, so it can't change"
+  number            | "you haven't been sent a remark with that number"
 }

@@ -2,9 +2,11 @@
 import sha256
 import server/saved_state
 import server/store
+import ./labels { Label }
 import ./names { Name }
 import ./rejection { Rejection }
-import ./tasting { Seat, Tasting }
+import ./tasting { Delivery, RemarkId, Seat, Tasting }
+import ./wording { Wording }
 
 const max_tastings_per_host = 100
 
@@ -23,6 +25,7 @@ KeyIndexes is store.Indexes<SeatId, KeyHash> {
 
 pub type State {
   tastings: store.Table<TastingId, Tasting> = store.Table(),
+  wordings: store.Table<(Text, Name, RemarkId), Wording> = store.Table(),
   keys: store.Table<SeatId, KeyHash, store.InMemory, KeyIndexes> = store.Table(),
 }
 
@@ -83,4 +86,18 @@ pub fn State.tasting_for(self, pass: Pass) -> Tasting {
 pub fn State.tasting_to_edit_for(edit self, pass: Pass) -> edit Tasting fails Rejection {
   @check_pass(pass)
   @tasting_to_edit(pass.tasting)
+}
+
+// ## Remarks
+
+pub fn State.say(edit self, pass: Pass, take wording: Wording, mentions: [Label]) {
+  id = @tasting_to_edit_for(pass).say(pass.seat, mentions)
+  @wordings.insert((pass.tasting.0, pass.tasting.1, id), wording)
+}
+
+// A remark's words only leave here for a Delivery, which only a taster's inbox can give.
+pub fn State.text_of(self, pass: Pass, delivery: Delivery) -> Text {
+  wording = @wordings.get((pass.tasting.0, pass.tasting.1, delivery.id))
+    else panic("a remark is saved with its wording")
+  wording.fill(delivery.mentions)
 }

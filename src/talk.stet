@@ -4,6 +4,7 @@ import net
 import server/auth_throttle
 import server/config
 import server/listener
+import ./feed { Feed }
 import ./host
 import ./protocol { Request, refusal }
 import ./rejection { Rejection }
@@ -17,6 +18,7 @@ pub const options: listener.Options = listener.Options {
   request_read_timeout: 60s,
   shutdown_timeout: 4s,
   files_per_connection: 0,
+  memory_per_connection: 256 << 10,  // a batch of remarks, and the output that's held back
 }
 
 // Anything but a good sign-in closes the connection, since the client may be speaking some other
@@ -31,7 +33,7 @@ pub fn handle_connection(edit connection: listener.Connection, hosts: config.Tok
   // A tasting has long silences. TCP keepalive drops a dead peer.
   connection.idle_timeout = forever
   match sign_in {
-    :join(key) => serve_taster(edit connection, key) catch Rejection(reason) {
+    :join(key, received) => serve_taster(edit connection, key, received) catch Rejection(reason) {
       connection.send("{refusal(reason)}\n")
     }
     :host(token) => match auth_throttle.verify_token_text(connection.socket, token, hosts) {
@@ -56,16 +58,25 @@ fn serve_host(edit connection: listener.Connection, name: Str) {
   }
 }
 
-fn serve_taster(edit connection: listener.Connection, key: Str) {
+// Fails with a Rejection if the key doesn't work, or stops working.
+fn serve_taster(edit connection: listener.Connection, key: Str, received: Size) {
   pass = database.state().pass_for(key)
+  var feed = Feed(database.state(), pass, received)
   connection.send("{taster.greeting(pass)}\n")
   loop {
+    while feed.has_news(database.state()) {
+      lines = feed.next_lines(database.state())
+      connection.send(lines)
+    }
+
+    news = database.watch(state => feed.has_news(state)) catch _ { fail listener.EndReason.aborted }
     connection.mark_idle()
-    line = connection.read_line(max_line_size) catch :too_long {
+    input = connection.read_line_or(max_line_size, news.key, () => news.is_due()) catch :too_long {
       skip_long_line(edit connection)
       continue
     }
 
+    line = input else continue
     connection.send(respond(line, request => taster.run(pass, request.as_taster_command())))
   }
 }

@@ -1,5 +1,6 @@
 // What a taster can do, and what they're shown. Every cup is shown by their own table's label.
 import server/rules
+import ./labels { Label }
 import ./protocol { TasterCommand, listing }
 import ./report
 import ./state { Pass, database }
@@ -21,6 +22,10 @@ pub fn run(pass: Pass, command: TasterCommand) -> Text {
 
       "OK"
     }
+    :say(wording, mentions) => database.change(rules.no_caller(), (state, _) => {
+      state.say(pass, wording, mentions)
+      receipt(state.tasting_for(pass), pass.seat, mentions)
+    })
     :who => listing(report.progress(database.state().tasting_for(pass)))
   }
 }
@@ -31,4 +36,12 @@ fn cups(tasting: Tasting, seat: Seat) -> List<Text> {
     none => "CUP {sheet.labels[sample]} unscored"
     some(score) => "CUP {sheet.labels[sample]} {score}"
   })
+}
+
+// Tells a speaker why their own remark won't come back yet, if it won't.
+fn receipt(tasting: Tasting, seat: Seat, mentions: [Label]) -> Text {
+  sheet = tasting.sheet_of(seat)
+  unscored = sheet.serving_order().filter(sample => not tasting.tasters[seat].scores.has(sample))
+  awaited = unscored.map(sample => sheet.labels[sample]).filter(label => mentions.has(label))
+  if awaited.is_empty() { "OK" } else { "OK you'll hear it once you score {awaited.join(" ")}" }
 }

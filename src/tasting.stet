@@ -114,8 +114,12 @@ fn Taster.catch_up(edit self, remarks: [Remark]) {
   }
 }
 
-// A remark as one listener gets it.
-pub data Delivery { id: RemarkId, author: Name, mentions: List<Label> }
+// A remark as one listener gets it. Only this module can make one.
+pub type Delivery {
+  pub readonly id: RemarkId,
+  pub readonly author: Name,
+  pub readonly mentions: List<Label>,
+}
 
 pub fn Tasting.delivery(self, listener: Seat, position: Size) -> Delivery {
   id = @tasters[listener].inbox[position]
