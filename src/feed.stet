@@ -27,7 +27,10 @@ pub fn Feed.next_lines(edit self, state: State) -> Text {
   var lines = ""
   for position in @remarks_sent..end {
     delivery = tasting.delivery(@pass.seat, position)
-    lines.add("REMARK {position + 1} {delivery.author}: {state.text_of(@pass, delivery)}\n")
+    regarding = delivery.answering.map(question => " re {question + 1}") else ""
+    lines.add(
+      "REMARK {position + 1} {delivery.author}{regarding}: {state.text_of(@pass, delivery)}\n"
+    )
   }
 
   @remarks_sent = end

@@ -246,3 +246,28 @@ test "a taster can listen in silence for hours" {
     expect receive("bo") == "REMARK 1 ann: still there?"
   })
 }
+
+// ## Replies
+
+test "a reply waits behind its question, and gives the listener's number for it" {
+  with_tasting((ann, bo) => {
+    cy = arrive("addis", "cy")
+    _ = send("ann", "SCORE {ann.guji} 88\nSAY Is {ann.guji} washed?\nSAY Back soon")
+    expect send("bo", "SCORE {bo.guji} 85")
+      == "REMARK 1 ann: Back soon\nOK\nREMARK 2 ann: Is {bo.guji} washed?"
+    expect send("bo", "REPLY 2 No, natural") == "OK\nREMARK 3 bo re 2: No, natural"
+    expect receive("ann") == "REMARK 3 bo re 1: No, natural"
+
+    expect receive("cy") == "REMARK 1 ann: Back soon"
+    expect send("cy", "SCORE {cy.guji} 86")
+      == "OK\nREMARK 2 ann: Is {cy.guji} washed?\nREMARK 3 bo re 2: No, natural"
+  })
+}
+
+test "nobody can reply to a remark that they haven't received" {
+  with_tasting((ann, _) => {
+    _ = send("ann", "SAY Is {ann.guji} washed?")
+    expect rejection("bo", "REPLY {each("0", "1", "-1", "one", "99999999999999999999")} yes")
+      == "number"
+  })
+}

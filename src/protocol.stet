@@ -19,7 +19,7 @@ pub type HostCommand =
 pub type TasterCommand =
   | cups
   | score(label: Text, score: Score)
-  | say(wording: Wording, mentions: List<Label>)
+  | say(wording: Wording, mentions: List<Label>, answering: Int?)
   | who
 
 // A line's first word in upper case, and the rest of it.
@@ -62,14 +62,17 @@ pub fn Request.as_taster_command(self) -> TasterCommand {
   match (@verb, @rest.words().list()) {
     ("CUPS", []) => :cups
     ("SCORE", [label, score]) => :score(read_label(label), read_score(score))
-    ("SAY", [_, ..]) => {
-      (words, mentions) = wording.split(@rest)
-      :say(words, mentions)
-    }
+    ("SAY", [_, ..]) => read_remark(@rest, none)
+    ("REPLY", [number, _, ..]) => read_remark(first_word(@rest).1, read_number(number) - 1)
     ("WHO", []) => :who
-    ("CUPS" | "SCORE" | "SAY" | "WHO", _) => fail Rejection.usage
+    ("CUPS" | "SCORE" | "SAY" | "REPLY" | "WHO", _) => fail Rejection.usage
     else => fail Rejection.unknown
   }
+}
+
+fn read_remark(text: Str, answering: Int?) -> TasterCommand {
+  (words, mentions) = wording.split(text)
+  :say(words, mentions, answering)
 }
 
 fn read_number(word: Str) -> Size {

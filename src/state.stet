@@ -90,8 +90,8 @@ pub fn State.tasting_to_edit_for(edit self, pass: Pass) -> edit Tasting fails Re
 
 // ## Remarks
 
-pub fn State.say(edit self, pass: Pass, take wording: Wording, mentions: [Label]) {
-  id = @tasting_to_edit_for(pass).say(pass.seat, mentions)
+pub fn State.say(edit self, pass: Pass, take wording: Wording, mentions: [Label], answering: Int?) {
+  id = @tasting_to_edit_for(pass).say(pass.seat, mentions, answering)
   @wordings.insert((pass.tasting.0, pass.tasting.1, id), wording)
 }
 

@@ -22,8 +22,8 @@ pub fn run(pass: Pass, command: TasterCommand) -> Text {
 
       "OK"
     }
-    :say(wording, mentions) => database.change(rules.no_caller(), (state, _) => {
-      state.say(pass, wording, mentions)
+    :say(wording, mentions, answering) => database.change(rules.no_caller(), (state, _) => {
+      state.say(pass, wording, mentions, answering)
       receipt(state.tasting_for(pass), pass.seat, mentions)
     })
     :who => listing(report.progress(database.state().tasting_for(pass)))

@@ -21,6 +21,7 @@ pub type RemarkId = Size
 pub data Remark {
   author: Seat,
   samples: List<Sample>,  // one for each label in it, in order
+  question: RemarkId?,    // what it replies to
 }
 
 pub data Taster {
@@ -90,10 +91,13 @@ pub fn Taster.is_locked(self, sample: Sample, remarks: [Remark]) -> Bool {
 // ## Remarks
 
 // Adds a remark that has these labels of the speaker's. The speaker is a listener like any other.
-pub fn Tasting.say(edit self, author: Seat, mentions: [Label]) -> RemarkId {
+// A reply gives its question's position in the speaker's inbox.
+pub fn Tasting.say(edit self, author: Seat, mentions: [Label], answering: Int?) -> RemarkId {
   if @remarks.size >= max_remarks { fail Rejection.full }
   samples = mentions.map(label => @sheet_of(author).sample_of(label))
-  remark = Remark { author, samples }
+  question =
+    answering.map(position => @tasters[author].inbox.get(position) else fail Rejection.number)
+  remark = Remark { author, samples, question }
   id = @remarks.size
   for edit taster in @tasters {
     if taster.is_ready_for(remark) { taster.inbox.push(id) }
@@ -104,10 +108,12 @@ pub fn Tasting.say(edit self, author: Seat, mentions: [Label]) -> RemarkId {
 }
 
 fn Taster.is_ready_for(self, remark: Remark) -> Bool {
+  if remark.question is some(question) and not @inbox.has(question) { return false }
   remark.samples.all(sample => @scores.has(sample))
 }
 
-// Releases the waiting remarks that the taster is now ready for, oldest first.
+// Releases the waiting remarks that the taster is now ready for, oldest first. One pass is enough,
+// since a question is older than its replies.
 fn Taster.catch_up(edit self, remarks: [Remark]) {
   for id, remark in remarks {
     if not @inbox.has(id) and @is_ready_for(remark) { @inbox.push(id) }
@@ -119,14 +125,19 @@ pub type Delivery {
   pub readonly id: RemarkId,
   pub readonly author: Name,
   pub readonly mentions: List<Label>,
+  pub readonly answering: Size?,  // its question's position in the listener's inbox
 }
 
 pub fn Tasting.delivery(self, listener: Seat, position: Size) -> Delivery {
-  id = @tasters[listener].inbox[position]
+  inbox = @tasters[listener].inbox
+  id = inbox[position]
   remark = @remarks[id]
   Delivery {
     id,
     author: @tasters[remark.author].name,
     mentions: remark.samples.map(sample => @sheet_of(listener).labels[sample]),
+    answering: remark.question.map(
+      question => inbox.find(question) else panic("a question arrives first")
+    ),
   }
 }

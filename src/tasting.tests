@@ -14,8 +14,8 @@ fn Tasting.rate(edit self, seat: Seat, sample: Sample, score: Score = 80) {
   @score(seat, @label(seat, sample), score)
 }
 
-fn Tasting.mention(edit self, seat: Seat, samples: [Sample]) {
-  _ = @say(seat, samples.map(sample => @label(seat, sample)))
+fn Tasting.mention(edit self, seat: Seat, samples: [Sample], answering: Int? = none) {
+  _ = @say(seat, samples.map(sample => @label(seat, sample)), answering)
 }
 
 test "a remark waits for every cup that it names, and arrives in the listener's labels" {
@@ -56,6 +56,21 @@ test "a score can be changed until a remark about its cup arrives" {
   expect tasting.rate(bo, each(0, 1), 90) fails Rejection.locked
   expect tasting.rate(bo, 0, 86) succeeds
   expect tasting.rate(bo, 2, 90) succeeds
+}
+
+test "a chain of replies waits behind its question, and each for its own cups" {
+  var tasting = two_tables()
+  tasting.rate(ann, 0)
+  tasting.mention(ann, [0])
+  tasting.mention(ann, [], answering: 0)
+  tasting.mention(ann, [], answering: 1)
+  tasting.mention(ann, [1], answering: 0)
+  tasting.mention(ann, [2], answering: 0)
+  tasting.rate(bo, 1)
+  expect tasting.tasters[bo].inbox == []
+
+  tasting.rate(bo, 0)
+  expect tasting.tasters[bo].inbox == [0, 1, 2, 3]
 }
 
 test "a latecomer gets what was said before they were seated" {
