@@ -1,12 +1,14 @@
 // What the relay sends a taster without being asked. It's read from the saved state, so a slow or
 // absent taster needs no buffer, and nothing is sent that a crash could take back.
+import ./protocol { listing }
 import ./rejection { Rejection }
+import ./report
 import ./state { Pass, State }
 
 const batch_size = 32
 
 // How far one connection has got.
-pub type Feed { pass: Pass, remarks_sent: Size }
+pub type Feed { pass: Pass, remarks_sent: Size, has_sent_reveal: Bool = false }
 
 pub fn Feed.new(state: State, pass: Pass, received: Size) -> Feed {
   if received > state.tasting_for(pass).tasters[pass.seat].inbox.size { fail Rejection.number }
@@ -17,13 +19,15 @@ pub fn Feed.new(state: State, pass: Pass, received: Size) -> Feed {
 pub fn Feed.has_news(self, state: State) -> Bool {
   tasting = state.tasting_for(@pass) catch _ { return true }
   @remarks_sent < tasting.tasters[@pass.seat].inbox.size
+    or (tasting.is_revealed and not @has_sent_reveal)
 }
 
 // Returns some of the lines that are due, or "" if none are. A remark's number is its place in the
 // listener's own inbox, counting from 1.
 pub fn Feed.next_lines(edit self, state: State) -> Text {
   tasting = state.tasting_for(@pass)
-  end = min(tasting.tasters[@pass.seat].inbox.size, @remarks_sent + batch_size)
+  inbox_size = tasting.tasters[@pass.seat].inbox.size
+  end = min(inbox_size, @remarks_sent + batch_size)
   var lines = ""
   for position in @remarks_sent..end {
     delivery = tasting.delivery(@pass.seat, position)
@@ -34,5 +38,11 @@ pub fn Feed.next_lines(edit self, state: State) -> Text {
   }
 
   @remarks_sent = end
+  if end == inbox_size and tasting.is_revealed and not @has_sent_reveal {
+    results = report.results(tasting, [tasting.sheet_of(@pass.seat)])
+    lines.add("{listing(results, heading: "REVEALED")}\n")
+    @has_sent_reveal = true
+  }
+
   lines
 }

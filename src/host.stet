@@ -34,5 +34,16 @@ pub fn run(host: Str, command: HostCommand) -> Text {
       )
     }
     :who(name) => listing(report.progress(database.state().tasting((host, name))))
+    :reveal_coffees(name, even_if_unfinished) => {
+      database.change(rules.no_caller(), (state, _) => {
+        state.tasting_to_edit((host, name)).reveal_coffees(even_if_unfinished)
+      })
+
+      "OK"
+    }
+    :report(name) => {
+      tasting = database.state().tasting((host, name))
+      listing(report.results(tasting, tasting.sheets))
+    }
   }
 }

@@ -45,6 +45,10 @@ pub type Sheet { pub readonly table_name: Name, pub readonly labels: List<Label>
 
 pub Sheet is store.Row, Equal
 
+pub fn Sheet.new(table_name: Name, take labels: List<Label>) -> Sheet {
+  Sheet { table_name, labels }
+}
+
 // Draws a new table's labels at random. None of them is on another table, so a label that's
 // overheard can't be taken for a different cup.
 pub fn Sheet.deal(table_name: Name, samples: Size, others: [Sheet]) -> Sheet {
@@ -54,7 +58,7 @@ pub fn Sheet.deal(table_name: Name, samples: Size, others: [Sheet]) -> Sheet {
   var labels = List<Label>()
   for _ in 0..samples { labels.push(unused.swap_remove(Random.below(unused.size))) }
 
-  Sheet { table_name, labels }
+  Sheet(table_name, labels)
 }
 
 fn every_label() -> List<Label> {

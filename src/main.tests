@@ -47,7 +47,8 @@ fn labels_of(table_name: Str, coffee: Str) -> List<Text> {
   lines.map(line => Text(line.words().list()[1]))
 }
 
-// A taster's key, and their table's labels.
+// A taster's key, and their table's labels. Each table's `huila` is whichever of the two cups comes
+// first there, so it may be another table's `huila_twin`.
 data Guest { key: Text, guji: Text, huila: Text, huila_twin: Text }
 
 // Seats a taster, who joins on a connection with their own name.
@@ -269,5 +270,55 @@ test "nobody can reply to a remark that they haven't received" {
     _ = send("ann", "SAY Is {ann.guji} washed?")
     expect rejection("bo", "REPLY {each("0", "1", "-1", "one", "99999999999999999999")} yes")
       == "number"
+  })
+}
+
+// ## The reveal
+
+test "once every cup is scored, the host can reveal, and each taster sees it in their own labels" {
+  with_tasting((ann, bo) => {
+    _ = send("ann", "SCORE {ann.guji} 88\nSCORE {ann.huila} 83\nSCORE {ann.huila_twin} 83")
+    _ = send("bo", "SCORE {bo.guji} 82\nSCORE {bo.huila} 84")
+    expect rejection("hana", "REVEAL spring") == "unfinished"
+    expect send("bo", "SCORE {bo.huila_twin} 80") == "OK"
+    expect rejection("ann", "REPORT") == "blind" and rejection("hana", "REPORT spring") == "blind"
+    expect rejection("ann", "REVEAL spring") == "unknown"
+
+    expect send("hana", "REVEAL spring") == "OK"
+    report = """
+      CUP {bo.guji} disagreed by 6.00 (ann 88.00, bo 82.00) Guji
+      CUP {bo.huila_twin} disagreed by 3.00 (ann 83.00, bo 80.00) Huila
+      CUP {bo.huila} agreed within 1.00 (ann 83.00, bo 84.00) Huila
+      DUPLICATE bo disagreed by 4.00 ({bo.huila} 84.00, {bo.huila_twin} 80.00) Huila
+      DUPLICATE ann agreed within 0.00 ({bo.huila} 83.00, {bo.huila_twin} 83.00) Huila
+      """
+    expect receive("ann").starts_with("REVEALED 5\nCUP {ann.guji} disagreed by 6.00")
+    expect send("hana", "REPORT spring").starts_with("OK 5\nCUP {ann.guji}/{bo.guji} disagreed")
+    expect receive("bo") == "REVEALED 5\n{report}" and send("bo", "REPORT") == "OK 5\n{report}"
+  })
+}
+
+test "an early reveal ends the scoring and releases nothing, but the talk goes on" {
+  with_tasting((ann, bo) => {
+    _ = send("ann", "SCORE {ann.guji} 88\nSCORE {ann.huila} 83\nSAY {ann.guji} is jasmine")
+    expect send("hana", "REVEAL spring anyway") == "OK"
+    expect receive("ann").starts_with("REVEALED") and not receive("bo").contains("jasmine")
+
+    expect rejection("bo", "SCORE {bo.guji} 88") == "revealed"
+    expect rejection("ann", "SCORE {ann.huila} 90") == "revealed"
+    expect rejection("hana", "SEAT spring oslo cy") == "revealed"
+    expect send("bo", "SAY Sorry!") == "OK\nREMARK 1 bo: Sorry!"
+    expect send("bo", "SAY So {bo.guji} was Guji")
+      == "OK you won't hear it, since you never scored {bo.guji}"
+    expect send("phone", "JOIN {invite("neiva", "bo")}")
+      .starts_with("OK taster bo neiva\nREMARK 1 bo: Sorry!\nREVEALED 5\n")
+  })
+}
+
+test "a tasting with nobody in it can't be revealed" {
+  with_server(() => {
+    expect send("hana", "POUR spring Huila") == "OK"
+    expect rejection("hana", "REVEAL spring anyway") == "empty"
+    expect rejection("hana", "REPORT spring") == "blind"
   })
 }

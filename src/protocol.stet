@@ -15,12 +15,15 @@ pub type HostCommand =
   | seat(tasting: Name, table_name: Name, taster: Name)
   | sheet(tasting: Name, table_name: Name)
   | who(tasting: Name)
+  | reveal_coffees(tasting: Name, even_if_unfinished: Bool)
+  | report(tasting: Name)
 
 pub type TasterCommand =
   | cups
   | score(label: Text, score: Score)
   | say(wording: Wording, mentions: List<Label>, answering: Int?)
   | who
+  | report
 
 // A line's first word in upper case, and the rest of it.
 pub data Request { verb: Text, rest: Text }
@@ -53,7 +56,11 @@ pub fn Request.as_host_command(self) -> HostCommand {
       :seat(read_name(tasting), read_name(table_name), read_name(taster))
     ("SHEET", [tasting, table_name]) => :sheet(read_name(tasting), read_name(table_name))
     ("WHO", [tasting]) => :who(read_name(tasting))
-    ("POUR" | "LIST" | "SEAT" | "SHEET" | "WHO", _) => fail Rejection.usage
+    ("REVEAL", [tasting]) => :reveal_coffees(read_name(tasting), false)
+    ("REVEAL", [tasting, word]) if word.equals_no_case_ascii("anyway") =>
+      :reveal_coffees(read_name(tasting), true)
+    ("REPORT", [tasting]) => :report(read_name(tasting))
+    ("POUR" | "LIST" | "SEAT" | "SHEET" | "WHO" | "REVEAL" | "REPORT", _) => fail Rejection.usage
     else => fail Rejection.unknown
   }
 }
@@ -65,7 +72,8 @@ pub fn Request.as_taster_command(self) -> TasterCommand {
     ("SAY", [_, ..]) => read_remark(@rest, none)
     ("REPLY", [number, _, ..]) => read_remark(first_word(@rest).1, read_number(number) - 1)
     ("WHO", []) => :who
-    ("CUPS" | "SCORE" | "SAY" | "REPLY" | "WHO", _) => fail Rejection.usage
+    ("REPORT", []) => :report
+    ("CUPS" | "SCORE" | "SAY" | "REPLY" | "WHO" | "REPORT", _) => fail Rejection.usage
     else => fail Rejection.unknown
   }
 }
@@ -93,9 +101,9 @@ fn first_word(text: Str) -> (Str, Str) {
   (word, unicode.trim(rest else ""))
 }
 
-// "OK" and a count, followed by that many lines.
-pub fn listing(lines: [Text]) -> Text {
-  var reply = "OK {lines.size}"
+// The heading and a count, followed by that many lines.
+pub fn listing(lines: [Text], heading: Str = "OK") -> Text {
+  var reply = "{heading} {lines.size}"
   for line in lines { reply.add("\n{line}") }
 
   reply

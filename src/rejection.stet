@@ -16,4 +16,8 @@ pub table Rejection | advice: Str {
   unclear           | "a word has what looks like a label inside it, so set that apart or break it up"
   locked            | "that score has unlocked a remark, so it can't change"
   number            | "you haven't been sent a remark with that number"
+  unfinished        | "some cups aren't scored, so wait or add the word anyway"
+  empty             | "nobody has been seated"
+  blind             | "the coffees haven't been revealed yet"
+  revealed          | "the coffees have been revealed, so it's too late"
 }

@@ -27,6 +27,10 @@ pub fn run(pass: Pass, command: TasterCommand) -> Text {
       receipt(state.tasting_for(pass), pass.seat, mentions)
     })
     :who => listing(report.progress(database.state().tasting_for(pass)))
+    :report => {
+      tasting = database.state().tasting_for(pass)
+      listing(report.results(tasting, [tasting.sheet_of(pass.seat)]))
+    }
   }
 }
 
@@ -43,5 +47,10 @@ fn receipt(tasting: Tasting, seat: Seat, mentions: [Label]) -> Text {
   sheet = tasting.sheet_of(seat)
   unscored = sheet.serving_order().filter(sample => not tasting.tasters[seat].scores.has(sample))
   awaited = unscored.map(sample => sheet.labels[sample]).filter(label => mentions.has(label))
-  if awaited.is_empty() { "OK" } else { "OK you'll hear it once you score {awaited.join(" ")}" }
+  if awaited.is_empty() { return "OK" }
+  if tasting.is_revealed {
+    return "OK you won't hear it, since you never scored {awaited.join(" ")}"
+  }
+
+  "OK you'll hear it once you score {awaited.join(" ")}"
 }

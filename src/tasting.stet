@@ -37,6 +37,7 @@ pub type Tasting {
   pub readonly sheets: List<Sheet> = [],
   pub readonly tasters: List<Taster> = [],
   pub readonly remarks: List<Remark> = [],
+  pub readonly is_revealed: Bool = false,
 } where coffees.size <= max_samples
   claim every sheet in @sheets { sheet.labels.size == @coffees.size }
   claim every taster in @tasters { taster.sheet < @sheets.size }
@@ -59,6 +60,7 @@ pub fn Tasting.seat(edit self, table_name: Name, name: Name) -> Seat {
     return seat
   }
 
+  if @is_revealed { fail Rejection.revealed }
   if @tasters.size >= max_tasters { fail Rejection.full }
   sheet = @sheets.find_where(each => each.table_name == table_name) else @sheets.size
   if sheet == @sheets.size { @sheets.push(Sheet.deal(table_name, @coffees.size, @sheets)) }
@@ -77,6 +79,7 @@ pub fn Tasting.score(edit self, seat: Seat, label: Str, score: Score) {
 
   // A client that lost the reply can send the same score again.
   if taster.scores.get(sample) == score { return }
+  if @is_revealed { fail Rejection.revealed }
   if taster.is_locked(sample, @remarks) { fail Rejection.locked }
   taster.scores[sample] = score
   taster.catch_up(@remarks)
@@ -84,7 +87,7 @@ pub fn Tasting.score(edit self, seat: Seat, label: Str, score: Score) {
 
 // A score is locked once its remark is in the inbox, even if the taster isn't connected. The relay
 // can't know which of the lines that it sent were read.
-pub fn Taster.is_locked(self, sample: Sample, remarks: [Remark]) -> Bool {
+fn Taster.is_locked(self, sample: Sample, remarks: [Remark]) -> Bool {
   @inbox.any(id => remarks[id].samples.has(sample))
 }
 
@@ -140,4 +143,15 @@ pub fn Tasting.delivery(self, listener: Seat, position: Size) -> Delivery {
       question => inbox.find(question) else panic("a question arrives first")
     ),
   }
+}
+
+// ## The reveal
+
+// Ends the scoring. It releases no remarks, so one about a cup that was never scored stays unheard.
+pub fn Tasting.reveal_coffees(edit self, even_if_unfinished: Bool) {
+  if @is_revealed { return }
+  if @tasters.is_empty() { fail Rejection.empty }
+  is_finished = @tasters.all(taster => taster.scores.size == @coffees.size)
+  if not is_finished and not even_if_unfinished { fail Rejection.unfinished }
+  @is_revealed = true
 }
