@@ -45,5 +45,9 @@ pub fn run(host: Str, command: HostCommand) -> Text {
       tasting = database.state().tasting((host, name))
       listing(report.results(tasting, tasting.sheets))
     }
+    :delete(name) => {
+      database.change(rules.no_caller(), (state, _) => state.remove_tasting((host, name)))
+      "OK"
+    }
   }
 }

@@ -322,3 +322,20 @@ test "a tasting with nobody in it can't be revealed" {
     expect rejection("hana", "REPORT spring") == "blind"
   })
 }
+
+test "deleting a tasting sends its tasters away, and their keys don't open one of the same name" {
+  with_tasting((ann, _) => {
+    expect send("hana", "POUR spring-2 Nyeri") == "OK"
+    other_key = send("hana", "SEAT spring-2 oslo ann").trim_prefix("OK ")
+    _ = send("ann", "SAY hello")
+    expect send("hana", "DELETE spring") == "OK"
+    expect receive("ann").starts_with("ERR denied")
+    expect rejection("hana", "DELETE spring") == "missing"
+    expect send("other", "JOIN {other_key}") == "OK taster ann oslo"
+
+    expect send("hana", "POUR spring Huila | Guji | Huila") == "OK"
+    _ = arrive("oslo", "cy")
+    expect rejection("phone", "JOIN {ann.key}") == "denied"
+    expect send("cy", "SAY anew") == "OK\nREMARK 1 cy: anew"
+  })
+}

@@ -17,6 +17,7 @@ pub type HostCommand =
   | who(tasting: Name)
   | reveal_coffees(tasting: Name, even_if_unfinished: Bool)
   | report(tasting: Name)
+  | delete(tasting: Name)
 
 pub type TasterCommand =
   | cups
@@ -60,7 +61,9 @@ pub fn Request.as_host_command(self) -> HostCommand {
     ("REVEAL", [tasting, word]) if word.equals_no_case_ascii("anyway") =>
       :reveal_coffees(read_name(tasting), true)
     ("REPORT", [tasting]) => :report(read_name(tasting))
-    ("POUR" | "LIST" | "SEAT" | "SHEET" | "WHO" | "REVEAL" | "REPORT", _) => fail Rejection.usage
+    ("DELETE", [tasting]) => :delete(read_name(tasting))
+    ("POUR" | "LIST" | "SEAT" | "SHEET" | "WHO" | "REVEAL" | "REPORT" | "DELETE", _) =>
+      fail Rejection.usage
     else => fail Rejection.unknown
   }
 }

@@ -54,6 +54,13 @@ pub fn State.add_tasting(edit self, id: TastingId, take tasting: Tasting) {
   @tastings.insert(id, tasting)
 }
 
+pub fn State.remove_tasting(edit self, id: TastingId) {
+  if not @tastings.has(id) { fail Rejection.missing }
+  @tastings.remove(id)
+  for key in @wordings.all().under(id).keys() { @wordings.remove(key) }
+  for seat in @keys.all().under(id).keys() { @keys.remove(seat) }
+}
+
 pub fn State.tasting_names(self, host: Str) -> List<Name> {
   @tastings.all().under(host).keys().map(id => id.1)
 }
