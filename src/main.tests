@@ -1,7 +1,10 @@
 // These tests run the real main on a simulated network, disk and clock.
+import tasks
 import server/scenarios {
-  checkpoint, close, count_writes_containing, power_loss, send_sigterm, start, wait, write_bytes,
+  checkpoint, close, count_writes_containing, power_loss, send_sigterm, set_disk_fault, start, wait,
+  write_bytes,
 }
+import ./protocol
 
 with scenarios
 
@@ -337,5 +340,107 @@ test "deleting a tasting sends its tasters away, and their keys don't open one o
     _ = arrive("oslo", "cy")
     expect rejection("phone", "JOIN {ann.key}") == "denied"
     expect send("cy", "SAY anew") == "OK\nREMARK 1 cy: anew"
+  })
+}
+
+// ## Races and failures
+
+// Drops bo's connection, and returns the remarks that he's sent when he joins again.
+fn history(bo: Guest) -> List<Text> {
+  close("bo")
+  send("bo", "JOIN {bo.key}")
+    .lines()
+    .filter(line => line.starts_with("REMARK"))
+    .map(line => Text(line))
+}
+
+test "a score that's changed as a remark arrives is either changed first or locked" {
+  with_tasting((ann, bo) => {
+    expect send("bo", "SCORE {bo.guji} 80") == "OK"
+    (_, heard) = simulate(
+      only: [],
+      () => tasks.all(
+        () => send("ann", "SAY {ann.guji} is a 90"),
+        () => send("bo", "SCORE {bo.guji} 90"),
+      ),
+    )
+
+    remark = "REMARK 1 ann: {bo.guji} is a 90"
+    lines = "{heard}\n{receive("bo")}".trim_end().lines().map(line => Text(line))
+    if send("bo", "CUPS").contains("{bo.guji} 90.00") {
+      expect lines == ["OK", remark]
+    } else {
+      expect lines.sorted() == [protocol.refusal(:locked), remark]
+    }
+  })
+}
+
+test "tasters who all score and talk at once each get every remark once" {
+  with_tasting((ann, bo) => {
+    guests = [("ann", ann), ("bo", bo), ("cy", arrive("addis", "cy"))]
+    heard = simulate(only: [], () => tasks.map(guests, ((name, guest)) => {
+      send(name, "SAY {guest.guji} first\nSCORE {guest.guji} 85")
+    }))
+
+    for at, (name, guest) in guests {
+      all_heard = "{heard[at]}\n{receive(name)}"
+      expect all_heard.count("REMARK") == 3
+      for (speaker, _) in guests {
+        expect all_heard.count(" {speaker}: {guest.guji} first") == 1
+      }
+    }
+  })
+}
+
+test "a score that races with the reveal is refused, or is in the report" {
+  with_tasting((_, bo) => {
+    (_, reply) = simulate(
+      only: [],
+      () => tasks.all(
+        () => send("hana", "REVEAL spring anyway"),
+        () => send("bo", "SCORE {bo.guji} 90"),
+      ),
+    )
+    was_refused = reply.contains("ERR revealed")
+    expect send("hana", "REPORT spring").contains("bo 90.00") == not was_refused
+    expect receive("ann").contains("bo 90.00") == not was_refused
+  })
+}
+
+// `simulate` runs this with a crash, a power loss, a full disk or a failed sync at each step.
+test "whatever fails, a score that unlocked a remark stays saved and locked" {
+  with_tasting((ann, bo) => {
+    _ = send("ann", "SAY {ann.guji} is jasmine")
+    heard = simulate(() => send("bo", "SCORE {bo.guji} 85"))
+
+    remarks = history(bo)
+    if heard.contains("OK") or heard.contains("jasmine") or not remarks.is_empty() {
+      expect remarks == ["REMARK 1 ann: {bo.guji} is jasmine"]
+      expect send("bo", "CUPS").contains("{bo.guji} 85.00")
+      expect rejection("bo", "SCORE {bo.guji} 90") == "locked"
+    } else {
+      expect send("bo", "CUPS").count("unscored") == 3
+    }
+  })
+}
+
+test "whatever fails, a remark that was confirmed or delivered is kept" {
+  with_tasting((_, bo) => {
+    (reply, heard) = simulate(() => (send("ann", "SAY hello"), receive("bo")))
+
+    remarks = history(bo)
+    was_seen = reply.starts_with("OK") or heard != ""
+    expect remarks == ["REMARK 1 ann: hello"] or (remarks.is_empty() and not was_seen)
+  })
+}
+
+test "a score that can't be saved unlocks nothing" {
+  with_tasting((ann, bo) => {
+    _ = send("ann", "SAY {ann.guji} is jasmine")
+    set_disk_fault(:full)
+    expect send("bo", "SCORE {bo.guji} 85") == "ERR down nothing was saved, so try again later"
+
+    set_disk_fault(:ok)
+    expect send("bo", "SCORE {bo.guji} 84") == "OK\nREMARK 1 ann: {bo.guji} is jasmine"
   })
 }
