@@ -38,15 +38,78 @@ pub type Tasting {
   pub readonly tasters: List<Taster> = [],
   pub readonly remarks: List<Remark> = [],
   pub readonly is_revealed: Bool = false,
-} where coffees.size <= max_samples
+} where coffees.size <= max_samples and tasters.size <= max_tasters and remarks.size <= max_remarks
   claim every sheet in @sheets { sheet.labels.size == @coffees.size }
   claim every taster in @tasters { taster.sheet < @sheets.size }
+  claim questions_are_older(@remarks)
+  claim every taster in @tasters { has_scored_all_heard(taster, @remarks) }
+  claim every taster in @tasters { hears_questions_first(taster, @remarks) }
+  claim every taster in @tasters { hears_nothing_twice(taster) }
+  claim every taster in @tasters { waits_only_with_cause(taster, @remarks) }
 
 pub Tasting is store.Row, Equal
 
 pub fn Tasting.new(take coffees: List<Coffee>) -> Tasting {
   if not (1 <= coffees.size <= max_samples) { fail Rejection.coffees }
   Tasting { coffees }
+}
+
+// ## What always holds
+
+// Nobody receives a remark naming a cup that they haven't scored.
+spec fn has_scored_all_heard(taster: Taster, remarks: [Remark]) -> Bool {
+  every id in taster.inbox {
+    id < remarks.size and every sample in remarks[id].samples { taster.scores.has(sample) }
+  }
+}
+
+// A reply never arrives before its question.
+spec fn hears_questions_first(taster: Taster, remarks: [Remark]) -> Bool {
+  every at, id in taster.inbox {
+    if id < remarks.size and remarks[id].question is some(question) {
+      taster.inbox[..at].has(question)
+    }
+  }
+}
+
+spec fn hears_nothing_twice(taster: Taster) -> Bool {
+  every at, id in taster.inbox { not taster.inbox[..at].has(id) }
+}
+
+// A remark waits only for one of its cups, or for its question.
+spec fn waits_only_with_cause(taster: Taster, remarks: [Remark]) -> Bool {
+  every id, remark in remarks {
+    taster.inbox.has(id)
+      or (any sample in remark.samples { not taster.scores.has(sample) })
+      or (remark.question is some(question) and not taster.inbox.has(question))
+  }
+}
+
+spec fn is_sound(taster: Taster, remarks: [Remark]) -> Bool {
+  has_scored_all_heard(taster, remarks)
+    and hears_questions_first(taster, remarks)
+    and hears_nothing_twice(taster)
+}
+
+spec fn questions_are_older(remarks: [Remark]) -> Bool {
+  every id, remark in remarks {
+    if remark.question is some(question) { question < id }
+  }
+}
+
+// No remark is lost: whoever has scored all the cups that anyone named has every remark.
+pub proof fn scoring_everything_unlocks_everything(tasting: Tasting, seat: Seat, id: RemarkId) {
+  require seat < tasting.tasters.size and id < tasting.remarks.size
+  require every remark in tasting.remarks {
+    every sample in remark.samples { tasting.tasters[seat].scores.has(sample) }
+  }
+
+  claim tasting.tasters[seat].inbox.has(id)
+  decreases id
+
+  if tasting.remarks[id].question is some(question) {
+    scoring_everything_unlocks_everything(tasting, seat, question)
+  }
 }
 
 // ## Tables and seats
@@ -118,7 +181,15 @@ fn Taster.is_ready_for(self, remark: Remark) -> Bool {
 // Releases the waiting remarks that the taster is now ready for, oldest first. One pass is enough,
 // since a question is older than its replies.
 fn Taster.catch_up(edit self, remarks: [Remark]) {
+  proved require questions_are_older(remarks) and is_sound(self, remarks)
+  claim is_sound(self, remarks) and waits_only_with_cause(self, remarks)
+  claim identical(self, Taster { ..old self, inbox: @inbox })
+  claim (old @inbox).size <= @inbox.size and @inbox[..(old @inbox).size] == old @inbox
+
   for id, remark in remarks {
+    invariant is_sound(self, remarks) and waits_only_with_cause(self, remarks[..id])
+    invariant (old @inbox).size <= @inbox.size and @inbox[..(old @inbox).size] == old @inbox
+
     if not @inbox.has(id) and @is_ready_for(remark) { @inbox.push(id) }
   }
 }
