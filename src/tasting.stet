@@ -41,11 +41,17 @@ pub type Tasting {
 } where coffees.size <= max_samples and tasters.size <= max_tasters and remarks.size <= max_remarks
   claim every sheet in @sheets { sheet.labels.size == @coffees.size }
   claim every taster in @tasters { taster.sheet < @sheets.size }
+  claim every remark in @remarks {
+    remark.author < @tasters.size and every sample in remark.samples { sample < @coffees.size }
+  }
   claim questions_are_older(@remarks)
   claim every taster in @tasters { has_scored_all_heard(taster, @remarks) }
   claim every taster in @tasters { hears_questions_first(taster, @remarks) }
   claim every taster in @tasters { hears_nothing_twice(taster) }
   claim every taster in @tasters { waits_only_with_cause(taster, @remarks) }
+  claim every pub method {
+    keeps_history(old self, self) and keeps_final_scores(old self, self)
+  }
 
 pub Tasting is store.Row, Equal
 
@@ -97,6 +103,54 @@ spec fn questions_are_older(remarks: [Remark]) -> Bool {
   }
 }
 
+// Labels, seats, remarks and inboxes are only ever added to, so none of them changes its meaning.
+spec fn keeps_history(before: Tasting, after: Tasting) -> Bool {
+  after.coffees == before.coffees
+    and (after.is_revealed or not before.is_revealed)
+    and begins_with(after.sheets, before.sheets)
+    and begins_with(after.remarks, before.remarks)
+    and before.tasters.size <= after.tasters.size
+    and every seat, taster in before.tasters {
+      after.tasters[seat].name == taster.name
+        and after.tasters[seat].sheet == taster.sheet
+        and begins_with(after.tasters[seat].inbox, taster.inbox)
+    }
+}
+
+// A score can't be changed once it has unlocked a remark, and none can after the reveal.
+spec fn keeps_final_scores(before: Tasting, after: Tasting) -> Bool {
+  before.tasters.size <= after.tasters.size and every seat, taster in before.tasters {
+    every sample: Sample {
+      if before.is_revealed or has_heard_of(taster, sample, before.remarks) {
+        after.tasters[seat].scores.get(sample) == taster.scores.get(sample)
+      }
+    }
+  }
+}
+
+// At the table with this sheet, these labels are on the cups of these samples.
+spec fn means(sheet: Sheet, mentions: [Label], samples: [Sample]) -> Bool {
+  mentions.size == samples.size and every at, sample in samples {
+    sample < sheet.labels.size and sheet.labels[sample] == mentions[at]
+  }
+}
+
+// This position in the inbox holds this question, or there's neither.
+spec fn refers_to(inbox: [RemarkId], position: Int?, question: RemarkId?) -> Bool {
+  match position {
+    none => question is none
+    some(at) => question is not none and inbox.get(at) == question
+  }
+}
+
+spec fn has_heard_of(taster: Taster, sample: Sample, remarks: [Remark]) -> Bool {
+  any id in taster.inbox { id < remarks.size and remarks[id].samples.has(sample) }
+}
+
+spec fn begins_with<T: Exact>(items: [T], start: [T]) -> Bool {
+  start.size <= items.size and every at, item in start { identical(items[at], item) }
+}
+
 // No remark is lost: whoever has scored all the cups that anyone named has every remark.
 pub proof fn scoring_everything_unlocks_everything(tasting: Tasting, seat: Seat, id: RemarkId) {
   require seat < tasting.tasters.size and id < tasting.remarks.size
@@ -137,6 +191,23 @@ pub fn Tasting.seat(edit self, table_name: Name, name: Name) -> Seat {
 // ## Scores
 
 pub fn Tasting.score(edit self, seat: Seat, label: Str, score: Score) {
+  require seat < @tasters.size
+
+  // Any cup on the taster's table can be scored, and scored again until that's final.
+  claim every sample, each in (old self).sheet_of(seat).labels {
+    if each == label {
+      if succeeds {
+        @tasters[seat].scores.get(sample) == score
+      } else {
+        old @is_revealed or has_heard_of(old @tasters[seat], sample, old @remarks)
+      }
+    } else {
+      @tasters[seat].scores.get(sample) == old @tasters[seat].scores.get(sample)
+    }
+  }
+
+  claim every other, taster in old @tasters { other == seat or identical(@tasters[other], taster) }
+
   sample = @sheet_of(seat).sample_of(label)
   edit taster = @tasters[seat]
 
@@ -159,6 +230,23 @@ fn Taster.is_locked(self, sample: Sample, remarks: [Remark]) -> Bool {
 // Adds a remark that has these labels of the speaker's. The speaker is a listener like any other.
 // A reply gives its question's position in the speaker's inbox.
 pub fn Tasting.say(edit self, author: Seat, mentions: [Label], answering: Int?) -> RemarkId {
+  require author < @tasters.size
+
+  // It's refused only for lack of room, a label that isn't the speaker's, or an unknown question.
+  claim succeeds
+    == (old @remarks.size < max_remarks
+      and (every label in mentions { (old self).sheet_of(author).labels.has(label) })
+      and (if answering is some(position) { 0 <= position < old @tasters[author].inbox.size }))
+
+  // The remark is about the samples that the speaker meant, and answers what they answered.
+  claim if succeeds {
+    result == old @remarks.size
+      and @remarks.size == result + 1
+      and @remarks[result].author == author
+      and means(@sheet_of(author), mentions, @remarks[result].samples)
+      and refers_to(old @tasters[author].inbox, answering, @remarks[result].question)
+  }
+
   if @remarks.size >= max_remarks { fail Rejection.full }
   samples = mentions.map(label => @sheet_of(author).sample_of(label))
   question =
@@ -184,11 +272,11 @@ fn Taster.catch_up(edit self, remarks: [Remark]) {
   proved require questions_are_older(remarks) and is_sound(self, remarks)
   claim is_sound(self, remarks) and waits_only_with_cause(self, remarks)
   claim identical(self, Taster { ..old self, inbox: @inbox })
-  claim (old @inbox).size <= @inbox.size and @inbox[..(old @inbox).size] == old @inbox
+  claim begins_with(@inbox, old @inbox)
 
   for id, remark in remarks {
     invariant is_sound(self, remarks) and waits_only_with_cause(self, remarks[..id])
-    invariant (old @inbox).size <= @inbox.size and @inbox[..(old @inbox).size] == old @inbox
+    invariant begins_with(@inbox, old @inbox)
 
     if not @inbox.has(id) and @is_ready_for(remark) { @inbox.push(id) }
   }
@@ -203,6 +291,23 @@ pub type Delivery {
 }
 
 pub fn Tasting.delivery(self, listener: Seat, position: Size) -> Delivery {
+  require listener < @tasters.size and position < @tasters[listener].inbox.size
+  claim never panics
+  claim result.id == @tasters[listener].inbox[position]
+
+  // The labels mean the remark's samples at the listener's table, and the question came earlier.
+  claim means(@sheet_of(listener), result.mentions, @remarks[result.id].samples)
+  claim refers_to(
+    @tasters[listener].inbox[..position],
+    result.answering,
+    @remarks[result.id].question,
+  )
+
+  // Whichever cup the listener picks up for one of these labels, they have scored it.
+  claim every sample, label in @sheet_of(listener).labels {
+    if result.mentions.has(label) { @tasters[listener].scores.has(sample) }
+  }
+
   inbox = @tasters[listener].inbox
   id = inbox[position]
   remark = @remarks[id]
