@@ -24,7 +24,8 @@ KeyIndexes is store.Indexes<SeatId, KeyHash> {
 }
 
 pub type State {
-  tastings: store.Table<TastingId, Tasting> = store.Table(),
+  // Frozen, since every connection reads its tasting after each change and mustn't copy it.
+  tastings: store.Table<TastingId, Frozen<Tasting>> = store.Table(),
   wordings: store.Table<(Text, Name, RemarkId), Wording> = store.Table(),
   keys: store.Table<SeatId, KeyHash, store.InMemory, KeyIndexes> = store.Table(),
 }
@@ -39,11 +40,11 @@ pub State is saved_state.Stored {
 
 // ## Tastings
 
-pub fn State.tasting(self, id: TastingId) -> Tasting {
+pub fn State.tasting(self, id: TastingId) -> Frozen<Tasting> {
   @tastings.get(id) else fail Rejection.missing
 }
 
-pub fn State.tasting_to_edit(edit self, id: TastingId) -> edit Tasting fails Rejection {
+pub fn State.tasting_to_edit(edit self, id: TastingId) -> edit Frozen<Tasting> fails Rejection {
   edit tasting = @tastings.get_to_edit(id) else fail Rejection.missing
   tasting
 }
@@ -51,7 +52,7 @@ pub fn State.tasting_to_edit(edit self, id: TastingId) -> edit Tasting fails Rej
 pub fn State.add_tasting(edit self, id: TastingId, take tasting: Tasting) {
   if @tastings.has(id) { fail Rejection.exists }
   if @tastings.count_under(id.0) >= max_tastings_per_host { fail Rejection.full }
-  @tastings.insert(id, tasting)
+  @tastings.insert(id, Frozen.of(tasting))
 }
 
 pub fn State.remove_tasting(edit self, id: TastingId) {
@@ -85,12 +86,12 @@ fn State.check_pass(self, pass: Pass) {
   if @keys.get((pass.tasting.0, pass.tasting.1, pass.seat)) != pass.hash { fail Rejection.denied }
 }
 
-pub fn State.tasting_for(self, pass: Pass) -> Tasting {
+pub fn State.tasting_for(self, pass: Pass) -> Frozen<Tasting> {
   @check_pass(pass)
   @tasting(pass.tasting)
 }
 
-pub fn State.tasting_to_edit_for(edit self, pass: Pass) -> edit Tasting fails Rejection {
+pub fn State.tasting_to_edit_for(edit self, pass: Pass) -> edit Frozen<Tasting> fails Rejection {
   @check_pass(pass)
   @tasting_to_edit(pass.tasting)
 }
@@ -98,7 +99,7 @@ pub fn State.tasting_to_edit_for(edit self, pass: Pass) -> edit Tasting fails Re
 // ## Remarks
 
 pub fn State.say(edit self, pass: Pass, take wording: Wording, mentions: [Label], answering: Int?) {
-  id = @tasting_to_edit_for(pass).say(pass.seat, mentions, answering)
+  id = @tasting_to_edit_for(pass).edit_value(it => it.say(pass.seat, mentions, answering))
   @wordings.insert((pass.tasting.0, pass.tasting.1, id), wording)
 }
 

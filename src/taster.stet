@@ -17,7 +17,7 @@ pub fn run(pass: Pass, command: TasterCommand) -> Text {
     :cups => listing(cups(database.state().tasting_for(pass), pass.seat))
     :score(label, score) => {
       database.change(rules.no_caller(), (state, _) => {
-        state.tasting_to_edit_for(pass).score(pass.seat, label, score)
+        state.tasting_to_edit_for(pass).edit_value(it => it.score(pass.seat, label, score))
       })
 
       "OK"
