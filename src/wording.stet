@@ -4,6 +4,7 @@ import ./labels { Label, has_label, is_label_at, label_size }
 import ./rejection { Rejection }
 
 const max_remark_size = 1_000
+const max_mentions = 2 * labels.max_samples
 
 // The text before, between and after a remark's labels. It has none itself, so no label can reach
 // a listener without being translated.
@@ -28,6 +29,7 @@ pub fn split(typed: Str) -> (Wording, List<Label>) {
     gap_start = end
   }
 
+  if found.size > max_mentions { fail Rejection.long }
   gaps.push(text[gap_start..])
   (Wording { gaps }, found)
 }

@@ -15,6 +15,8 @@ test translate {
 expect split(each("cup4K7", "4K7s", "14K7", "4K79T3", "4K7B2")) fails Rejection.unclear
 expect split("a".repeat(1_000)) succeeds
 expect split("a".repeat(1_001)) fails Rejection.long
+expect split("4K7 ".repeat(64)) succeeds
+expect split("4K7 ".repeat(65)) fails Rejection.long
 
 table Piece   | typed: Str | heard: Str {
   label       | "4K7"      | "7K4"
@@ -32,7 +34,7 @@ table Separator | text: Str {
   chinese       | "比"
 }
 
-type Sentence = List<(Piece, Separator)> where it.size <= 100
+type Sentence = List<(Piece, Separator)> where it.size <= 64
 
 test "every label is translated, and nothing else changes" (sentence: Sentence) {
   typed = sentence.map(((piece, separator)) => "{piece.typed}{separator.text}").join("")
