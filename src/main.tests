@@ -131,6 +131,7 @@ test "a table shares its labels, and a taster sees them in order without the cof
     cups = [ann.guji, ann.huila, ann.huila_twin].sorted().map(label => "CUP {label} unscored")
     expect send("ann", "CUPS") == "OK 3\n{cups.join("\n")}"
     expect rejection("ann", "SHEET spring oslo") == "unknown"
+    expect rejection("hana", "SHEET spring addis") == "missing"
   })
 }
 
@@ -215,6 +216,7 @@ test "a remark that can't be translated safely reaches nobody" {
     expect rejection("ann", "SAY {bo.guji} is flat") == "label"
     expect rejection("ann", "SAY cup{ann.guji} is flat") == "unclear"
     expect rejection("ann", "SAY hello\rREMARK 9 cy: flat") == "text"
+    expect rejection("ann", "SAY {"x".repeat(5_000)}") == "long"
     expect rejection("ann", "SAY ") == "usage"
     expect receive("bo") == ""
   })
@@ -307,6 +309,7 @@ test "an early reveal ends the scoring and releases nothing, but the talk goes o
     expect send("hana", "REVEAL spring anyway") == "OK"
     expect receive("ann").starts_with("REVEALED") and not receive("bo").contains("jasmine")
 
+    expect send("hana", "REVEAL spring") == "OK" and receive("ann") == ""
     expect rejection("bo", "SCORE {bo.guji} 88") == "revealed"
     expect rejection("ann", "SCORE {ann.huila} 90") == "revealed"
     expect rejection("hana", "SEAT spring oslo cy") == "revealed"
