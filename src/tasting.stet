@@ -31,6 +31,8 @@ pub data Taster {
   inbox: List<RemarkId> = [],  // All that they may be sent, in order. Other remarks are waiting.
 }
 
+// The store also tests the claims on these fields whenever it saves or loads a tasting. That takes
+// time by the square of the number of remarks, so measure before raising `max_remarks`.
 pub type Tasting {
   // The coffee in each sample. A coffee that's here twice is a hidden duplicate.
   pub readonly coffees: List<Coffee>,
@@ -52,6 +54,8 @@ pub type Tasting {
   claim every pub method {
     keeps_history(old self, self) and keeps_final_scores(old self, self)
   }
+  claim every pub method except [score] { gives_no_scores(old self, self) }
+  claim every pub method except [reveal_coffees] { @is_revealed == old @is_revealed }
 
 pub Tasting is store.Row, Equal
 
@@ -124,6 +128,16 @@ spec fn keeps_final_scores(before: Tasting, after: Tasting) -> Bool {
       if before.is_revealed or has_heard_of(taster, sample, before.remarks) {
         after.tasters[seat].scores.get(sample) == taster.scores.get(sample)
       }
+    }
+  }
+}
+
+spec fn gives_no_scores(before: Tasting, after: Tasting) -> Bool {
+  every seat, taster in after.tasters {
+    if seat < before.tasters.size {
+      identical(taster.scores, before.tasters[seat].scores)
+    } else {
+      taster.scores.is_empty()
     }
   }
 }
@@ -206,6 +220,7 @@ pub fn Tasting.score(edit self, seat: Seat, label: Str, score: Score) {
     }
   }
 
+  claim @tasters.size == old @tasters.size
   claim every other, taster in old @tasters { other == seat or identical(@tasters[other], taster) }
 
   sample = @sheet_of(seat).sample_of(label)
