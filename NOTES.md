@@ -20,3 +20,19 @@
 6. Until the reveal, the relay tells no taster what the coffees are, which cups are duplicates, or
    what anyone else scored. After it, no score changes.
 7. What the relay has confirmed or delivered survives a crash.
+
+## Other rules
+- A remark that's waiting holds up only its replies. Remarks that are unlocked together arrive in
+  the order they were said.
+- Tasters at one table share labels, but each has their own scores and waits for them.
+- A score locks when it releases a remark, even if the taster isn't connected. Sending the same
+  score again is always accepted.
+- A taster who is seated late gets all the earlier remarks, by the same rules. Nobody new can be
+  seated after the reveal, and nobody can change tables or be unseated.
+- No label is on two tables of a tasting. Cups are listed in the order of their labels.
+- Names are kept in lower case, and can't contain anything that looks like a label. Coffees are the
+  same if they differ only in case or spacing, and keep their first spelling.
+- Labels and numbers may be typed in full-width characters, and a score with a decimal comma. In a
+  remark, full-width letters and digits are passed on as ordinary ones.
+- Not even the host sees a score before the reveal, and the host never sees the talk.
+- A tasting is kept until its host deletes it.
