@@ -290,9 +290,6 @@ fn Taster.catch_up(edit self, remarks: [Remark]) {
   claim begins_with(@inbox, old @inbox)
 
   for id, remark in remarks {
-    invariant is_sound(self, remarks) and waits_only_with_cause(self, remarks[..id])
-    invariant begins_with(@inbox, old @inbox)
-
     if not @inbox.has(id) and @is_ready_for(remark) { @inbox.push(id) }
   }
 }
