@@ -53,6 +53,9 @@ pub fn Sheet.new(table_name: Name, take labels: List<Label>) -> Sheet {
 // overheard can't be taken for a different cup.
 pub fn Sheet.deal(table_name: Name, samples: Size, others: [Sheet]) -> Sheet {
   claim result.table_name == table_name and result.labels.size == samples
+  claim every label in result.labels {
+    every other in others { not other.labels.has(label) }
+  }
 
   var unused = every_label().filter(label => not others.any(other => other.labels.has(label)))
   var labels = List<Label>()
@@ -80,14 +83,8 @@ pub fn Sheet.sample_of(self, label: Str) -> Sample {
 // The samples in the order of their labels. Any other order would be the same at every table, and
 // would show where the host put the duplicates.
 pub fn Sheet.serving_order(self) -> List<Sample> {
+  claim result.size == @labels.size and every sample in result { sample < @labels.size }
+  claim every at in 1..result.size { @labels[result[at - 1]] < @labels[result[at]] }
+
   List.filled_by(@labels.size, sample => Sample(sample)).sorted_by(sample => @labels[sample][..])
 }
-
-test "no label is dealt twice, even at different tables" {
-  var sheets = List<Sheet>()
-  for _ in 0..16 { sheets.push(Sheet.deal("oslo", max_samples, sheets)) }
-
-  expect Set.of(sheets.flat_map(sheet => sheet.labels)).size == 16 * max_samples
-}
-
-expect Sheet { table_name: "oslo", labels: ["9T3", "1A1", "4K7"] }.serving_order() == [1, 2, 0]

@@ -135,6 +135,25 @@ test "a table shares its labels, and a taster sees them in order without the cof
   })
 }
 
+// Twelve cups have 479 million orders, so a fair deal doesn't repeat one.
+test "no table is served the coffees in the host's order, or in another table's" {
+  with_server(() => {
+    poured = List.filled_by(12, sample => "lot-{sample.zero_pad(2)}")
+    expect send("hana", "POUR spring {poured.join(" | ")}") == "OK"
+
+    var orders = Set.of([poured, poured.reversed()])
+    for table_name in ["oslo", "neiva", "addis"] {
+      _ = send(table_name, "JOIN {invite(table_name, "{table_name}-taster")}")
+      cups = send(table_name, "CUPS")
+      served = poured.sorted_by(coffee => {
+        cups.find_bytes(labels_of(table_name, coffee)[0]) else panic("a cup isn't listed")
+      })
+
+      expect orders.add(served)
+    }
+  })
+}
+
 test "a host can't reach another's tasting" {
   with_tasting((_, _) => {
     expect send("ivo", "HOST {ivo_token}") == "OK host ivo"
