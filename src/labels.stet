@@ -18,8 +18,17 @@ const letters = "ABDEFJKNPQRTUWYZ"
 
 // Whether the text here has the form of a label, in either case. It needn't be on any table.
 pub fn is_label_at(text: Str, at: Int) -> Bool {
+  claim result == label_starts(text.bytes, at)
+
   [first, letter, last] = text.bytes.slice(at, at + label_size) else return false
   first.is_digit() and letters.bytes.has(letter.upper_ascii()) and last.is_digit()
+}
+
+pub spec fn label_starts(text: [u8], at: Int) -> Bool {
+  0 <= at <= text.size - 3
+    and '0' <= text[at] <= '9'
+    and letters.bytes.has(text[at + 1].upper_ascii())
+    and '0' <= text[at + 2] <= '9'
 }
 
 pub fn has_label(text: Str) -> Bool {

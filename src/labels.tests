@@ -33,3 +33,7 @@ test "no character of a label hints at its sample" {
     }
   }
 }
+
+// The claims in wording.stet start from what this returns. Each range has its neighbors here.
+expect with_ascii_width("\u{ff0f}０９：＠ＡＺ［\u{ff40}ａｚ\u{ff5b} é比 4k7")
+  == "\u{ff0f}09：＠AZ［\u{ff40}az\u{ff5b} é比 4k7"
