@@ -19,8 +19,7 @@ pub fn run(host: Str, command: HostCommand) -> Text {
     :seat(name, table_name, taster) => {
       key = codec.hex(Random.bytes(16))
       database.change(rules.no_caller(), (state, _) => {
-        seat = state.tasting_to_edit((host, name)).edit_value(it => it.seat(table_name, taster))
-        state.set_key((host, name), seat, key)
+        state.seat((host, name), table_name, taster, key)
       })
 
       "OK {key}"
@@ -36,7 +35,7 @@ pub fn run(host: Str, command: HostCommand) -> Text {
     :who(name) => listing(report.progress(database.state().tasting((host, name))))
     :reveal_coffees(name, even_if_unfinished) => {
       database.change(rules.no_caller(), (state, _) => {
-        state.tasting_to_edit((host, name)).edit_value(it => it.reveal_coffees(even_if_unfinished))
+        state.reveal_coffees((host, name), even_if_unfinished)
       })
 
       "OK"

@@ -5,7 +5,7 @@ import server/store
 import ./labels { Label }
 import ./names { Name }
 import ./rejection { Rejection }
-import ./tasting { Delivery, RemarkId, Seat, Tasting }
+import ./tasting { Delivery, RemarkId, Score, Seat, Tasting, keeps_final_scores, keeps_history }
 import ./wording { Wording }
 
 const max_tastings_per_host = 100
@@ -14,6 +14,7 @@ const max_tastings_per_host = 100
 pub type TastingId = (Text, Name)
 
 type SeatId = (Text, Name, Seat)
+type WordingId = (Text, Name, RemarkId)
 
 // A seat's key is shown to the host once, and only its hash is kept.
 type KeyHash = [u8; 32]
@@ -26,7 +27,7 @@ KeyIndexes is store.Indexes<SeatId, KeyHash> {
 pub type State {
   // Frozen, since every connection reads its tasting after each change and mustn't copy it.
   tastings: store.Table<TastingId, Frozen<Tasting>> = store.Table(),
-  wordings: store.Table<(Text, Name, RemarkId), Wording> = store.Table(),
+  wordings: store.Table<WordingId, Wording> = store.Table(),
   keys: store.Table<SeatId, KeyHash, store.InMemory, KeyIndexes> = store.Table(),
 }
 
@@ -35,7 +36,58 @@ pub State is store.Tables
 pub const database = saved_state.Database<State>.new()
 
 pub State is saved_state.Stored {
-  fn rules(_before: State, _after: State, edit _tx: saved_state.Tx) {}
+  // These are proved of every change, including any that's added later, and so never have to run.
+  fn rules(before: State, after: State, edit _tx: saved_state.Tx) {
+    proved require keeps_tastings(before, after)
+    proved require keeps_wordings(before, after)
+    proved require if before.has_fitting_wordings() { after.has_fitting_wordings() }
+    proved require if before.has_no_stray_keys() { after.has_no_stray_keys() }
+  }
+}
+
+// ## What always holds
+
+// Short of deleting a tasting, nothing takes back its history or its final scores.
+spec fn keeps_tastings(before: State, after: State) -> Bool {
+  every id: TastingId {
+    if before.tastings.row(id) is some(was) and after.tastings.row(id) is some(now) {
+      keeps_history(was.value, now.value) and keeps_final_scores(was.value, now.value)
+    }
+  }
+}
+
+// A remark's words stay as they are until its tasting is deleted.
+spec fn keeps_wordings(before: State, after: State) -> Bool {
+  every key: WordingId {
+    if before.wordings.row(key) is some(was) and after.tastings.row((key.0, key.1)) is not none {
+      after.wordings.row(key) is some(now) and identical(now, was)
+    }
+  }
+}
+
+// Each remark has a wording with a blank for each of its samples, and there are no other wordings.
+pub spec fn State.has_fitting_wordings(self) -> Bool {
+  every key: WordingId {
+    if @tastings.row((key.0, key.1)) is some(tasting) and key.2 < tasting.remarks.size {
+      @wordings.row(key) is some(wording)
+        and wording.blanks() == tasting.remarks[key.2].samples.size
+    } else {
+      @wordings.row(key) is none
+    }
+  }
+}
+
+// A key that outlived its tasting would open a seat at the next one of that name.
+pub spec fn State.has_no_stray_keys(self) -> Bool {
+  every key: SeatId {
+    if @keys.row(key) is not none {
+      @tastings.row((key.0, key.1)) is some(tasting) and key.2 < tasting.tasters.size
+    }
+  }
+}
+
+pub proof fn new_state_is_sound() {
+  claim State {}.has_fitting_wordings() and State {}.has_no_stray_keys()
 }
 
 // ## Tastings
@@ -44,9 +96,16 @@ pub fn State.tasting(self, id: TastingId) -> Frozen<Tasting> {
   @tastings.get(id) else fail Rejection.missing
 }
 
-pub fn State.tasting_to_edit(edit self, id: TastingId) -> edit Frozen<Tasting> fails Rejection {
-  edit tasting = @tastings.get_to_edit(id) else fail Rejection.missing
-  tasting
+// The proofs of the rules can follow `get` and `put`, but not `get_to_edit`.
+fn State.edit_tasting<R: Owned>(
+  edit self,
+  id: TastingId,
+  change: nonblocking fn(edit Tasting) -> R fails Rejection,
+) -> R {
+  var tasting = @tasting(id)
+  outcome = tasting.edit_value(change)
+  @tastings.put(id, tasting)
+  outcome
 }
 
 pub fn State.add_tasting(edit self, id: TastingId, take tasting: Tasting) {
@@ -62,6 +121,10 @@ pub fn State.remove_tasting(edit self, id: TastingId) {
   for seat in @keys.all().under(id).keys() { @keys.remove(seat) }
 }
 
+pub fn State.reveal_coffees(edit self, id: TastingId, even_if_unfinished: Bool) {
+  @edit_tasting(id, it => it.reveal_coffees(even_if_unfinished))
+}
+
 pub fn State.tasting_names(self, host: Str) -> List<Name> {
   @tastings.all().under(host).keys().map(id => id.1)
 }
@@ -72,7 +135,8 @@ pub fn State.tasting_names(self, host: Str) -> List<Name> {
 pub type Pass { tasting: TastingId, pub readonly seat: Seat, hash: KeyHash }
 
 // Any earlier key to the seat stops working.
-pub fn State.set_key(edit self, id: TastingId, seat: Seat, key: Str) {
+pub fn State.seat(edit self, id: TastingId, table_name: Name, taster: Name, key: Str) {
+  seat = @edit_tasting(id, it => it.seat(table_name, taster))
   @keys.put((id.0, id.1, seat), sha256.sha256(key))
 }
 
@@ -91,15 +155,18 @@ pub fn State.tasting_for(self, pass: Pass) -> Frozen<Tasting> {
   @tasting(pass.tasting)
 }
 
-pub fn State.tasting_to_edit_for(edit self, pass: Pass) -> edit Frozen<Tasting> fails Rejection {
+// ## Scores and remarks
+
+pub fn State.score(edit self, pass: Pass, label: Str, score: Score) {
   @check_pass(pass)
-  @tasting_to_edit(pass.tasting)
+  @edit_tasting(pass.tasting, it => it.score(pass.seat, label, score))
 }
 
-// ## Remarks
-
 pub fn State.say(edit self, pass: Pass, take wording: Wording, mentions: [Label], answering: Int?) {
-  id = @tasting_to_edit_for(pass).edit_value(it => it.say(pass.seat, mentions, answering))
+  require mentions.size == wording.blanks()
+
+  @check_pass(pass)
+  id = @edit_tasting(pass.tasting, it => it.say(pass.seat, mentions, answering))
   @wordings.insert((pass.tasting.0, pass.tasting.1, id), wording)
 }
 

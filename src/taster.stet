@@ -16,10 +16,7 @@ pub fn run(pass: Pass, command: TasterCommand) -> Text {
   match command {
     :cups => listing(cups(database.state().tasting_for(pass), pass.seat))
     :score(label, score) => {
-      database.change(rules.no_caller(), (state, _) => {
-        state.tasting_to_edit_for(pass).edit_value(it => it.score(pass.seat, label, score))
-      })
-
+      database.change(rules.no_caller(), (state, _) => state.score(pass, label, score))
       "OK"
     }
     :say(wording, mentions, answering) => database.change(rules.no_caller(), (state, _) => {

@@ -108,7 +108,7 @@ spec fn questions_are_older(remarks: [Remark]) -> Bool {
 }
 
 // Labels, seats, remarks and inboxes are only ever added to, so none of them changes its meaning.
-spec fn keeps_history(before: Tasting, after: Tasting) -> Bool {
+pub spec fn keeps_history(before: Tasting, after: Tasting) -> Bool {
   after.coffees == before.coffees
     and (after.is_revealed or not before.is_revealed)
     and begins_with(after.sheets, before.sheets)
@@ -122,7 +122,7 @@ spec fn keeps_history(before: Tasting, after: Tasting) -> Bool {
 }
 
 // A score can't be changed once it has unlocked a remark, and none can after the reveal.
-spec fn keeps_final_scores(before: Tasting, after: Tasting) -> Bool {
+pub spec fn keeps_final_scores(before: Tasting, after: Tasting) -> Bool {
   before.tasters.size <= after.tasters.size and every seat, taster in before.tasters {
     every sample: Sample {
       if before.is_revealed or has_heard_of(taster, sample, before.remarks) {
