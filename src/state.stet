@@ -5,8 +5,10 @@ import server/store
 import ./labels { Label }
 import ./names { Name }
 import ./rejection { Rejection }
-import ./tasting { Delivery, RemarkId, Score, Seat, Tasting, keeps_final_scores, keeps_history }
-import ./wording { Wording }
+import ./tasting {
+  Delivery, RemarkId, Score, Seat, Tasting, keeps_final_scores, keeps_history, means,
+}
+import ./wording { Wording, has_only_labels }
 
 const max_tastings_per_host = 100
 
@@ -150,6 +152,8 @@ fn State.check_pass(self, pass: Pass) {
   if @keys.get((pass.tasting.0, pass.tasting.1, pass.seat)) != pass.hash { fail Rejection.denied }
 }
 
+pub spec fn State.tasting_of(self, pass: Pass) -> Frozen<Tasting>? { @tastings.row(pass.tasting) }
+
 pub fn State.tasting_for(self, pass: Pass) -> Frozen<Tasting> {
   @check_pass(pass)
   @tasting(pass.tasting)
@@ -165,13 +169,32 @@ pub fn State.score(edit self, pass: Pass, label: Str, score: Score) {
 pub fn State.say(edit self, pass: Pass, take wording: Wording, mentions: [Label], answering: Int?) {
   require mentions.size == wording.blanks()
 
+  // The new remark has these words, and is about the samples that the speaker's labels stand for.
+  claim if succeeds {
+    (old self).tasting_of(pass) is some(was)
+      and @tasting_of(pass) is some(now)
+      and now.remarks.size == was.remarks.size + 1
+      and identical(@wording_of(pass, was.remarks.size), some(old wording))
+      and now.remarks[was.remarks.size].author == pass.seat
+      and means(now.sheet_of(pass.seat), mentions, now.remarks[was.remarks.size].samples)
+  }
+
   @check_pass(pass)
   id = @edit_tasting(pass.tasting, it => it.say(pass.seat, mentions, answering))
   @wordings.insert((pass.tasting.0, pass.tasting.1, id), wording)
 }
 
+pub spec fn State.wording_of(self, pass: Pass, id: RemarkId) -> Wording? {
+  @wordings.row((pass.tasting.0, pass.tasting.1, id))
+}
+
 // A remark's words only leave here for a Delivery, which only a taster's inbox can give.
 pub fn State.text_of(self, pass: Pass, delivery: Delivery) -> Text {
+  claim @wording_of(pass, delivery.id) is some(words)
+    and words.blanks() == delivery.mentions.size
+    and result.bytes == words.filled(delivery.mentions)
+  claim has_only_labels(result.bytes, delivery.mentions)
+
   wording = @wordings.get((pass.tasting.0, pass.tasting.1, delivery.id))
     else panic("a remark is saved with its wording")
   wording.fill(delivery.mentions)

@@ -143,7 +143,7 @@ spec fn gives_no_scores(before: Tasting, after: Tasting) -> Bool {
 }
 
 // At the table with this sheet, these labels are on the cups of these samples.
-spec fn means(sheet: Sheet, mentions: [Label], samples: [Sample]) -> Bool {
+pub spec fn means(sheet: Sheet, mentions: [Label], samples: [Sample]) -> Bool {
   mentions.size == samples.size and every at, sample in samples {
     sample < sheet.labels.size and sheet.labels[sample] == mentions[at]
   }

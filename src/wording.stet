@@ -142,7 +142,7 @@ spec fn is_word_byte(text: [u8], at: Int) -> Bool {
   0 <= at < text.size and text[at] is '0'..='9' | 'A'..='Z' | 'a'..='z'
 }
 
-proof fn joining_makes_no_label(left: [u8], right: [u8], allowed: [Label]) {
+pub proof fn joining_makes_no_label(left: [u8], right: [u8], allowed: [Label]) {
   require has_only_labels(left, allowed) and has_only_labels(right, allowed)
   require not is_word_byte(left, left.size - 1) or not is_word_byte(right, 0)
   claim has_only_labels(left + right, allowed)
