@@ -1,7 +1,7 @@
 // What a host can do. A host knows the coffees, and so neither scores nor talks.
 import codec
 import server/rules
-import ./protocol { HostCommand, listing }
+import ./protocol { HostCommand, HostQuery, listing }
 import ./rejection { Rejection }
 import ./report
 import ./state { database }
@@ -24,15 +24,7 @@ pub fn run(host: Str, command: HostCommand) -> Text {
 
       "OK {key}"
     }
-    :sheet(name, table_name) => {
-      tasting = database.state().tasting((host, name))
-      sheet = tasting.sheets.first_where(each => each.table_name == table_name)
-        else fail Rejection.missing
-      listing(
-        sheet.serving_order().map(sample => "POUR {sheet.labels[sample]} {tasting.coffees[sample]}")
-      )
-    }
-    :who(name) => listing(report.progress(database.state().tasting((host, name))))
+    :ask(name, query) => answer(database.state().tasting((host, name)), query)
     :reveal_coffees(name, even_if_unfinished) => {
       database.change(rules.no_caller(), (state, _) => {
         state.reveal_coffees((host, name), even_if_unfinished)
@@ -40,13 +32,23 @@ pub fn run(host: Str, command: HostCommand) -> Text {
 
       "OK"
     }
-    :report(name) => {
-      tasting = database.state().tasting((host, name))
-      listing(report.results(tasting, tasting.sheets))
-    }
     :delete(name) => {
       database.change(rules.no_caller(), (state, _) => state.remove_tasting((host, name)))
       "OK"
     }
+  }
+}
+
+pub fn answer(tasting: Tasting, query: HostQuery) -> Text {
+  match query {
+    :sheet(table_name) => {
+      sheet = tasting.sheets.first_where(each => each.table_name == table_name)
+        else fail Rejection.missing
+      listing(
+        sheet.serving_order().map(sample => "POUR {sheet.labels[sample]} {tasting.coffees[sample]}")
+      )
+    }
+    :who => listing(report.progress(tasting))
+    :report => listing(report.results(tasting, tasting.sheets))
   }
 }

@@ -13,18 +13,18 @@ pub type HostCommand =
   | pour(tasting: Name, coffees: List<Coffee>)
   | list
   | seat(tasting: Name, table_name: Name, taster: Name)
-  | sheet(tasting: Name, table_name: Name)
-  | who(tasting: Name)
+  | ask(tasting: Name, query: HostQuery)
   | reveal_coffees(tasting: Name, even_if_unfinished: Bool)
-  | report(tasting: Name)
   | delete(tasting: Name)
 
-pub type TasterCommand =
-  | cups
+pub type HostQuery = sheet(table_name: Name) | who | report
+
+pub type TasterCommand = ask(TasterQuery) | change(TasterChange)
+pub type TasterQuery = cups | who | report
+
+pub type TasterChange =
   | score(label: Text, score: Score)
   | say(wording: Wording, mentions: List<Label>, answering: Int?)
-  | who
-  | report
 
 // A line's first word in upper case, and the rest of it.
 pub data Request { verb: Text, rest: Text }
@@ -55,12 +55,12 @@ pub fn Request.as_host_command(self) -> HostCommand {
     ("LIST", []) => :list
     ("SEAT", [tasting, table_name, taster]) =>
       :seat(read_name(tasting), read_name(table_name), read_name(taster))
-    ("SHEET", [tasting, table_name]) => :sheet(read_name(tasting), read_name(table_name))
-    ("WHO", [tasting]) => :who(read_name(tasting))
+    ("SHEET", [tasting, table_name]) => :ask(read_name(tasting), :sheet(read_name(table_name)))
+    ("WHO", [tasting]) => :ask(read_name(tasting), :who)
     ("REVEAL", [tasting]) => :reveal_coffees(read_name(tasting), false)
     ("REVEAL", [tasting, word]) if word.equals_no_case_ascii("anyway") =>
       :reveal_coffees(read_name(tasting), true)
-    ("REPORT", [tasting]) => :report(read_name(tasting))
+    ("REPORT", [tasting]) => :ask(read_name(tasting), :report)
     ("DELETE", [tasting]) => :delete(read_name(tasting))
     ("POUR" | "LIST" | "SEAT" | "SHEET" | "WHO" | "REVEAL" | "REPORT" | "DELETE", _) =>
       fail Rejection.usage
@@ -70,12 +70,12 @@ pub fn Request.as_host_command(self) -> HostCommand {
 
 pub fn Request.as_taster_command(self) -> TasterCommand {
   match (@verb, @rest.words().list()) {
-    ("CUPS", []) => :cups
-    ("SCORE", [label, score]) => :score(read_label(label), read_score(score))
+    ("CUPS", []) => :ask(:cups)
+    ("SCORE", [label, score]) => :change(:score(read_label(label), read_score(score)))
     ("SAY", [_, ..]) => read_remark(@rest, none)
     ("REPLY", [number, _, ..]) => read_remark(first_word(@rest).1, read_number(number) - 1)
-    ("WHO", []) => :who
-    ("REPORT", []) => :report
+    ("WHO", []) => :ask(:who)
+    ("REPORT", []) => :ask(:report)
     ("CUPS" | "SCORE" | "SAY" | "REPLY" | "WHO" | "REPORT", _) => fail Rejection.usage
     else => fail Rejection.unknown
   }
@@ -83,7 +83,7 @@ pub fn Request.as_taster_command(self) -> TasterCommand {
 
 fn read_remark(text: Str, answering: Int?) -> TasterCommand {
   (words, mentions) = wording.split(text)
-  :say(words, mentions, answering)
+  :change(:say(words, mentions, answering))
 }
 
 fn read_number(word: Str) -> Size {

@@ -62,7 +62,7 @@ fn serve_host(edit connection: listener.Connection, name: Str) {
 fn serve_taster(edit connection: listener.Connection, key: Str, received: Size) {
   pass = database.state().pass_for(key)
   var feed = Feed(database.state(), pass, received)
-  connection.send("{taster.greeting(pass)}\n")
+  connection.send("{taster.greeting(database.state(), pass)}\n")
   loop {
     while feed.has_news(database.state()) {
       lines = feed.next_lines(database.state())

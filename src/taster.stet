@@ -1,32 +1,43 @@
 // What a taster can do, and what they're shown. Every cup is shown by their own table's label.
 import server/rules
 import ./labels { Label }
-import ./protocol { TasterCommand, listing }
+import ./protocol { TasterChange, TasterCommand, TasterQuery, listing }
 import ./report
-import ./state { Pass, database }
+import ./state { Pass, State, database }
 import ./tasting { Seat, Tasting }
-
-pub fn greeting(pass: Pass) -> Text {
-  tasting = database.state().tasting_for(pass)
-  "OK taster {tasting.tasters[pass.seat].name} {tasting.sheet_of(pass.seat).table_name}"
-}
 
 // Returns the reply, once any change is on disk.
 pub fn run(pass: Pass, command: TasterCommand) -> Text {
   match command {
-    :cups => listing(cups(database.state().tasting_for(pass), pass.seat))
+    :ask(query) => answer(database.state(), pass, query)
+    :change(change) =>
+      database.change(rules.no_caller(), (state, _) => apply(edit state, pass, change))
+  }
+}
+
+pub fn greeting(state: State, pass: Pass) -> Text {
+  tasting = state.tasting_for(pass)
+  "OK taster {tasting.tasters[pass.seat].name} {tasting.sheet_of(pass.seat).table_name}"
+}
+
+pub fn answer(state: State, pass: Pass, query: TasterQuery) -> Text {
+  tasting = state.tasting_for(pass)
+  match query {
+    :cups => listing(cups(tasting, pass.seat))
+    :who => listing(report.progress(tasting))
+    :report => listing(report.results(tasting, [tasting.sheet_of(pass.seat)]))
+  }
+}
+
+pub fn apply(edit state: State, pass: Pass, change: TasterChange) -> Text {
+  match change {
     :score(label, score) => {
-      database.change(rules.no_caller(), (state, _) => state.score(pass, label, score))
+      state.score(pass, label, score)
       "OK"
     }
-    :say(wording, mentions, answering) => database.change(rules.no_caller(), (state, _) => {
+    :say(wording, mentions, answering) => {
       state.say(pass, wording, mentions, answering)
       receipt(state.tasting_for(pass), pass.seat, mentions)
-    })
-    :who => listing(report.progress(database.state().tasting_for(pass)))
-    :report => {
-      tasting = database.state().tasting_for(pass)
-      listing(report.results(tasting, [tasting.sheet_of(pass.seat)]))
     }
   }
 }
