@@ -11,7 +11,11 @@ import ./wording { has_only_labels, joining_makes_no_label }
 const batch_size = 32
 
 // How far one connection has got.
-pub type Feed { pass: Pass, remarks_sent: Size, has_sent_reveal: Bool = false }
+pub type Feed {
+  pub readonly pass: Pass,
+  pub readonly remarks_sent: Size,
+  has_sent_reveal: Bool = false,
+}
 
 pub fn Feed.new(state: State, pass: Pass, received: Size) -> Feed {
   if received > state.tasting_for(pass).tasters[pass.seat].inbox.size { fail Rejection.number }
@@ -120,7 +124,7 @@ spec fn names_only_scored_cups(line: [u8], tasting: Tasting, listener: Seat) -> 
 }
 
 // The lines for these positions in the inbox.
-spec fn expected_lines(state: State, pass: Pass, from: Int, to: Int) -> [u8] {
+pub spec fn expected_lines(state: State, pass: Pass, from: Int, to: Int) -> [u8] {
   decreases max(to - from, 0)
 
   if to <= from { return [] }
@@ -128,7 +132,7 @@ spec fn expected_lines(state: State, pass: Pass, from: Int, to: Int) -> [u8] {
 }
 
 // The remark's own words, with the listener's label for each of its samples.
-spec fn expected_line(state: State, pass: Pass, position: Int) -> [u8] {
+pub spec fn expected_line(state: State, pass: Pass, position: Int) -> [u8] {
   tasting = state.tasting_of(pass) else return []
   listener = tasting.tasters.get(pass.seat) else return []
   id = listener.inbox.get(position) else return []

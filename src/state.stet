@@ -148,6 +148,10 @@ pub fn State.pass_for(self, key: Str) -> Pass {
   Pass { tasting: (host, name), seat, hash }
 }
 
+pub spec fn State.admits(self, pass: Pass) -> Bool {
+  @keys.row((pass.tasting.0, pass.tasting.1, pass.seat)) == pass.hash
+}
+
 fn State.check_pass(self, pass: Pass) {
   if @keys.get((pass.tasting.0, pass.tasting.1, pass.seat)) != pass.hash { fail Rejection.denied }
 }

@@ -1,10 +1,10 @@
 // What a taster can do, and what they're shown. Every cup is shown by their own table's label.
 import server/rules
-import ./labels { Label }
+import ./labels { Label, Sample, Sheet }
 import ./protocol { TasterChange, TasterCommand, TasterQuery, listing }
 import ./report
 import ./state { Pass, State, database }
-import ./tasting { Seat, Tasting }
+import ./tasting { Score, Seat, Tasting }
 
 // Returns the reply, once any change is on disk.
 pub fn run(pass: Pass, command: TasterCommand) -> Text {
@@ -37,7 +37,9 @@ pub fn apply(edit state: State, pass: Pass, change: TasterChange) -> Text {
     }
     :say(wording, mentions, answering) => {
       state.say(pass, wording, mentions, answering)
-      receipt(state.tasting_for(pass), pass.seat, mentions)
+      tasting = state.tasting_for(pass)
+      scores = tasting.tasters[pass.seat].scores
+      receipt(tasting.sheet_of(pass.seat), scores, mentions, tasting.is_revealed)
     }
   }
 }
@@ -51,12 +53,11 @@ fn cups(tasting: Tasting, seat: Seat) -> List<Text> {
 }
 
 // Tells a speaker why their own remark won't come back yet, if it won't.
-fn receipt(tasting: Tasting, seat: Seat, mentions: [Label]) -> Text {
-  sheet = tasting.sheet_of(seat)
-  unscored = sheet.serving_order().filter(sample => not tasting.tasters[seat].scores.has(sample))
+fn receipt(sheet: Sheet, scores: Map<Sample, Score>, mentions: [Label], is_revealed: Bool) -> Text {
+  unscored = sheet.serving_order().filter(sample => not scores.has(sample))
   awaited = unscored.map(sample => sheet.labels[sample]).filter(label => mentions.has(label))
   if awaited.is_empty() { return "OK" }
-  if tasting.is_revealed {
+  if is_revealed {
     return "OK you won't hear it, since you never scored {awaited.join(" ")}"
   }
 

@@ -165,6 +165,33 @@ spec fn begins_with<T: Exact>(items: [T], start: [T]) -> Bool {
   start.size <= items.size and every at, item in start { identical(items[at], item) }
 }
 
+// The inbox once the first `count` remarks have had their turn. It can't depend on any points.
+spec fn caught_up(
+  inbox: [RemarkId],
+  scored: [Sample],
+  remarks: [Remark],
+  count: Int,
+) -> [RemarkId] {
+  id = RemarkId.of(count - 1) else return inbox
+  remark = remarks.get(id) else return inbox
+  so_far = caught_up(inbox, scored, remarks, count - 1)
+  if not so_far.has(id) and is_unlocked(remark, so_far, scored) { so_far + [id] } else { so_far }
+}
+
+spec fn is_unlocked(remark: Remark, inbox: [RemarkId], scored: [Sample]) -> Bool {
+  (every sample in remark.samples { scored.has(sample) })
+    and (if remark.question is some(question) { inbox.has(question) })
+}
+
+// So a score that's only changed releases nothing.
+proof fn nothing_to_catch_up(taster: Taster, remarks: [Remark], count: Int) {
+  require waits_only_with_cause(taster, remarks)
+  claim caught_up(taster.inbox, taster.scores.keys(), remarks, count) == taster.inbox
+  decreases max(count, 0)
+
+  if count > 0 { nothing_to_catch_up(taster, remarks, count - 1) }
+}
+
 // No remark is lost: whoever has scored all the cups that anyone named has every remark.
 pub proof fn scoring_everything_unlocks_everything(tasting: Tasting, seat: Seat, id: RemarkId) {
   require seat < tasting.tasters.size and id < tasting.remarks.size
@@ -223,6 +250,19 @@ pub fn Tasting.score(edit self, seat: Seat, label: Str, score: Score) {
   claim @tasters.size == old @tasters.size
   claim every other, taster in old @tasters { other == seat or identical(@tasters[other], taster) }
 
+  // What it releases depends on which cups are scored, and never on the points.
+  claim @tasters[seat].inbox
+    == caught_up(old @tasters[seat].inbox, @tasters[seat].scores.keys(), @remarks, @remarks.size)
+  spec scored = (old @tasters)[seat].scores.keys()
+  claim if @sheet_of(seat).labels.find_where(each => each == label) is some(sample)
+      and not @is_revealed
+      and not scored.has(sample) {
+    @tasters[seat].scores.keys() == scored + [sample]
+  } else {
+    @tasters[seat].scores.keys() == scored
+  }
+
+  proof nothing_to_catch_up(@tasters[seat], @remarks, @remarks.size)
   sample = @sheet_of(seat).sample_of(label)
   edit taster = @tasters[seat]
 
@@ -248,10 +288,15 @@ pub fn Tasting.say(edit self, author: Seat, mentions: [Label], answering: Int?) 
   require author < @tasters.size
 
   // It's refused only for lack of room, a label that isn't the speaker's, or an unknown question.
-  claim succeeds
-    == (old @remarks.size < max_remarks
-      and (every label in mentions { (old self).sheet_of(author).labels.has(label) })
-      and (if answering is some(position) { 0 <= position < old @tasters[author].inbox.size }))
+  claim if old @remarks.size >= max_remarks {
+    fails Rejection.full
+  } else if any label in mentions { not (old self).sheet_of(author).labels.has(label) } {
+    fails Rejection.label
+  } else if answering is some(position) and not (0 <= position < old @tasters[author].inbox.size) {
+    fails Rejection.number
+  } else {
+    succeeds
+  }
 
   // The remark is about the samples that the speaker meant, and answers what they answered.
   claim if succeeds {
@@ -260,6 +305,21 @@ pub fn Tasting.say(edit self, author: Seat, mentions: [Label], answering: Int?) 
       and @remarks[result].author == author
       and means(@sheet_of(author), mentions, @remarks[result].samples)
       and refers_to(old @tasters[author].inbox, answering, @remarks[result].question)
+  }
+
+  claim if fails { identical(self, old self) }
+  claim @tasters.size == old @tasters.size and identical(@sheets, old @sheets)
+
+  // It goes at once to those who needn't wait for it.
+  claim if succeeds {
+    every seat, taster in old @tasters {
+      @tasters[seat].inbox
+        == if is_unlocked(@remarks[result], taster.inbox, taster.scores.keys()) {
+          taster.inbox + [result]
+        } else {
+          taster.inbox
+        }
+    }
   }
 
   if @remarks.size >= max_remarks { fail Rejection.full }
@@ -288,6 +348,7 @@ fn Taster.catch_up(edit self, remarks: [Remark]) {
   claim is_sound(self, remarks) and waits_only_with_cause(self, remarks)
   claim identical(self, Taster { ..old self, inbox: @inbox })
   claim begins_with(@inbox, old @inbox)
+  claim @inbox == caught_up(old @inbox, @scores.keys(), remarks, remarks.size)
 
   for id, remark in remarks {
     if not @inbox.has(id) and @is_ready_for(remark) { @inbox.push(id) }
