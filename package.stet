@@ -5,3 +5,6 @@ limits src/main.stet
   may listen on $--listen
   may read $BACKUP_SENT
   may edit $DATA, data
+
+  // A remark's words go only to a taster's feed, and so never into a reply to a host.
+  only src/feed may use src/state.State.text_of

@@ -132,7 +132,7 @@ pub spec fn expected_lines(state: State, pass: Pass, from: Int, to: Int) -> [u8]
 }
 
 // The remark's own words, with the listener's label for each of its samples.
-pub spec fn expected_line(state: State, pass: Pass, position: Int) -> [u8] {
+spec fn expected_line(state: State, pass: Pass, position: Int) -> [u8] {
   tasting = state.tasting_of(pass) else return []
   listener = tasting.tasters.get(pass.seat) else return []
   id = listener.inbox.get(position) else return []

@@ -1,7 +1,7 @@
 // Proves that what's hidden makes no difference to what anyone is sent. Each proof does the same
 // thing in two tastings that differ only in their secrets, and compares the replies, or the
 // refusals. Nothing calls this code.
-import ./feed { Feed, expected_line, expected_lines }
+import ./feed { Feed, expected_lines }
 import ./host
 import ./labels { Label }
 import ./names { Name }
@@ -160,4 +160,46 @@ pub fn seats_keep_them_alike(
 
   _ = a.seat(table_name, name) catch _ {}
   _ = b.seat(table_name, name) catch _ {}
+}
+
+// ## From the host
+
+// Neither is revealed. They differ at most in the talk, and in which cups each taster has scored
+// and how, though not in how many.
+spec fn look_alike_to_host(a: Tasting, b: Tasting) -> Bool {
+  not a.is_revealed
+    and not b.is_revealed
+    and a.coffees == b.coffees
+    and identical(a.sheets, b.sheets)
+    and a.tasters.size == b.tasters.size
+    and every seat, each in a.tasters {
+      each.name == b.tasters[seat].name
+        and each.sheet == b.tasters[seat].sheet
+        and each.scores.size == b.tasters[seat].scores.size
+    }
+}
+
+pub fn answers_tell_the_host_nothing(a: Tasting, b: Tasting, query: HostQuery) -> Bool
+    fails nothing {
+  claim if look_alike_to_host(a, b) { result }
+
+  outcome(() => host.answer(a, query)) == outcome(() => host.answer(b, query))
+}
+
+pub fn seating_tells_the_host_nothing(
+  edit a: Tasting,
+  edit b: Tasting,
+  table_name: Name,
+  name: Name,
+) -> Bool fails nothing {
+  claim if look_alike_to_host(old a, old b) { result }
+
+  outcome(() => a.seat(table_name, name)) == outcome(() => b.seat(table_name, name))
+}
+
+pub fn revealing_tells_the_host_nothing(edit a: Tasting, edit b: Tasting, anyway: Bool) -> Bool
+    fails nothing {
+  claim if look_alike_to_host(old a, old b) { result }
+
+  outcome(() => a.reveal_coffees(anyway)) == outcome(() => b.reveal_coffees(anyway))
 }
