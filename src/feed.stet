@@ -24,9 +24,11 @@ pub fn Feed.new(state: State, pass: Pass, received: Size) -> Feed {
 
 // A key that has stopped working is news too, which `next_lines` fails with.
 pub fn Feed.has_news(self, state: State) -> Bool {
-  claim if state.tasting_of(@pass) is some(tasting)
-      and tasting.tasters.get(@pass.seat) is some(listener)
-      and @remarks_sent < listener.inbox.size {
+  claim if state.admits(@pass) and state.tasting_of(@pass) is some(tasting) {
+    result
+      == (@remarks_sent < tasting.tasters[@pass.seat].inbox.size
+        or (tasting.is_revealed and not @has_sent_reveal))
+  } else {
     result
   }
 
@@ -38,7 +40,7 @@ pub fn Feed.has_news(self, state: State) -> Bool {
 // Returns some of the lines that are due, or "" if none are.
 pub fn Feed.next_lines(edit self, state: State) -> Text {
   claim identical(@pass, old @pass)
-  claim if state.tasting_for(old @pass) returns _ { succeeds }
+  claim succeeds == (state.admits(@pass) and state.tasting_of(@pass) is not none)
 
   // It's the inbox's next remarks, at least one if any is due, and after the reveal the results.
   claim if succeeds

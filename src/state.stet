@@ -159,6 +159,9 @@ fn State.check_pass(self, pass: Pass) {
 pub spec fn State.tasting_of(self, pass: Pass) -> Frozen<Tasting>? { @tastings.row(pass.tasting) }
 
 pub fn State.tasting_for(self, pass: Pass) -> Frozen<Tasting> {
+  claim succeeds == (@admits(pass) and @tasting_of(pass) is not none)
+  claim if succeeds { identical(some(result), @tasting_of(pass)) }
+
   @check_pass(pass)
   @tasting(pass.tasting)
 }
@@ -166,6 +169,24 @@ pub fn State.tasting_for(self, pass: Pass) -> Frozen<Tasting> {
 // ## Scores and remarks
 
 pub fn State.score(edit self, pass: Pass, label: Str, score: Score) {
+  // It takes a key that still works, and gives these points to that seat's cup and no other.
+  claim if succeeds {
+    (old self).admits(pass)
+      and (old self).tasting_of(pass) is some(was)
+      and @tasting_of(pass) is some(now)
+      and now.tasters.size == was.tasters.size
+      and every seat, taster in was.tasters {
+        every sample, each in was.sheet_of(seat).labels {
+          now.tasters[seat].scores.get(sample)
+            == if seat == pass.seat and each == label {
+              some(score)
+            } else {
+              taster.scores.get(sample)
+            }
+        }
+      }
+  }
+
   @check_pass(pass)
   @edit_tasting(pass.tasting, it => it.score(pass.seat, label, score))
 }
@@ -175,7 +196,8 @@ pub fn State.say(edit self, pass: Pass, take wording: Wording, mentions: [Label]
 
   // The new remark has these words, and is about the samples that the speaker's labels stand for.
   claim if succeeds {
-    (old self).tasting_of(pass) is some(was)
+    (old self).admits(pass)
+      and (old self).tasting_of(pass) is some(was)
       and @tasting_of(pass) is some(now)
       and now.remarks.size == was.remarks.size + 1
       and identical(@wording_of(pass, was.remarks.size), some(old wording))

@@ -209,10 +209,24 @@ pub proof fn scoring_everything_unlocks_everything(tasting: Tasting, seat: Seat,
 
 // ## Tables and seats
 
-pub fn Tasting.sheet_of(self, seat: Seat) -> read Sheet { @sheets[@tasters[seat].sheet] }
+pub fn Tasting.sheet_of(self, seat: Seat) -> read Sheet {
+  require seat < @tasters.size
+  claim never panics
+
+  // The code and the other claims both call this, so only this claim would notice a slip in it.
+  claim identical(result, @sheets[@tasters[seat].sheet])
+
+  @sheets[@tasters[seat].sheet]
+}
 
 // Seats a taster, or finds their seat if they have one. A table's first taster gets it its labels.
 pub fn Tasting.seat(edit self, table_name: Name, name: Name) -> Seat {
+  claim if succeeds {
+    result < @tasters.size
+      and @tasters[result].name == name
+      and @sheet_of(result).table_name == table_name
+  }
+
   if @tasters.find_where(taster => taster.name == name) is some(seat) {
     if @sheet_of(seat).table_name != table_name { fail Rejection.seated }
     return seat
