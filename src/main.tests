@@ -4,51 +4,10 @@ import server/scenarios {
   checkpoint, close, count_writes_containing, power_loss, send_sigterm, set_disk_fault, start, wait,
   write_bytes,
 }
+import ./clients { hana_token, invite, ivo_token, labels_of, receive, rejection, send, with_server }
 import ./protocol
 
 with scenarios
-
-const hana_token = "hana-0123456789abcdef"
-const ivo_token = "ivo-0123456789abcdef"
-
-// Starts the server, and signs in the host hana on a connection of that name.
-fn with_server(scenario: fn()) {
-  tokens = "HOST_TOKENS=hana:{hana_token},ivo:{ivo_token}"
-  scenarios.run(main, settings: [tokens, "--listen", "127.0.0.1:8090"], () => {
-    expect send("hana", "HOST {hana_token}") == "OK host hana"
-    scenario()
-  })
-}
-
-// Sends a line on the named connection, which stays open, and returns all that arrives.
-fn send(connection: Str, line: Str) -> Text {
-  write_bytes(connection, "{line}\n", 10s).bytes().utf8_lossy().trim_end()
-}
-
-// Returns what has arrived on a connection since it was last read.
-fn receive(connection: Str) -> Text {
-  write_bytes(connection, "", 1s).bytes().utf8_lossy().trim_end()
-}
-
-// Sends a line that should be rejected, and returns the word that says why.
-fn rejection(connection: Str, line: Str) -> Text {
-  reply = send(connection, line)
-  match reply.words().list() {
-    ["ERR", reason, ..] => reason
-    else => "accepted with {reply}"
-  }
-}
-
-// Has hana seat a taster in the tasting "spring", and returns their key.
-fn invite(table_name: Str, name: Str) -> Text {
-  send("hana", "SEAT spring {table_name} {name}").strip_prefix("OK ") else panic("there's no key")
-}
-
-// Returns the labels of a table's cups of one coffee.
-fn labels_of(table_name: Str, coffee: Str) -> List<Text> {
-  lines = send("hana", "SHEET spring {table_name}").lines().filter(line => line.ends_with(coffee))
-  lines.map(line => Text(line.words().list()[1]))
-}
 
 // A taster's key, and their table's labels. Each table's `huila` is whichever of the two cups comes
 // first there, so it may be another table's `huila_twin`.
@@ -464,140 +423,5 @@ test "a score that can't be saved unlocks nothing" {
 
     set_disk_fault(:ok)
     expect send("bo", "SCORE {bo.guji} 84") == "OK\nREMARK 1 ann: {bo.guji} is jasmine"
-  })
-}
-
-// ## A model
-
-table Person | table_name: Str {
-  ann        | "oslo"
-  bo         | "neiva"
-  cy         | "oslo"
-}
-
-type Pour = huila | guji | nyeri
-type Pours = List<Pour> where it.size <= 3
-type Mark = Int where 84 <= it <= 85
-type Recency = Int where 0 <= it <= 2
-
-type Action =
-  | score(Person, Pour, Mark)
-  | say(Person, Pours)
-  | reply(Person, Recency, Pours)
-  | power_cut
-
-type Actions = List<Action> where it.size <= 40
-
-data Message { text: Text, speaker: Person, pours: Pours, question: Text? }
-
-// One taster, as SPEC.md describes them. A message is known by its text.
-data Listener {
-  key: Text,
-  labels: List<Text>,
-  marks: Map<Pour, Mark> = Map(),
-  locked: Set<Pour> = Set(),
-  waiting: List<Message> = [],
-  heard: List<Text> = [],
-}
-
-fn Listener.phrase(self, text: Str, pours: Pours) -> Text {
-  ([Text(text)] + pours.map(pour => @labels[Int(pour)])).join(", ")
-}
-
-// Takes the oldest message that needn't wait, until there are none, and returns their lines.
-fn Listener.hear(edit self) -> Text {
-  var lines = ""
-  loop {
-    at = @waiting.find_where(message => {
-      message.pours.all(pour => @marks.has(pour))
-        and (message.question.map(question => @heard.has(question)) else true)
-    }) else return lines
-
-    message = @waiting.remove(at)
-    @heard.push(message.text)
-    @locked.extend(message.pours)
-    lines.add("\nREMARK {@heard.size} {message.speaker.name}")
-    for index, text in @heard {
-      if message.question == text { lines.add(" re {index + 1}") }
-    }
-
-    lines.add(": {@phrase(message.text, message.pours)}")
-  }
-}
-
-// Takes the action on both the relay and the model, and compares all that each taster is sent.
-fn act(edit listeners: List<Listener>, text: Str, action: Action) {
-  match action {
-    :score(person, pour, mark) => {
-      edit listener = listeners[Int(person)]
-      reply = send(person.name, "SCORE {listener.labels[Int(pour)]} {mark}")
-      if listener.locked.has(pour) and listener.marks.get(pour) != mark {
-        expect reply == protocol.refusal(:locked)
-      } else {
-        listener.marks[pour] = mark
-        expect reply == "OK{listener.hear()}"
-      }
-    }
-    :say(speaker, pours) =>
-      speak(edit listeners, "SAY", Message { text, speaker, pours, question: none })
-    :reply(speaker, recency, pours) => {
-      heard = copy listeners[Int(speaker)].heard
-      number = heard.size - recency
-      if heard.get(number - 1) is some(question) {
-        speak(edit listeners, "REPLY {number}", Message { text, speaker, pours, question })
-      } else {
-        expect rejection(speaker.name, "REPLY {heard.size + 1} {text}") == "number"
-      }
-    }
-    :power_cut => {
-      power_loss()
-      start([])
-      for person in Person.all {
-        listener = listeners[Int(person)]
-        close(person.name)
-        expect send(person.name, "JOIN {listener.key} {listener.heard.size}")
-          == "OK taster {person.name} {person.table_name}"
-      }
-    }
-  }
-
-  for person in Person.all {
-    expect receive(person.name) == listeners[Int(person)].hear().trim()
-  }
-}
-
-fn speak(edit listeners: List<Listener>, command: Str, message: Message) {
-  for edit listener in listeners { listener.waiting.push(message) }
-
-  edit speaker = listeners[Int(message.speaker)]
-  reply = send(message.speaker.name, "{command} {speaker.phrase(message.text, message.pours)}")
-  awaited = Set.of(message.pours).keys().filter(pour => not speaker.marks.has(pour))
-  if awaited.is_empty() {
-    expect reply == "OK{speaker.hear()}"
-  } else {
-    cups = awaited.map(pour => speaker.labels[Int(pour)]).sorted()
-    expect reply == "OK you'll hear it once you score {cups.join(" ")}"
-  }
-}
-
-test "each taster is sent exactly what the model says, and in the end every remark" (
-  actions: Actions,
-) {
-  set_time_limit(120s)
-  with_server(() => {
-    expect send("hana", "POUR spring huila | guji | nyeri") == "OK"
-    var listeners = Person.all.map(person => {
-      key = invite(person.table_name, person.name)
-      _ = send(person.name, "JOIN {key}")
-      Listener { key, labels: Pour.all.map(pour => labels_of(person.table_name, pour.name)[0]) }
-    })
-
-    for step, action in actions { act(edit listeners, "remark {step}", action) }
-
-    for person in Person.all {
-      for pour in Pour.all { act(edit listeners, "", :score(person, pour, 85)) }
-    }
-
-    expect listeners.all(listener => listener.waiting.is_empty())
   })
 }
