@@ -1,0 +1,136 @@
+// Plays one script twice on the real main, with different secrets and the same random numbers, and
+// compares every byte that someone is sent. This covers the code around what secrecy.stet proves.
+import clock { FakeRandom }
+import server/scenarios { close }
+import ./clients { invite, receive, send, with_server }
+
+with scenarios
+
+table Person | table_name: Str {
+  ann        | "oslo"
+  bo         | "neiva"
+  cy         | "oslo"
+}
+
+type Lot = huila | guji | nyeri
+type Mark = Int where 84 <= it <= 86
+type Number = Int where 0 <= it <= 3
+
+// A place in the list that CUPS gives. The last is past its end, and stands for a guessed label.
+type Cup = Int where 0 <= it <= 3
+type Cups = List<Cup> where it.size <= 2
+
+type Step =
+  | score(Person, Cup, Mark, other_mark: Mark)
+  | say(Person, Cups)
+  | reply(Person, Number, Cups)
+  | rejoin(Person, Number)
+
+type Script = List<Step> where it.size <= 24
+
+data World { coffees: [Lot; 3], gives_other_marks: List<Person> = [], is_silent: Bool = false }
+
+// All that ann and the host are sent.
+data Transcript { ann: Text = "", host: Text = "" }
+
+data Guest { key: Text, labels: List<Text> }
+
+fn Guest.phrase(self, cups: Cups) -> Text { "about {cups.map(cup => @labels[cup]).join(" ")}" }
+
+fn Transcript.tell(edit self, person: Person, line: Str) -> Text {
+  reply = send(person.name, line)
+  if person == :ann { @ann.add("{reply}\n") }
+  reply
+}
+
+fn Transcript.arrive(edit self, person: Person) -> Guest {
+  key = invite(person.table_name, person.name)
+  @host.add("{key}\n")
+  _ = @tell(person, "JOIN {key}")
+  cups = @tell(person, "CUPS").lines().filter(line => line.starts_with("CUP "))
+  Guest { key, labels: cups.map(line => Text(line.words().list()[1])) + ["0A0"] }
+}
+
+fn Transcript.follow(edit self, step: Step, guests: [Guest], world: World) {
+  match step {
+    :score(person, cup, mark, other_mark) => {
+      given = if world.gives_other_marks.has(person) { other_mark } else { mark }
+      _ = @tell(person, "SCORE {guests[Int(person)].labels[cup]} {given}")
+    }
+    :say(person, cups) => if not world.is_silent {
+      _ = @tell(person, "SAY {guests[Int(person)].phrase(cups)}")
+    }
+    :reply(person, number, cups) => if not world.is_silent {
+      _ = @tell(person, "REPLY {number} {guests[Int(person)].phrase(cups)}")
+    }
+    :rejoin(person, number) => {
+      // The number may be refused, so the second try leaves it out.
+      for ending in [" {number}", ""] {
+        close(person.name)
+        _ = @tell(person, "JOIN {guests[Int(person)].key}{ending}")
+      }
+    }
+  }
+
+  @ann.add(receive("ann"))
+  _ = @tell(:ann, "CUPS\nWHO\nREPORT")
+  @host.add(send("hana", "LIST\nWHO spring\nSHEET spring oslo\nREPORT spring\nREVEAL spring"))
+}
+
+// Returns the transcript up to the reveal, and the one after it.
+fn play(script: [Step], world: World, seed: u64) -> (Transcript, Transcript) {
+  var blind = Transcript {}, revealed = Transcript {}
+  with Random = FakeRandom { seed } {
+    with_server(() => {
+      expect send("hana", "POUR spring {world.coffees.map(lot => lot.name).join("|")}") == "OK"
+      guests = Person.all.map(person => blind.arrive(person))
+
+      // Di never scores, so the host's REVEAL is refused at every step.
+      _ = invite("addis", "di")
+      for step in script { blind.follow(step, guests, world) }
+
+      revealed.host = send("hana", "REVEAL spring anyway\nREPORT spring")
+      revealed.ann = receive("ann")
+    })
+  }
+
+  (blind, revealed)
+}
+
+test "a taster is sent the same, whatever the coffees and the others' points are" (
+  script: Script,
+  coffees: [Lot; 3],
+  other_coffees: [Lot; 3],
+  seed: u64,
+) {
+  set_time_limit(120s)
+  (first, _) = play(script, World { coffees }, seed)
+  (second, _) = play(script, World { coffees: other_coffees, gives_other_marks: [:bo, :cy] }, seed)
+  expect first.ann == second.ann
+}
+
+test "the host is sent the same, whatever the points and the talk are" (
+  script: Script,
+  coffees: [Lot; 3],
+  seed: u64,
+) {
+  set_time_limit(120s)
+  (first, revealed) = play(script, World { coffees }, seed)
+  (second, _) =
+    play(script, World { coffees, gives_other_marks: Person.all, is_silent: true }, seed)
+  expect first.host == second.host
+  expect not revealed.host.contains("about")
+}
+
+test "the secrets that these tests vary do show after the reveal" {
+  script: Script = [:score(:bo, 0, 84, 86), :say(:bo, [])]
+  world = World { coffees: [:huila, :guji, :huila] }
+  other_world = each(
+    World { ..world, coffees: [:huila, :guji, :nyeri] },
+    World { ..world, gives_other_marks: [:bo] },
+  )
+  (blind, revealed) = play(script, world, 1)
+  (other_blind, other_revealed) = play(script, other_world, 1)
+  expect blind.ann == other_blind.ann and blind.ann.contains("REMARK 1 bo: about")
+  expect revealed.ann != other_revealed.ann and revealed.host != other_revealed.host
+}
