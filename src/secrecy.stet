@@ -4,7 +4,7 @@
 import ./feed { Feed, expected_lines }
 import ./host
 import ./labels { Label }
-import ./names { Name }
+import ./names { Coffee, Name }
 import ./protocol { HostQuery, TasterChange, TasterQuery }
 import ./rejection { Rejection }
 import ./state { Pass, State }
@@ -27,9 +27,8 @@ spec fn look_alike(a: Tasting, b: Tasting, viewer: Seat) -> Bool {
     and a.coffees.size == b.coffees.size
     and identical(a.sheets, b.sheets)
     and identical(a.remarks, b.remarks)
-    and viewer < a.tasters.size
     and a.tasters.size == b.tasters.size
-    and identical(a.tasters[viewer], b.tasters[viewer])
+    and (viewer >= a.tasters.size or identical(a.tasters[viewer], b.tasters[viewer]))
     and every seat, each in a.tasters {
       each.name == b.tasters[seat].name
         and each.sheet == b.tasters[seat].sheet
@@ -43,6 +42,7 @@ spec fn look_alike_to(a: State, b: State, pass: Pass) -> Bool {
   a.admits(pass) == b.admits(pass)
     and a.tasting_of(pass) is some(in_a)
     and b.tasting_of(pass) is some(in_b)
+    and pass.seat < in_a.tasters.size
     and look_alike(in_a.value, in_b.value, pass.seat)
     and every id: RemarkId { identical(a.wording_of(pass, id), b.wording_of(pass, id)) }
 }
@@ -107,8 +107,14 @@ proof fn lines_are_alike(a: State, b: State, pass: Pass, from: Int, to: Int) {
   if from < to { lines_are_alike(a, b, pass, from, to - 1) }
 }
 
-// Whatever anyone does short of revealing, they go on looking alike, so the proofs above hold at
-// every later step too. Another taster may give different points in each.
+// Any two tastings of one size begin alike. Whatever anyone does short of revealing, they stay
+// alike, so the proofs above hold at every step.
+pub proof fn they_begin_alike(a: List<Coffee>, b: List<Coffee>, viewer: Seat) {
+  require 1 <= a.size <= labels.max_samples and a.size == b.size
+  claim look_alike(Tasting(a), Tasting(b), viewer)
+}
+
+// Another taster may give different points in each.
 pub fn scores_keep_them_alike(
   edit a: Tasting,
   edit b: Tasting,
