@@ -1,8 +1,8 @@
 // These tests run the real main on a simulated network, disk and clock.
 import tasks
 import server/scenarios {
-  checkpoint, close, count_writes_containing, power_loss, send_sigterm, set_disk_fault, start, wait,
-  write_bytes,
+  checkpoint, close, count_writes_containing, power_loss, send_sigterm, set_disk_fault, start,
+  stored_rows, wait, write_bytes,
 }
 import ./clients { hana_token, invite, ivo_token, labels_of, receive, rejection, send, with_server }
 import ./protocol
@@ -412,6 +412,57 @@ test "whatever fails, a remark that was confirmed or delivered is kept" {
     remarks = history(bo)
     was_seen = reply.starts_with("OK") or heard != ""
     expect remarks == ["REMARK 1 ann: hello"] or (remarks.is_empty() and not was_seen)
+  })
+}
+
+// Signs the host in again, once any change that got no reply has had time to reach a slow disk.
+fn host_again() {
+  wait(10s)
+  close("hana")
+  expect send("hana", "HOST {hana_token}") == "OK host hana"
+}
+
+test "whatever fails, once anyone has seen the reveal, scoring is over" {
+  with_tasting((_, bo) => {
+    (reply, heard) = simulate(() => (send("hana", "REVEAL spring anyway"), receive("bo")))
+
+    host_again()
+    _ = history(bo)
+    is_over = send("bo", "REPORT").starts_with("OK")
+    expect is_over or (reply != "OK" and heard == "")
+    expect send("bo", "SCORE {bo.guji} 90")
+      == if is_over { protocol.refusal(:revealed) } else { "OK" }
+  })
+}
+
+test "whatever fails, a key that was handed out works, and the one that it replaced doesn't" {
+  with_tasting((_, bo) => {
+    reply = simulate(() => send("hana", "SEAT spring neiva bo"))
+
+    host_again()
+    if reply.strip_prefix("OK ") is some(key) {
+      expect rejection("old phone", "JOIN {bo.key}") == "denied"
+      expect send("new phone", "JOIN {key}") == "OK taster bo neiva"
+    } else if reply.starts_with("ERR down") {
+      expect send("old phone", "JOIN {bo.key}") == "OK taster bo neiva"
+    }
+
+    expect labels_of("neiva", "Guji") == [bo.guji]
+  })
+}
+
+test "whatever fails, a tasting is deleted with its remarks and keys, or is kept with them" {
+  with_tasting((_, bo) => {
+    _ = send("ann", "SAY hello")
+    reply = simulate(() => send("hana", "DELETE spring"))
+
+    host_again()
+    if send("hana", "LIST") == "OK 0" {
+      expect stored_rows("wordings").is_empty() and stored_rows("keys").is_empty()
+      expect not reply.starts_with("ERR down")
+    } else {
+      expect reply != "OK" and history(bo) == ["REMARK 1 ann: hello"]
+    }
   })
 }
 
