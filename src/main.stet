@@ -8,7 +8,7 @@ import tasks
 import server/config
 import server/listener
 import server/saved_state
-import ./secrecy
+import ./secrecy  // so that a release proves it
 import ./state { database }
 import ./talk
 
