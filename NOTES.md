@@ -10,6 +10,9 @@
 - **Who may reveal, and what if a taster never finishes?** The host reveals, once every cup is
   scored. The host can also reveal anyway. Scoring then ends, and what was still waiting for an
   unscored cup is never delivered.
+- **Must the scores and the talk be hidden from a host who cheats?** They aren't. The host hands out
+  the keys, so can sign in with one and see that taster's scores and remarks, and the taster isn't
+  told. Stopping that would need keys that the host never sees.
 
 ## What must always hold
 1. Nobody receives a remark naming a cup that they haven't yet scored.
@@ -29,10 +32,11 @@
   score again is always accepted.
 - A taster who is seated late gets all the earlier remarks, by the same rules. Nobody new can be
   seated after the reveal, and nobody can change tables or be unseated.
-- No label is on two tables of a tasting. Cups are listed in the order of their labels.
+- No label is on two tables of a tasting. Labels are dealt at random, and cups are listed in the
+  order of their labels.
 - Names are kept in lower case, and can't contain anything that looks like a label. Coffees are the
   same if they differ only in case or spacing, and keep their first spelling.
 - Labels and numbers may be typed in full-width characters, and a score with a decimal comma. In a
   remark, full-width letters and digits are passed on as ordinary ones.
-- Not even the host sees a score before the reveal, and the host never sees the talk.
+- No host's command shows a score before the reveal, and none ever shows the talk.
 - A tasting is kept until its host deletes it.

@@ -105,26 +105,63 @@ have 1,000 bytes and 64 labels. At all of those limits, saving a remark takes ab
 
 ## How sure it is
 
-**Proved,** of the code in src/tasting.stet that decides what goes in each taster's inbox:
-- An inbox never has a remark naming a cup that its taster hasn't scored, a reply ahead of its
-  question, or the same remark twice.
+The proofs cover calls that return, and take the store's word for how its tables work. They stop at
+the text that's handed to a connection. Reading commands, signing in and sending are only tested.
+
+**Proved, of each taster's inbox** (tasting.stet):
+- It never has a remark naming a cup that its taster hasn't scored, a reply ahead of its question,
+  or the same remark twice.
 - A remark waits only for one of its cups or for its question, so whoever has scored every cup has
   every remark.
 - A remark is recorded as being about the samples that the speaker's labels stand for, and is given
   the listener's labels for those same samples. A reply keeps its question in the same way.
-- Labels, seats, remarks and inboxes are only ever added to, for as long as the tasting exists.
+- Any cup on a taster's table can be scored until a remark about it is in their inbox, or until the
+  reveal. Nothing but scoring gives anyone a score.
+
+**Proved, of the lines that a taster reads** (wording.stet, feed.stet):
+- Every label is taken out of a remark, and nothing else is. It's refused there only if it's too
+  long, has too many labels, or has one inside a word. Turning full-width characters into ordinary
+  ones comes first, and is only tested.
+- The feed gives the inbox's remarks in order, skipping none. Each has the speaker's words, with the
+  listener's labels in place of the speaker's.
+- Whatever looks like a label in such a line is on a cup that the listener has scored, as long as no
+  taster's name has a label in it. Refusing those names is only tested.
+
+**Proved, of every change to the saved data,** including any command that's added later (state.stet):
+- Until a tasting is deleted, its coffees stay the same, its labels, seats, remarks and inboxes are
+  only added to, no remark's words change, and a reveal is never undone.
 - A score never changes once a remark about its cup is in the taster's inbox, or after the reveal.
-  Until then, any cup on their table can be scored. Nothing but scoring gives anyone a score.
+- Each remark is saved with words that have a blank for each of its labels, and no words or keys
+  outlive their tasting. That's proved from an empty store on, and isn't checked of one that's loaded.
 
-It's also proved that the results are refused until the reveal.
+**Proved, of secrets before the reveal** (secrecy.stet):
+- A taster's greeting, feed, replies and refusals are the same whatever the coffees, the duplicates
+  and the others' points are.
+- The host's `SHEET`, `WHO` and `REPORT`, and whether `SEAT` or `REVEAL` is refused, are the same
+  whatever the points and the talk are. The host's other replies are only tested.
+- The results are refused to everyone.
 
-**Checked as it runs:** no table has the same label twice, and the stored words of a remark have no
-label left in them.
+Those proofs compare tastings that were dealt the same labels. It's proved that cups are listed in
+the order of their labels, and that a new table gets none of the labels that it's told are taken.
+That the deal is fair, and so tells nothing, is only tested. Nothing covers how long a reply takes,
+or what people choose to say. **The host is trusted with the keys:** one who signs in as a taster
+sees all that the taster would.
 
-**Only tested:** finding the labels in a remark and putting the new ones in, that a connection is
-sent just its own inbox, that no other reply gives away a coffee or a score, signing in, the
-report's figures, and that what was confirmed survives a crash. The tests compare the whole relay
-with a plain model, race tasters against each other, and fail the disk and the power.
+**Enforced by the compiler** (package.stet): only a taster's feed can fetch a remark's words, and only
+a host's commands can reveal, delete or seat.
+
+**Checked as it runs:** no table has the same label twice, and a new remark has as many labels as
+its words have blanks. The store also tests each tasting and wording against its type's claims when
+it saves or loads one.
+
+**Only tested:** that a connection is sent just its own feed and replies, the report's figures, and
+that what was confirmed survives a crash. The tests:
+- compare all that the tasters and the host are sent with a plain model, which has a duplicate, late
+  seats, replaced keys, power cuts, the reveal and the report. It has three cups and whole points.
+  Deleting, the limits and malformed commands have examples instead.
+- play one script twice with different secrets, and compare every byte that a taster or the host gets.
+- race tasters against each other and the reveal, and fail the disk, the network and the power during
+  a score, a remark, a new key, the reveal and a deletion.
 
 ## The source
 
@@ -133,7 +170,9 @@ with a plain model, race tasters against each other, and fail the disk and the p
 | tasting.stet | the rules of one tasting, and their claims |
 | labels.stet, wording.stet | dealing labels, and finding and replacing them in text |
 | report.stet | progress and results |
-| state.stet | the stored tables, and the tasters' keys |
+| state.stet | the stored tables, the rules of every change, and the tasters' keys |
 | protocol.stet, names.stet, rejection.stet | reading commands, and refusing them |
 | host.stet, taster.stet, feed.stet | each side's commands, and what tasters are sent unasked |
 | talk.stet, main.stet | one connection, and starting up |
+| secrecy.stet | proofs that no reply depends on a secret |
+| main.tests, model.tests, secrecy.tests | tests of the whole relay, which use clients.tests |
