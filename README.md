@@ -105,8 +105,9 @@ have 1,000 bytes and 64 labels. At all of those limits, saving a remark takes ab
 
 ## How sure it is
 
-The proofs cover calls that return, and take the store's word for how its tables work. They stop at
-the text that's handed to a connection. Reading commands, signing in and sending are only tested.
+The proofs cover calls that return, and take the store's word for how its tables work. They follow a
+score or a remark from when it's passed to state.stet until its line is handed to a connection.
+Reading commands and passing them on, signing in and sending are only tested.
 
 **Proved, of each taster's inbox** (tasting.stet):
 - It never has a remark naming a cup that its taster hasn't scored, a reply ahead of its question,
@@ -141,18 +142,17 @@ the text that's handed to a connection. Reading commands, signing in and sending
   whatever the points and the talk are. The host's other replies are only tested.
 - The results are refused to everyone.
 
-Those proofs compare tastings that were dealt the same labels. It's proved that cups are listed in
-the order of their labels, and that a new table gets none of the labels that it's told are taken.
-That the deal is fair, and so tells nothing, is only tested. Nothing covers how long a reply takes,
-or what people choose to say. **The host is trusted with the keys:** one who signs in as a taster
-sees all that the taster would.
+Those proofs compare tastings that were dealt the same labels. It's proved that a new table gets none
+of another's, but it's only tested that the deal is fair and that cups are listed by label, so that
+their order tells nothing. Nothing covers how long a reply takes, or what people choose to say.
+**The host is trusted with the keys:** one who signs in as a taster sees all that the taster would.
 
 **Enforced by the compiler** (package.stet): only a taster's feed can fetch a remark's words, and only
 a host's commands can reveal, delete or seat.
 
 **Checked as it runs:** no table has the same label twice, and a new remark has as many labels as
 its words have blanks. The store also tests each tasting and wording against its type's claims when
-it saves or loads one.
+it loads one.
 
 **Only tested:** that a connection is sent just its own feed and replies, the report's figures, and
 that what was confirmed survives a crash. The tests:

@@ -18,6 +18,10 @@ pub type Feed {
 }
 
 pub fn Feed.new(state: State, pass: Pass, received: Size) -> Feed {
+  claim if succeeds {
+    identical(result, Feed { pass, remarks_sent: received, has_sent_reveal: false })
+  }
+
   if received > state.tasting_for(pass).tasters[pass.seat].inbox.size { fail Rejection.number }
   Feed { pass, remarks_sent: received }
 }

@@ -227,6 +227,13 @@ pub fn Tasting.seat(edit self, table_name: Name, name: Name) -> Seat {
       and @sheet_of(result).table_name == table_name
   }
 
+  // A new table has none of another's labels.
+  claim every at in old @sheets.size..@sheets.size {
+    every other in @sheets[..at] {
+      every label in @sheets[at].labels { not other.labels.has(label) }
+    }
+  }
+
   if @tasters.find_where(taster => taster.name == name) is some(seat) {
     if @sheet_of(seat).table_name != table_name { fail Rejection.seated }
     return seat
