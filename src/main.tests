@@ -200,6 +200,20 @@ test "a remark that can't be translated safely reaches nobody" {
   })
 }
 
+test "a label that isn't typed in plain characters doesn't slip past the wait" {
+  with_tasting((ann, _) => {
+    _ = arrive("oslo", "cy")
+    typed = each(
+      "{ann.guji[..1]}\u{200b}{ann.guji[1..]}",  // pasted with a zero-width space
+      "4\u{41a}7",                               // on a Russian keyboard
+      "\u{664}K\u{667}",                         // on an Arabic one
+    )
+    reply = send("ann", "SAY {typed} is flat")
+    expect receive("cy") == "" and receive("bo") == ""
+    expect reply.starts_with("ERR lookalike")
+  })
+}
+
 test "a taster who comes back gets the remarks that they missed" {
   with_tasting((_, bo) => {
     _ = send("ann", "SAY one")
