@@ -1,3 +1,5 @@
+import unicode
+
 // Translates to a table whose labels are this one's, backward.
 fn translate(text: Str) -> Text {
   (wording, found) = split(text)
@@ -45,4 +47,63 @@ test "every label is translated, and nothing else changes" (sentence: Sentence) 
 test "pieces that run together are refused, or leave no label behind" (pieces: List<Piece>) {
   heard = translate(pieces.map(piece => piece.typed).join("")) catch _ { return }
   expect not heard.contains("4K7") and not heard.contains("9t3")
+}
+
+// ## Labels that aren't in plain characters
+
+// A remark that's accepted with no label found in it would go to everyone at once, as it is.
+fn slips_through(label: Str) -> Bool {
+  (_, found) = split("so {label} is flat") catch _ { return false }
+  found.is_empty()
+}
+
+fn chars_with(property: Str) -> List<Char> {
+  ranges = unicode.property_ranges(property) else panic("Unicode has no such property")
+  var chars = List<Char>()
+  for at in 0..ranges.size by 2 {
+    for code in ranges[at]..=ranges[at + 1] {
+      chars.push(Char.of(u32(code)) else panic("that isn't a character"))
+    }
+  }
+
+  chars
+}
+
+test "nothing invisible, and no mark on a digit, hides a label" {
+  chars = chars_with(each("Default_Ignorable_Code_Point", "Nonspacing_Mark", "Enclosing_Mark"))
+  expect chars.first_where(char => slips_through("4{char}K7")) is none
+}
+
+test "no script's digits hide a label" {
+  for digit in chars_with("Decimal_Number") {
+    expect not slips_through("{digit}K7") and not slips_through("4K{digit}")
+  }
+}
+
+test "no style of a digit or a letter, such as bold or circled, hides a label" {
+  for char in chars_with("Changes_When_NFKC_Casefolded") {
+    plain = unicode.nfkc("{char}")
+    if plain.size != 1 { continue }
+    expect slips_through("{char}K7") == slips_through("{plain}K7")
+    expect slips_through("4{char}7") == slips_through("4{plain}7")
+  }
+}
+
+// These are the letters that look or sound like one in a label.
+test "no Cyrillic or Greek letter hides a label" {
+  for letter in each("АБВДЕЖЗЙКНПРТУФЫЭЈҮԚԜ", "ΑΒΔΕΖΚΝΠΡΤΥΦ").chars {
+    expect not slips_through("4{letter}7") and not slips_through(unicode.lower("4{letter}7"))
+  }
+}
+
+test "talk in other scripts is passed on as it was typed" {
+  talk = each(
+    "Кисло, 2м30с, 1ч15, 3х2, 18г",
+    "Ξινό, 800μm, 2μ5",
+    "حموضة ٨٤٫٥ و٢و٣",
+    "می\u{200c}خواهم ۲ تا",
+    "3比2，2分30秒",
+    "1à2 minutes, 1½ cups, 4\u{fe0f}\u{20e3} 👨\u{200d}🌾",
+  )
+  expect translate("{talk} 4K7 {talk}") == "{talk} 7K4 {talk}"
 }
