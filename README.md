@@ -94,8 +94,9 @@ so no gap shows that one is being withheld. If their key stops working, they get
 the connection is closed.
 
 A label is a digit, a letter and a digit, and needs no marker. A remark is refused if it has one
-that isn't on the speaker's table, or one inside a word, as in `cup4K7`. The relay only knows
-labels, so it can't hold back "the second cup is sour".
+that isn't on the speaker's table, one inside a word, as in `cup4K7`, or a look-alike, such as one
+with a Cyrillic letter, Arabic digits or an invisible character. The relay only knows labels, so it
+can't hold back "the second cup is sour", or a label that's mistyped, as in `4 K 7`.
 
 `OK` means that a change is on disk, and `ERR down` that it wasn't saved. After `ERR unsure` or no
 reply, it's safe to send the command again, except that a remark might then be said twice.
@@ -121,12 +122,12 @@ Reading commands and passing them on, signing in and sending are only tested.
 
 **Proved, of the lines that a taster reads** (wording.stet, feed.stet):
 - Every label is taken out of a remark, and nothing else is. It's refused there only if it's too
-  long, has too many labels, or has one inside a word. Turning full-width characters into ordinary
-  ones comes first, and is only tested.
+  long, has too many labels, has one inside a word, or has a look-alike. Spotting look-alikes, and
+  turning full-width characters into ordinary ones, come first, and are only tested.
 - The feed gives the inbox's remarks in order, skipping none. Each has the speaker's words, with the
   listener's labels in place of the speaker's.
-- Whatever looks like a label in such a line is on a cup that the listener has scored, as long as no
-  taster's name has a label in it. Refusing those names is only tested.
+- Every label in such a line is on a cup that the listener has scored, as long as no taster's name
+  has a label in it. Refusing those names is only tested.
 
 **Proved, of every change to the saved data,** including any command that's added later (state.stet):
 - Until a tasting is deleted, its coffees stay the same, its labels, seats, remarks and inboxes are

@@ -1,4 +1,5 @@
 // The labels on the cups, and which sample each stands for at one table.
+import unicode
 import server/store
 import ./names { Name }
 import ./rejection { Rejection }
@@ -44,6 +45,45 @@ pub fn with_ascii_width(text: Str) -> Text {
   }
 
   plain
+}
+
+// Whether a reader could find a label here that `is_label_at` can't: one that has another script's
+// digits or letter, styled characters, or something invisible inside it.
+pub fn has_lookalike(text: Str) -> Bool { count_labels(as_read(text)) > count_labels(text) }
+
+fn count_labels(text: Str) -> Int {
+  var count = 0
+  for at in 0..text.size {
+    if is_label_at(text, at) { count += 1 }
+  }
+
+  count
+}
+
+// Only for counting labels, since it doesn't keep track of which letter is which.
+fn as_read(text: Str) -> Text {
+  var plain = ""
+  for char in unicode.nfkc(text).chars {
+    is_mark = unicode.category(char) is :nonspacing_mark | :enclosing_mark
+    if is_mark or unicode.is_default_ignorable(char) { continue }
+
+    if unicode.digit_value(char) is some(digit) {
+      plain.add_int(digit)
+    } else if could_stand_for_a_letter(char) {
+      plain.push(letters[0])
+    } else {
+      plain.push_char(char)
+    }
+  }
+
+  plain
+}
+
+// On a Cyrillic or Greek keyboard, people pick a label's letter by its look or by its sound. As
+// `letters` does, this leaves out those in times and sizes, such as 2м30с, 1ч15 and 3х2.
+fn could_stand_for_a_letter(char: Char) -> Bool {
+  unicode.script(char) is :cyrillic | :greek
+    and unicode.lower_char(char) is not 'м' | 'с' | 'ч' | 'х' | 'μ' | 'χ'
 }
 
 // One table's pour sheet. `labels[sample]` is the label on its cup of that sample.

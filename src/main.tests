@@ -131,6 +131,14 @@ test "seating a taster again replaces their key, but can't move them" {
   })
 }
 
+test "no tasting, table or taster is given a name that seems to have a label in it" {
+  with_tasting((_, _) => {
+    name = each("a-4K7", "a-4\u{41a}7")
+    command = each("POUR {name} Huila", "SEAT spring {name} cy", "SEAT spring oslo {name}")
+    expect rejection("hana", command) == "unclear"
+  })
+}
+
 test "a key is never saved or logged" {
   with_tasting((ann, _) => {
     since = checkpoint()

@@ -16,9 +16,17 @@ pub fn read_name(word: Str) -> Name {
     if is_separator and char is not '-' | '_' { fail Rejection.name }
   }
 
-  // A speaker's name is shown beside their remarks, where it mustn't seem to name a cup.
-  if labels.has_label(labels.with_ascii_width(name)) { fail Rejection.unclear }
   Name.of(name) else fail Rejection.name
+}
+
+// Reads a name that's being given to something. Looking one up asks less, so that a stricter rule
+// here doesn't put a saved tasting out of reach.
+pub fn read_new_name(word: Str) -> Name {
+  name = read_name(word)
+
+  // A speaker's name is shown beside their remarks, where it mustn't seem to name a cup.
+  if labels.has_label(name) or labels.has_lookalike(name) { fail Rejection.unclear }
+  name
 }
 
 // Reads a list such as "Huila | Sidama | huila". A coffee that's repeated keeps its first spelling,
@@ -35,7 +43,7 @@ pub fn read_coffees(list: Str) -> List<Coffee> {
 
 expect read_name("José") == "josé"
 expect read_name("table_2-b") == "table_2-b"
-expect read_name("ann-4K7") fails Rejection.unclear
+expect read_new_name(each("ann-4K7", "ann-４Ｋ７", "ann-4\u{41a}7")) fails Rejection.unclear
 expect read_name("ann:") fails Rejection.name
 expect read_name("a".repeat(41)) fails Rejection.name
 expect read_coffees("El Paraíso|Guji | el  PARAÍSO ") == ["El Paraíso", "Guji", "El Paraíso"]

@@ -1,7 +1,7 @@
 // Turns lines into commands, and lays out replies. README.md describes the protocol.
 import unicode
 import ./labels { Label }
-import ./names { Coffee, Name, read_coffees, read_name }
+import ./names { Coffee, Name, read_coffees, read_name, read_new_name }
 import ./rejection { Rejection }
 import ./tasting { Points, Score }
 import ./wording { Wording }
@@ -51,10 +51,10 @@ pub fn Request.as_sign_in(self) -> SignIn {
 
 pub fn Request.as_host_command(self) -> HostCommand {
   match (@verb, @rest.words().list()) {
-    ("POUR", [tasting, _, ..]) => :pour(read_name(tasting), read_coffees(first_word(@rest).1))
+    ("POUR", [tasting, _, ..]) => :pour(read_new_name(tasting), read_coffees(first_word(@rest).1))
     ("LIST", []) => :list
     ("SEAT", [tasting, table_name, taster]) =>
-      :seat(read_name(tasting), read_name(table_name), read_name(taster))
+      :seat(read_name(tasting), read_new_name(table_name), read_new_name(taster))
     ("SHEET", [tasting, table_name]) => :ask(read_name(tasting), :sheet(read_name(table_name)))
     ("WHO", [tasting]) => :ask(read_name(tasting), :who)
     ("REVEAL", [tasting]) => :reveal_coffees(read_name(tasting), false)

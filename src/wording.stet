@@ -1,6 +1,6 @@
 // Takes the labels out of what a taster says, and puts a listener's in their place.
 import server/store
-import ./labels { Label, has_label, is_label_at, label_size, label_starts }
+import ./labels { Label, has_label, has_lookalike, is_label_at, label_size, label_starts }
 import ./rejection { Rejection }
 
 const max_remark_size = 1_000
@@ -26,7 +26,9 @@ pub fn Wording.blanks(self) -> Size { @gaps.size - 1 }
 pub fn split(typed: Str) -> (Wording, List<Label>) {
   claim never panics
   claim succeeds
-    == (typed.size <= max_remark_size and is_clear(labels.with_ascii_width(typed).bytes))
+    == (typed.size <= max_remark_size
+      and is_clear(labels.with_ascii_width(typed).bytes)
+      and not has_lookalike(labels.with_ascii_width(typed)))
 
   // All that's taken out is labels, and putting them back gives what was typed.
   claim if succeeds {
@@ -37,6 +39,10 @@ pub fn split(typed: Str) -> (Wording, List<Label>) {
 
   if typed.size > max_remark_size { fail Rejection.long }
   text = labels.with_ascii_width(typed)
+
+  // Guessing which label it is could name the wrong cup, since a Cyrillic Р is a P or an R.
+  if has_lookalike(text) { fail Rejection.lookalike }
+
   var gaps = List<Text>(), found = List<Label>(), gap_start = 0
   for at in 0..text.size {
     invariant gaps.size == found.size and gap_start <= text.size and gap_start <= at + 2
