@@ -170,6 +170,13 @@ test "a taster scores by their own labels, and others learn only how many" {
   })
 }
 
+test "a score can be typed in full-width characters, with its point and the space before it" {
+  with_tasting((ann, _) => {
+    expect send("ann", "SCORE {ann.guji}{each(" ", "\u{3000}")}８４．５") == "OK"
+    expect send("ann", "CUPS").contains("CUP {ann.guji} 84.50")
+  })
+}
+
 // ## Remarks
 
 test "a remark waits for the listener's score, arrives in their labels, and locks the score" {
