@@ -36,8 +36,9 @@
   order of their labels.
 - Names are kept in lower case, and can't contain anything that looks like a label. Coffees are the
   same if they differ only in case or spacing, and keep their first spelling.
-- Labels and numbers may be typed in full-width characters, and a score with a decimal comma. In a
-  remark, full-width letters and digits are passed on as ordinary ones.
+- Labels and numbers may be typed in full-width characters, and a score with a decimal comma. Any
+  kind of space separates a command's words. In a remark, full-width letters and digits are passed
+  on as ordinary ones.
 - A look-alike is refused, and never guessed at. It's what would be a label but for invisible or
   styled characters, another script's digits, or a Cyrillic or Greek letter. So the Russian `3в1`
   has to be written `3 в 1`. The letters in times and sizes (м, с, ч, х, μ, χ) don't count.

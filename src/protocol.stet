@@ -41,7 +41,7 @@ pub fn read_request(line: [u8]) -> Request {
 }
 
 pub fn Request.as_sign_in(self) -> SignIn {
-  match (@verb, @rest.words().list()) {
+  match (@verb, unicode.words(@rest)) {
     ("HOST", _) => :host(@rest)
     ("JOIN", [key]) => :join(key, 0)
     ("JOIN", [key, received]) => :join(key, read_number(received))
@@ -50,7 +50,7 @@ pub fn Request.as_sign_in(self) -> SignIn {
 }
 
 pub fn Request.as_host_command(self) -> HostCommand {
-  match (@verb, @rest.words().list()) {
+  match (@verb, unicode.words(@rest)) {
     ("POUR", [tasting, _, ..]) => :pour(read_new_name(tasting), read_coffees(first_word(@rest).1))
     ("LIST", []) => :list
     ("SEAT", [tasting, table_name, taster]) =>
@@ -69,7 +69,7 @@ pub fn Request.as_host_command(self) -> HostCommand {
 }
 
 pub fn Request.as_taster_command(self) -> TasterCommand {
-  match (@verb, @rest.words().list()) {
+  match (@verb, unicode.words(@rest)) {
     ("CUPS", []) => :ask(:cups)
     ("SCORE", [label, score]) => :change(:score(read_label(label), read_score(score)))
     ("SAY", [_, ..]) => read_remark(@rest, none)
@@ -93,15 +93,18 @@ fn read_number(word: Str) -> Size {
 
 fn read_label(word: Str) -> Text { labels.with_ascii_width(word).upper_ascii() }
 
-// Much of the world writes 84.25 as 84,25.
+// Much of the world writes 84.25 as 84,25, and either mark may be typed in full width.
 fn read_score(word: Str) -> Score {
-  points = Points.read(labels.with_ascii_width(word).replace(",", ".")) else fail Rejection.score
+  var number = labels.with_ascii_width(word)
+  for mark in [",", "，", "．"] { number = number.replace(mark, ".") }
+
+  points = Points.read(number) else fail Rejection.score
   Score.of(points) else fail Rejection.score
 }
 
 fn first_word(text: Str) -> (Str, Str) {
-  (word, rest) = unicode.trim(text).cut(' ')
-  (word, unicode.trim(rest else ""))
+  (word, rest) = unicode.split_prefix_where(unicode.trim(text), char => not char.is_space())
+  (word, unicode.trim(rest))
 }
 
 // The heading and a count, followed by that many lines.
