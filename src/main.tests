@@ -139,6 +139,14 @@ test "no tasting, table or taster is given a name that seems to have a label in 
   })
 }
 
+test "an invisible character doesn't make a second taster or table of one name" {
+  with_tasting((_, _) => {
+    reply = send("hana", "SEAT spring {each("oslo ann\u{200b}", "oslo\u{200b} cy")}")
+    expect send("hana", "WHO spring") == "OK 2\nTASTER ann oslo 0/3\nTASTER bo neiva 0/3"
+    expect reply == protocol.refusal(:name)
+  })
+}
+
 test "a key is never saved or logged" {
   with_tasting((ann, _) => {
     since = checkpoint()
@@ -325,6 +333,14 @@ test "an early reveal ends the scoring and releases nothing, but the talk goes o
       == "OK you won't hear it, since you never scored {bo.guji}"
     expect send("phone", "JOIN {invite("neiva", "bo")}")
       .starts_with("OK taster bo neiva\nREMARK 1 bo: Sorry!\nREVEALED 5\n")
+  })
+}
+
+test "an invisible character doesn't keep a duplicate out of the report" {
+  with_server(() => {
+    expect send("hana", "POUR spring Huila | Huila\u{200b}") == "OK"
+    _ = invite("oslo", "ann")
+    expect send("hana", "REVEAL spring anyway\nREPORT spring").contains("DUPLICATE ann")
   })
 }
 
