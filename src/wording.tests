@@ -1,4 +1,5 @@
 import unicode
+import ./characters { chars_with }
 
 // Translates to a table whose labels are this one's, backward.
 fn translate(text: Str) -> Text {
@@ -55,18 +56,6 @@ test "pieces that run together are refused, or leave no label behind" (pieces: L
 fn slips_through(label: Str) -> Bool {
   (_, found) = split("so {label} is flat") catch _ { return false }
   found.is_empty()
-}
-
-fn chars_with(property: Str) -> List<Char> {
-  ranges = unicode.property_ranges(property) else panic("Unicode has no such property")
-  var chars = List<Char>()
-  for at in 0..ranges.size by 2 {
-    for code in ranges[at]..=ranges[at + 1] {
-      chars.push(Char.of(u32(code)) else panic("that isn't a character"))
-    }
-  }
-
-  chars
 }
 
 test "nothing invisible, and no mark on a digit, hides a label" {

@@ -1,0 +1,34 @@
+import ./characters { chars_with }
+
+// The text with an invisible character in it, for each such character and each place.
+fn with_invisible(text: Str) -> List<Text> {
+  var spellings = List<Text>()
+  for char in chars_with("Default_Ignorable_Code_Point") {
+    for at in 0..=text.size { spellings.push("{text[..at]}{char}{text[at..]}") }
+  }
+
+  spellings
+}
+
+test "nothing invisible makes a new name that looks like another" {
+  for typed in with_invisible("bo") {
+    name = read_new_name(typed) catch _ { continue }
+    expect name == "bo"
+  }
+}
+
+test "nothing invisible makes a coffee differ from its duplicate" {
+  for typed in with_invisible("A B") { expect read_coffees("A B|{typed}") == ["A B", "A B"] }
+}
+
+expect read_coffees("A B|A \u{200b} B") == ["A B", "A B"]
+expect read_coffees("Huila|\u{200b}") fails Rejection.coffees
+
+// Persian and the Indic scripts spell with joiners and marks.
+test "names and coffees in other scripts keep their spelling" {
+  spelling = each("علی\u{200c}رضا", "अनिल", "ශ්\u{200d}රී", "nguyễn", "李娜", "оля")
+  expect read_new_name(spelling) == spelling and read_coffees(spelling) == [spelling]
+}
+
+// A saved tasting may have a name that a new one couldn't.
+expect read_name(each("spring\u{200b}", "3\u{432}1")) succeeds
