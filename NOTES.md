@@ -34,8 +34,10 @@
   seated after the reveal, and nobody can change tables or be unseated.
 - No label is on two tables of a tasting. Labels are dealt at random, and cups are listed in the
   order of their labels.
-- Names are kept in lower case, and can't contain anything that looks like a label. Coffees are the
-  same if they differ only in case or spacing, and keep their first spelling.
+- Names are kept with their case folded, so `Groß` is `gross`. A new one can't have an invisible
+  character, or anything that looks like a label.
+- Coffees are the same if they differ only in case, in invisible characters or in how much space is
+  between their words. They keep their first spelling.
 - Labels and numbers may be typed in full-width characters, and a score with a decimal comma. Any
   kind of space separates a command's words. In a remark, full-width letters and digits are passed
   on as ordinary ones.

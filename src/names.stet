@@ -1,5 +1,6 @@
 // What hosts call things. Each type is checked once, where it's read from a request or the disk.
 import unicode
+import server/account
 import ./labels
 import ./rejection { Rejection }
 
@@ -23,6 +24,7 @@ pub fn read_name(word: Str) -> Name {
 // here doesn't put a saved tasting out of reach.
 pub fn read_new_name(word: Str) -> Name {
   name = read_name(word)
+  if not account.is_visible_name(name) { fail Rejection.name }
 
   // A speaker's name is shown beside their remarks, where it mustn't seem to name a cup.
   if labels.has_label(name) or labels.has_lookalike(name) { fail Rejection.unclear }
@@ -34,11 +36,20 @@ pub fn read_new_name(word: Str) -> Name {
 pub fn read_coffees(list: Str) -> List<Coffee> {
   var spellings = Map<Text, Coffee>(), coffees = List<Coffee>()
   for item in list.split('|') {
-    coffee = Coffee.of(unicode.words(item).list().join(" ")) else fail Rejection.coffees
-    coffees.push(spellings.get_or_insert(unicode.name_key(coffee), coffee))
+    coffee = Coffee.of(single_spaced(item)) else fail Rejection.coffees
+    key = unicode.name_key(single_spaced(visible(coffee)))
+    if key.is_empty() { fail Rejection.coffees }
+    coffees.push(spellings.get_or_insert(key, coffee))
   }
 
   coffees
+}
+
+fn single_spaced(text: Str) -> Text { unicode.words(text).join(" ") }
+
+// Pasted text can carry a zero-width space or a soft hyphen that the host doesn't see.
+fn visible(text: Str) -> Text {
+  unicode.split_where(text, char => unicode.is_default_ignorable(char)).join("")
 }
 
 expect read_name("José") == "josé"

@@ -11,10 +11,7 @@ fn with_invisible(text: Str) -> List<Text> {
 }
 
 test "nothing invisible makes a new name that looks like another" {
-  for typed in with_invisible("bo") {
-    name = read_new_name(typed) catch _ { continue }
-    expect name == "bo"
-  }
+  for typed in with_invisible("bo") { expect read_new_name(typed) fails Rejection.name }
 }
 
 test "nothing invisible makes a coffee differ from its duplicate" {
