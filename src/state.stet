@@ -6,7 +6,7 @@ import ./labels { Label }
 import ./names { Name }
 import ./rejection { Rejection }
 import ./tasting {
-  Delivery, RemarkId, Score, Seat, Tasting, keeps_final_scores, keeps_history, means,
+  Delivery, RemarkId, Score, Seat, Tasting, keeps_final_scores, keeps_history, means, refers_to,
 }
 import ./wording { Wording, has_only_labels }
 
@@ -194,7 +194,8 @@ pub fn State.score(edit self, pass: Pass, label: Str, score: Score) {
 pub fn State.say(edit self, pass: Pass, take wording: Wording, mentions: [Label], answering: Int?) {
   require mentions.size == wording.blanks()
 
-  // The new remark has these words, and is about the samples that the speaker's labels stand for.
+  // The new remark has these words, is about the samples that the speaker's labels stand for, and
+  // answers what they answered.
   claim if succeeds {
     (old self).admits(pass)
       and (old self).tasting_of(pass) is some(was)
@@ -203,6 +204,7 @@ pub fn State.say(edit self, pass: Pass, take wording: Wording, mentions: [Label]
       and identical(@wording_of(pass, was.remarks.size), some(old wording))
       and now.remarks[was.remarks.size].author == pass.seat
       and means(now.sheet_of(pass.seat), mentions, now.remarks[was.remarks.size].samples)
+      and refers_to(was.tasters[pass.seat].inbox, answering, now.remarks[was.remarks.size].question)
   }
 
   @check_pass(pass)

@@ -150,7 +150,7 @@ pub spec fn means(sheet: Sheet, mentions: [Label], samples: [Sample]) -> Bool {
 }
 
 // This position in the inbox holds this question, or there's neither.
-spec fn refers_to(inbox: [RemarkId], position: Int?, question: RemarkId?) -> Bool {
+pub spec fn refers_to(inbox: [RemarkId], position: Int?, question: RemarkId?) -> Bool {
   match position {
     none => question is none
     some(at) => question is not none and inbox.get(at) == question
