@@ -13,6 +13,15 @@
 - **Must the scores and the talk be hidden from a host who cheats?** They aren't. The host hands out
   the keys, so can sign in with one and see that taster's scores and remarks, and the taster isn't
   told. Stopping that would need keys that the host never sees.
+- **Should a mistyped label hold a remark back?** It doesn't. `4 K 7`, `4K-7`, or `OE5` for `0E5`, goes
+  to everyone at once and untranslated. Refusing near misses would also refuse talk such as "2 a 3".
+- **Should `POUR` say which coffees it took for duplicates?** It only says `OK`. `SL28` and `SL 28`, or
+  `Paraíso` and `Paraiso`, are different coffees, so the report doesn't compare them, and nothing
+  warns the host.
+- **Should each taster have their own share of the 2,000 remarks?** They don't. One taster can use
+  them all, and then nobody can talk, though scoring and the reveal still work.
+- **Should a name be shown as the host typed it?** It's shown with its case folded, which misspells
+  some: `Groß` is `gross`, and `Νίκος` is `νίκοσ`. Keeping both forms would change the saved data.
 
 ## What must always hold
 1. Nobody receives a remark naming a cup that they haven't yet scored.
@@ -34,8 +43,8 @@
   seated after the reveal, and nobody can change tables or be unseated.
 - No label is on two tables of a tasting. Labels are dealt at random, and cups are listed in the
   order of their labels.
-- Names are kept with their case folded, so `Groß` is `gross`. A new one can't have an invisible
-  character, or anything that looks like a label.
+- Names are the same if they differ only in case. A new one can't have an invisible character, or
+  anything that looks like a label.
 - Coffees are the same if they differ only in case, in invisible characters or in how much space is
   between their words. They keep their first spelling.
 - Labels and numbers may be typed in full-width characters, and a score with a decimal comma. Any
@@ -45,4 +54,5 @@
   styled characters, another script's digits, or a Cyrillic or Greek letter. So the Russian `3в1`
   has to be written `3 в 1`. The letters in times and sizes (м, с, ч, х, μ, χ) don't count.
 - No host's command shows a score before the reveal, and none ever shows the talk.
+- A connection is closed if it takes over a minute to sign in, or to finish a line that it has begun.
 - A tasting is kept until its host deletes it.

@@ -108,7 +108,8 @@ have 1,000 bytes and 64 labels. At all of those limits, saving a remark takes ab
 
 The proofs cover calls that return, and take the store's word for how its tables work. They follow a
 score or a remark from when it's passed to state.stet until its line is handed to a connection.
-Reading commands and passing them on, signing in and sending are only tested.
+Reading commands and passing them on, signing in and sending are only tested. So is that state.stet
+doesn't refuse a good score or remark, and that the results are sent once the coffees are revealed.
 
 **Proved, of each taster's inbox** (tasting.stet):
 - It never has a remark naming a cup that its taster hasn't scored, a reply ahead of its question,
@@ -161,6 +162,7 @@ that what was confirmed survives a crash. The tests:
   seats, replaced keys, power cuts, the reveal and the report. It has three cups and whole points.
   Deleting, the limits and malformed commands have examples instead.
 - play one script twice with different secrets, and compare every byte that a taster or the host gets.
+- put each invisible character, each script's digits and each styled character into a label.
 - race tasters against each other and the reveal, and fail the disk, the network and the power during
   a score, a remark, a new key, the reveal and a deletion.
 
