@@ -1,25 +1,11 @@
 # Notes
 
 ## Open questions
-- **Does a remark about one cup of a hidden duplicate wait for both cups?** The spec says both "every
-  coffee mentioned" and "a cup that they haven't yet scored". It waits only for the cup that it
-  names. If it waited for the twin too, the moment it arrived would give the duplicate away.
-- **May a taster talk about a cup before scoring it?** Yes, but the speaker is a listener like any
-  other: their own remark, and so the replies to it, reach them once they have scored the cup. It
-  fixes their score as anyone else's remark would.
-- **Who may reveal, and what if a taster never finishes?** The host reveals, once every cup is
-  scored. The host can also reveal anyway. Scoring then ends, and what was still waiting for an
-  unscored cup is never delivered.
-- **Must the scores and the talk be hidden from a host who cheats?** They aren't. The host hands out
-  the keys, so can sign in with one and see that taster's scores and remarks, and the taster isn't
-  told. Stopping that would need keys that the host never sees.
 - **Should a mistyped label hold a remark back?** It doesn't. `4 K 7`, `4K-7`, or `OE5` for `0E5`, goes
   to everyone at once and untranslated. Refusing near misses would also refuse talk such as "2 a 3".
 - **Should `POUR` say which coffees it took for duplicates?** It only says `OK`. `SL28` and `SL 28`, or
   `Paraíso` and `Paraiso`, are different coffees, so the report doesn't compare them, and nothing
   warns the host.
-- **Should each taster have their own share of the 2,000 remarks?** They don't. One taster can use
-  them all, and then nobody can talk, though scoring and the reveal still work.
 - **Should a name be shown as the host typed it?** It's shown with its case folded, which misspells
   some: `Groß` is `gross`, and `Νίκος` is `νίκοσ`. Keeping both forms would change the saved data.
 
@@ -34,6 +20,16 @@
 7. What the relay has confirmed or delivered survives a crash.
 
 ## Other rules
+- A remark waits only for the cup that it names, and not for that cup's hidden twin.
+- A taster may talk about a cup before scoring it. The speaker is a listener like any other, so their
+  own remark, and the replies to it, reach them once they have scored the cup, and lock that score.
+- The host reveals once every cup is scored, and may do so anyway. Scoring then ends, and what was
+  still waiting for an unscored cup is never delivered.
+- The host is trusted with the keys. One who signs in with a taster's key sees that taster's scores
+  and remarks, and the taster isn't told.
+- The tasters share the 2,000 remarks. One taster can use them all, and then nobody can talk, though
+  scoring and the reveal still work.
+- The time that a reply takes needn't be hidden.
 - A remark that's waiting holds up only its replies. Remarks that are unlocked together arrive in
   the order they were said.
 - Tasters at one table share labels, but each has their own scores and waits for them.
