@@ -12,3 +12,6 @@ pub fn chars_with(property: Str) -> List<Char> {
 
   chars
 }
+
+// An ASCII character other than a space, as a full-width keyboard types it.
+pub fn widened(byte: u8) -> Text { "{Char.of(u32(byte) + 0xfee0) else panic("it's ASCII")}" }

@@ -4,6 +4,7 @@ import server/scenarios {
   checkpoint, close, count_writes_containing, power_loss, send_sigterm, set_disk_fault, start,
   stored_rows, wait, write_bytes,
 }
+import ./characters { widened }
 import ./clients { hana_token, invite, ivo_token, labels_of, receive, rejection, send, with_server }
 import ./protocol
 
@@ -237,6 +238,51 @@ test "a label that isn't typed in plain characters doesn't slip past the wait" {
   })
 }
 
+// Lays a label out as the pattern lays out 4K7, so "(4 k-7)" and 9T3 give "(9 t-3)".
+fn typed_as(pattern: Str, label: Str) -> Text {
+  var typed = ""
+  for char in pattern.chars {
+    typed.add(match char {
+      '4' => label[..1]
+      'K' => label[1..2]
+      'k' => label[1..2].lower_ascii()
+      '7' => label[2..]
+      '４' => widened(label[0])
+      'Ｋ' => widened(label[1])
+      '７' => widened(label[2])
+      else => "{char}"
+    })
+  }
+
+  typed
+}
+
+test "a label with spaces or hyphens in it is refused, and reaches nobody and locks nothing" {
+  with_tasting((ann, bo) => {
+    _ = arrive("oslo", "cy")
+    _ = send("ann", "SCORE {ann.guji} 88")
+    for pattern in ["4K-7 is sour", "4 k 7 is sour", "(4 - K7)", "４　Ｋ　７"] {
+      reply = send("ann", "SAY {typed_as(pattern, ann.guji)}")
+      expect receive("cy") == "" and reply.starts_with("ERR spaced ")
+    }
+
+    expect send("bo", "SCORE {bo.guji} 84") == "OK" and send("bo", "SCORE {bo.guji} 85") == "OK"
+    expect stored_rows("wordings").is_empty()
+  })
+}
+
+test "digits and letters that aren't one of the speaker's labels are ordinary talk" {
+  with_tasting((ann, bo) => {
+    talk = each(
+      typed_as("de 4 k 7 dias", bo.huila),
+      typed_as("84 K 75", ann.guji),
+      typed_as("4 K 7", bo.guji),
+    )
+    expect send("ann", "SAY {talk}") == "OK\nREMARK 1 ann: {talk}"
+    expect receive("bo") == "REMARK 1 ann: {talk}"
+  })
+}
+
 test "a taster who comes back gets the remarks that they missed" {
   with_tasting((_, bo) => {
     _ = send("ann", "SAY one")
@@ -282,6 +328,16 @@ test "a reply waits behind its question, and gives the listener's number for it"
     expect receive("cy") == "REMARK 1 ann: Back soon"
     expect send("cy", "SCORE {cy.guji} 86")
       == "OK\nREMARK 2 ann: Is {cy.guji} washed?\nREMARK 3 bo re 2: No, natural"
+  })
+}
+
+test "a reply with a spaced label is refused, and can be sent again with the label in one piece" {
+  with_tasting((ann, bo) => {
+    _ = send("ann", "SCORE {ann.guji} 88\nSAY hello")
+    expect rejection("ann", "REPLY 1 I mean {typed_as("4K 7", ann.guji)}") == "spaced"
+    expect send("ann", "REPLY 1 I mean {ann.guji}") == "OK\nREMARK 2 ann re 1: I mean {ann.guji}"
+    expect receive("bo") == "REMARK 1 ann: hello"
+    expect send("bo", "SCORE {bo.guji} 84") == "OK\nREMARK 2 ann re 1: I mean {bo.guji}"
   })
 }
 
