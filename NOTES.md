@@ -1,8 +1,6 @@
 # Notes
 
 ## Open questions
-- **Should a mistyped label hold a remark back?** It doesn't. `4 K 7`, `4K-7`, or `OE5` for `0E5`, goes
-  to everyone at once and untranslated. Refusing near misses would also refuse talk such as "2 a 3".
 - **Should `POUR` say which coffees it took for duplicates?** It only says `OK`. `SL28` and `SL 28`, or
   `Paraíso` and `Paraiso`, are different coffees, so the report doesn't compare them, and nothing
   warns the host.
@@ -18,6 +16,8 @@
 6. Until the reveal, the relay tells no taster what the coffees are, which cups are duplicates, or
    what anyone else scored. After it, no score changes.
 7. What the relay has confirmed or delivered survives a crash.
+8. A new remark with a spaced label reaches nobody. That's one of the speaker's own table's labels
+   with only spaces or hyphens between its characters, and no ASCII letter or digit touching an end.
 
 ## Other rules
 - A remark waits only for the cup that it names, and not for that cup's hidden twin.
@@ -49,6 +49,8 @@
 - A look-alike is refused, and never guessed at. It's what would be a label but for invisible or
   styled characters, another script's digits, or a Cyrillic or Greek letter. So the Russian `3в1`
   has to be written `3 в 1`. The letters in times and sizes (м, с, ч, х, μ, χ) don't count.
+- In a spaced label, a full-width hyphen counts as a hyphen, but a dash doesn't, and an invisible
+  character isn't a space. Remarks that were saved with a spaced label are still delivered.
 - No host's command shows a score before the reveal, and none ever shows the talk.
 - A connection is closed if it takes over a minute to sign in, or to finish a line that it has begun.
 - A tasting is kept until its host deletes it.

@@ -95,8 +95,12 @@ the connection is closed.
 
 A label is a digit, a letter and a digit, and needs no marker. A remark is refused if it has one
 that isn't on the speaker's table, one inside a word, as in `cup4K7`, or a look-alike, such as one
-with a Cyrillic letter, Arabic digits or an invisible character. The relay only knows labels, so it
-can't hold back "the second cup is sour", or a label that's mistyped, as in `4 K 7`.
+with a Cyrillic letter, Arabic digits or an invisible character. It gets `ERR spaced` if it has one
+of the speaker's own labels with spaces or hyphens inside, as in `4 K 7` or `4K-7`, unless an ASCII
+letter or digit touches either end. So `2 a 3` is ordinary talk, except at a table that has 2A3.
+
+The relay guesses at no other slips. `OE5` for `0E5`, `4.K.7`, or a label that's both spaced and a
+look-alike goes to everyone at once, as "the second cup is sour" does.
 
 `OK` means that a change is on disk, and `ERR down` that it wasn't saved. After `ERR unsure` or no
 reply, it's safe to send the command again, except that a remark might then be said twice.
@@ -134,6 +138,8 @@ doesn't refuse a good score or remark, and that the results are sent once the co
 - Until a tasting is deleted, its coffees stay the same, its labels, seats, remarks and inboxes are
   only added to, no remark's words change, and a reveal is never undone.
 - A score never changes once a remark about its cup is in the taster's inbox, or after the reveal.
+- No new remark is saved if one of its speaker's labels is found spaced out in it. Finding them is
+  only tested.
 - Each remark is saved with words that have a blank for each of its labels, and no words or keys
   outlive their tasting. That's proved from an empty store on, and isn't checked of one that's loaded.
 
@@ -163,6 +169,7 @@ that what was confirmed survives a crash. The tests:
   Deleting, the limits and malformed commands have examples instead.
 - play one script twice with different secrets, and compare every byte that a taster or the host gets.
 - put each invisible character, each script's digits and each styled character into a label.
+- spread labels out with drawn spaces, hyphens and neighbors, and check which remarks are refused.
 - race tasters against each other and the reveal, and fail the disk, the network and the power during
   a score, a remark, a new key, the reveal and a deletion.
 
@@ -178,4 +185,4 @@ that what was confirmed survives a crash. The tests:
 | host.stet, taster.stet, feed.stet | each side's commands, and what tasters are sent unasked |
 | talk.stet, main.stet | one connection, and starting up |
 | secrecy.stet | proofs that no reply depends on a secret |
-| main.tests, model.tests, secrecy.tests | tests of the whole relay, which use clients.tests |
+| main.tests, model.tests, secrecy.tests, spacing.tests | tests of the whole relay, which use clients.tests |

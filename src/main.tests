@@ -277,6 +277,7 @@ test "digits and letters that aren't one of the speaker's labels are ordinary ta
       typed_as("de 4 k 7 dias", bo.huila),
       typed_as("84 K 75", ann.guji),
       typed_as("4 K 7", bo.guji),
+      "3比2, 3 в 1",
     )
     expect send("ann", "SAY {talk}") == "OK\nREMARK 1 ann: {talk}"
     expect receive("bo") == "REMARK 1 ann: {talk}"

@@ -32,6 +32,7 @@ type Action =
   | score(Pick, Pour, Mark)
   | say(Pick, Pours)
   | reply(Pick, Recency, Pours)
+  | space_out(Pick, owner: Pick, Pour)
   | seat(Person)
   | look
   | power_cut
@@ -136,6 +137,16 @@ fn Model.act(edit self, action: Action) {
         @speak(pick % @listeners.size, "REPLY {number}", text, pours, question)
       } else {
         expect rejection(speaker.person.name, "REPLY {speaker.heard.size + 1} {text}") == "number"
+      }
+    }
+    :space_out(pick, owner, pour) => {
+      speaker = copy @listeners[pick % @listeners.size]
+      label = @listeners[owner % @listeners.size].label(pour)
+      spaced = "{text}, {label[..1]} {label[1..2]}-{label[2..]}"
+      if speaker.labels.has(label) {
+        expect rejection(speaker.person.name, "SAY {spaced}") == "spaced"
+      } else {
+        @speak(pick % @listeners.size, "SAY", spaced, [], none)
       }
     }
     :seat(person) => @seat(person)

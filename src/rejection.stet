@@ -15,6 +15,7 @@ pub table Rejection | advice: Str {
   score             | "a score is from 0 to 100, with at most two decimals"
   unclear           | "a word has what looks like a label inside it, so set that apart or break it up"
   lookalike         | "that seems to have a label, so retype it with 0-9 and A-Z, or break it up"
+  spaced            | "that seems to be one of your labels, so write it in one piece, or reword"
   locked            | "that score has unlocked a remark, so it can't change"
   number            | "you haven't been sent a remark with that number"
   unfinished        | "some cups aren't scored, so wait or add the word anyway"

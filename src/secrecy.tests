@@ -24,6 +24,7 @@ type Step =
   | score(Person, Cup, Mark, other_mark: Mark)
   | say(Person, Cups)
   | reply(Person, Number, Cups)
+  | space_out(Person, Cup)
   | rejoin(Person, Number)
 
 type Script = List<Step> where it.size <= 24
@@ -62,6 +63,10 @@ fn Transcript.follow(edit self, step: Step, guests: [Guest], world: World) {
     }
     :reply(person, number, cups) => if not world.is_silent {
       _ = @tell(person, "REPLY {number} {guests[Int(person)].phrase(cups)}")
+    }
+    :space_out(person, cup) => if not world.is_silent {
+      label = guests[Int(person)].labels[cup]
+      _ = @tell(person, "SAY about {label[..2]}-{label[2..]}")
     }
     :rejoin(person, number) => {
       // The number may be refused, so the second try leaves it out.

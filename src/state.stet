@@ -42,6 +42,7 @@ pub State is saved_state.Stored {
   fn rules(before: State, after: State, edit _tx: saved_state.Tx) {
     proved require keeps_tastings(before, after)
     proved require keeps_wordings(before, after)
+    proved require adds_no_spaced_labels(before, after)
     proved require if before.has_fitting_wordings() { after.has_fitting_wordings() }
     proved require if before.has_no_stray_keys() { after.has_no_stray_keys() }
   }
@@ -63,6 +64,17 @@ spec fn keeps_wordings(before: State, after: State) -> Bool {
   every key: WordingId {
     if before.wordings.row(key) is some(was) and after.tastings.row((key.0, key.1)) is not none {
       after.wordings.row(key) is some(now) and identical(now, was)
+    }
+  }
+}
+
+// No new remark is saved, and so none is sent, with one of its speaker's labels spaced out.
+spec fn adds_no_spaced_labels(before: State, after: State) -> Bool {
+  every key: WordingId {
+    if before.wordings.row(key) is none and after.wordings.row(key) is some(wording) {
+      after.tastings.row((key.0, key.1)) is some(tasting)
+        and tasting.remarks.get(key.2) is some(remark)
+        and not wording.has_spaced_label(tasting.sheet_of(remark.author))
     }
   }
 }
@@ -207,7 +219,7 @@ pub fn State.say(edit self, pass: Pass, take wording: Wording, mentions: [Label]
       and refers_to(was.tasters[pass.seat].inbox, answering, now.remarks[was.remarks.size].question)
   }
 
-  @check_pass(pass)
+  if wording.has_spaced_label(@tasting_for(pass).sheet_of(pass.seat)) { fail Rejection.spaced }
   id = @edit_tasting(pass.tasting, it => it.say(pass.seat, mentions, answering))
   @wordings.insert((pass.tasting.0, pass.tasting.1, id), wording)
 }

@@ -1,6 +1,7 @@
 // Takes the labels out of what a taster says, and puts a listener's in their place.
+import unicode
 import server/store
-import ./labels { Label, has_label, has_lookalike, is_label_at, label_size, label_starts }
+import ./labels { Label, Sheet, has_label, has_lookalike, is_label_at, label_size, label_starts }
 import ./rejection { Rejection }
 
 const max_remark_size = 1_000
@@ -81,6 +82,26 @@ pub fn split(typed: Str) -> (Wording, List<Label>) {
 fn is_in_word(text: Str, at: Int) -> Bool {
   text.get(at) is some(byte) and (byte.is_digit() or byte.is_letter())
 }
+
+// Whether one of this table's labels was left in the words because it has spaces or hyphens between
+// its characters, as in "4 K-7".
+pub fn Wording.has_spaced_label(self, sheet: Sheet) -> Bool {
+  @gaps.any(gap => {
+    chars = unicode.char_indices(gap).filter(((_, char)) => not is_spacing(char))
+    any at in 2..chars.size {
+      (start, first) = chars[at - 2]
+      (end, last) = chars[at]
+      first.is_digit()
+        and last.is_digit()
+        and not is_in_word(gap, start - 1)
+        and not is_in_word(gap, end + 1)
+        and Label.of("{first}{chars[at - 1].1}{last}".upper_ascii()) is some(label)
+        and sheet.labels.has(label)
+    }
+  })
+}
+
+fn is_spacing(char: Char) -> Bool { char.is_space() or char is '-' | '－' }
 
 pub fn Wording.fill(self, replacements: [Label]) -> Text {
   require replacements.size == @blanks()

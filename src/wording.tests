@@ -96,3 +96,12 @@ test "talk in other scripts is passed on as it was typed" {
   )
   expect translate("{talk} 4K7 {talk}") == "{talk} 7K4 {talk}"
 }
+
+// ## Spaced labels
+
+fn is_spaced(text: Str) -> Bool {
+  split(text).0.has_spaced_label(Sheet("oslo", ["4K7", "0E5"]))
+}
+
+expect is_spaced(each("4K-7", "4 K 7", "1 A 4 K 7", "4K7 0 E5 4K7"))
+expect not is_spaced(each("", "4K7", "2 a 3", "OE5", "O E 5", "4.K.7", "4 K 0E5 7", "4 K 7B2"))
