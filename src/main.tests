@@ -54,6 +54,14 @@ test "a tasting has at most 32 samples, and a host at most 100 tastings" {
   })
 }
 
+test "pouring lists the different coffees, so that a duplicate that didn't take shows" {
+  with_server(() => {
+    command = "POUR s SL28 | Huila washed | SL 28 | huila  WASHED"
+    expect send("hana", command) == "OK 3\nCOFFEE 1 SL28\nCOFFEE 2 Huila washed\nCOFFEE 1 SL 28"
+    expect rejection("hana", command) == "exists"
+  })
+}
+
 test "a bad sign-in closes the connection, and the lines after it aren't run" {
   with_server(() => {
     reply =
