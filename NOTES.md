@@ -1,9 +1,6 @@
 # Notes
 
 ## Open questions
-- **Should `POUR` say which coffees it took for duplicates?** It only says `OK`. `SL28` and `SL 28`, or
-  `Paraíso` and `Paraiso`, are different coffees, so the report doesn't compare them, and nothing
-  warns the host.
 - **Should a name be shown as the host typed it?** It's shown with its case folded, which misspells
   some: `Groß` is `gross`, and `Νίκος` is `νίκοσ`. Keeping both forms would change the saved data.
 
@@ -42,7 +39,8 @@
 - Names are the same if they differ only in case. A new one can't have an invisible character, or
   anything that looks like a label.
 - Coffees are the same if they differ only in case, in invisible characters or in how much space is
-  between their words. They keep their first spelling.
+  between their words. They keep their first spelling. So `SL28` and `SL 28` differ, as do `Paraíso`
+  and `Paraiso`, which the reply to `POUR` shows.
 - Labels and numbers may be typed in full-width characters, and a score with a decimal comma. Any
   kind of space separates a command's words. In a remark, full-width letters and digits are passed
   on as ordinary ones.

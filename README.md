@@ -16,14 +16,16 @@ folder that `DATA` names, or else in `data`. The protocol is lines of UTF-8 over
 
 ## A tasting
 
-The host knows the coffees, and so doesn't taste. Pouring one twice makes a hidden duplicate. The
-host gives each taster a key, and each table's sheet to whoever fills its cups. Your keys and labels
-will differ from these.
+The host knows the coffees, and so doesn't taste. Pouring one twice makes a hidden duplicate, and
+the reply says how many cups each coffee has. The host gives each taster a key, and each table's
+sheet to whoever fills its cups. Your keys and labels will differ from these.
 
     > HOST change-me-0123456789
     OK host hana
     > POUR spring Huila washed | Guji natural | Huila washed
-    OK
+    OK 2
+    COFFEE 2 Huila washed
+    COFFEE 1 Guji natural
     > SEAT spring oslo ann
     OK 5b1f0c6e9a7d4e28b3c1f6a09d8e7c42
     > SEAT spring neiva bo
@@ -72,7 +74,7 @@ Commands and labels may be in either case, and blank lines are ignored.
 | A host sends | To |
 |-|-|
 | `HOST token` | sign in |
-| `POUR tasting coffee \| coffee \| …` | start a tasting |
+| `POUR tasting coffee \| coffee \| …` | start a tasting, and list `COFFEE cups name` for each different coffee, in the order first given |
 | `SEAT tasting table taster` | get a taster's key. Seating them again replaces it |
 | `SHEET tasting table` | list which coffee goes in each of a table's cups |
 | `WHO tasting` | list the tasters, and how many cups each has scored |
@@ -162,8 +164,8 @@ a host's commands can reveal, delete or seat.
 its words have blanks. The store also tests each tasting and wording against its type's claims when
 it loads one.
 
-**Only tested:** that a connection is sent just its own feed and replies, the report's figures, and
-that what was confirmed survives a crash. The tests:
+**Only tested:** that a connection is sent just its own feed and replies, the report's figures,
+`POUR`'s listing, and that what was confirmed survives a crash. The tests:
 - compare all that the tasters and the host are sent with a plain model, which has a duplicate, late
   seats, replaced keys, power cuts, the reveal and the report. It has three cups and whole points.
   Deleting, the limits and malformed commands have examples instead.
@@ -185,4 +187,4 @@ that what was confirmed survives a crash. The tests:
 | host.stet, taster.stet, feed.stet | each side's commands, and what tasters are sent unasked |
 | talk.stet, main.stet | one connection, and starting up |
 | secrecy.stet | proofs that no reply depends on a secret |
-| main.tests, model.tests, secrecy.tests, spacing.tests | tests of the whole relay, which use clients.tests |
+| main.tests, model.tests, secrecy.tests, spacing.tests, host.tests | tests of the whole relay, which use clients.tests |

@@ -33,6 +33,13 @@ pub fn rejection(connection: Str, line: Str) -> Text {
   }
 }
 
+// Has hana start a tasting. A coffee that's repeated has to be spelled the same each time.
+pub fn pour(tasting: Str, coffees: [Str]) {
+  lines = Set.of(coffees.map(coffee => "COFFEE {coffees.count(each => each == coffee)} {coffee}"))
+  expect send("hana", "POUR {tasting} {coffees.join(" | ")}")
+    == "OK {lines.size}\n{lines.keys().join("\n")}"
+}
+
 // Has hana seat a taster in the tasting "spring", and returns their key.
 pub fn invite(table_name: Str, name: Str) -> Text {
   send("hana", "SEAT spring {table_name} {name}").strip_prefix("OK ") else panic("there's no key")

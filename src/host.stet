@@ -13,7 +13,9 @@ pub fn run(host: Str, command: HostCommand) -> Text {
     :pour(name, coffees) => {
       tasting = Tasting(coffees)
       database.change(rules.no_caller(), (state, _) => state.add_tasting((host, name), tasting))
-      "OK"
+      listing(
+        coffees.group_by(coffee => coffee).map((coffee, cups) => "COFFEE {cups.size} {coffee}")
+      )
     }
     :list => listing(database.state().tasting_names(host).map(name => "TASTING {name}"))
     :seat(name, table_name, taster) => {

@@ -5,7 +5,9 @@ import server/scenarios {
   stored_rows, wait, write_bytes,
 }
 import ./characters { widened }
-import ./clients { hana_token, invite, ivo_token, labels_of, receive, rejection, send, with_server }
+import ./clients {
+  hana_token, invite, ivo_token, labels_of, pour, receive, rejection, send, with_server,
+}
 import ./protocol
 
 with scenarios
@@ -25,7 +27,7 @@ fn arrive(table_name: Str, name: Str) -> Guest {
 // Starts a tasting of a Guji and two cups of one Huila, with ann in Oslo and bo in Neiva.
 fn with_tasting(scenario: fn(Guest, Guest)) {
   with_server(() => {
-    expect send("hana", "POUR spring Huila | Guji | Huila") == "OK"
+    pour("spring", ["Huila", "Guji", "Huila"])
     scenario(arrive("oslo", "ann"), arrive("neiva", "bo"))
   })
 }
@@ -34,22 +36,23 @@ fn with_tasting(scenario: fn(Guest, Guest)) {
 
 test "each host has their own tastings, which outlast a power failure" {
   with_server(() => {
-    expect send("hana", "POUR spring Huila | Guji") == "OK"
+    pour("spring", ["Huila", "Guji"])
     expect rejection("hana", "pour Spring Nyeri") == "exists"
 
     power_loss()
     start([])
     expect send("hana again", "HOST {hana_token}\nLIST") == "OK host hana\nOK 1\nTASTING spring"
     expect send("ivo", "HOST {ivo_token}\nLIST") == "OK host ivo\nOK 0"
-    expect send("ivo", "POUR spring Nyeri") == "OK"
+    expect send("ivo", "POUR spring Nyeri") == "OK 1\nCOFFEE 1 Nyeri"
   })
 }
 
 test "a tasting has at most 32 samples, and a host at most 100 tastings" {
   with_server(() => {
     expect rejection("hana", "POUR big Huila{"|Guji".repeat(32)}") == "coffees"
-    expect send("hana", "POUR big Huila{"|Guji".repeat(31)}") == "OK"
-    for number in 2..=100 { expect send("hana", "POUR round-{number} Huila") == "OK" }
+    expect send("hana", "POUR big Huila{"|Guji".repeat(31)}")
+      == "OK 2\nCOFFEE 1 Huila\nCOFFEE 31 Guji"
+    for number in 2..=100 { pour("round-{number}", ["Huila"]) }
     expect rejection("hana", "POUR round-101 Huila") == "full"
   })
 }
@@ -107,7 +110,7 @@ test "a table shares its labels, and a taster sees them in order without the cof
 test "no table is served the coffees in the host's order, or in another table's" {
   with_server(() => {
     poured = List.filled_by(12, sample => "lot-{sample.zero_pad(2)}")
-    expect send("hana", "POUR spring {poured.join(" | ")}") == "OK"
+    pour("spring", poured.map(coffee => coffee[..]))
 
     var orders = Set.of([poured, poured.reversed()])
     for table_name in ["oslo", "neiva", "addis"] {
@@ -403,7 +406,7 @@ test "an early reveal ends the scoring and releases nothing, but the talk goes o
 
 test "an invisible character doesn't keep a duplicate out of the report" {
   with_server(() => {
-    expect send("hana", "POUR spring Huila | Huila\u{200b}") == "OK"
+    expect send("hana", "POUR spring Huila | Huila\u{200b}") == "OK 1\nCOFFEE 2 Huila"
     _ = invite("oslo", "ann")
     expect send("hana", "REVEAL spring anyway\nREPORT spring").contains("DUPLICATE ann")
   })
@@ -411,7 +414,7 @@ test "an invisible character doesn't keep a duplicate out of the report" {
 
 test "a tasting with nobody in it can't be revealed" {
   with_server(() => {
-    expect send("hana", "POUR spring Huila") == "OK"
+    pour("spring", ["Huila"])
     expect rejection("hana", "REVEAL spring anyway") == "empty"
     expect rejection("hana", "REPORT spring") == "blind"
   })
@@ -419,7 +422,7 @@ test "a tasting with nobody in it can't be revealed" {
 
 test "deleting a tasting sends its tasters away, and their keys don't open one of the same name" {
   with_tasting((ann, _) => {
-    expect send("hana", "POUR spring-2 Nyeri") == "OK"
+    pour("spring-2", ["Nyeri"])
     other_key = send("hana", "SEAT spring-2 oslo ann").trim_prefix("OK ")
     _ = send("ann", "SAY hello")
     expect send("hana", "DELETE spring") == "OK"
@@ -427,7 +430,7 @@ test "deleting a tasting sends its tasters away, and their keys don't open one o
     expect rejection("hana", "DELETE spring") == "missing"
     expect send("other", "JOIN {other_key}") == "OK taster ann oslo"
 
-    expect send("hana", "POUR spring Huila | Guji | Huila") == "OK"
+    pour("spring", ["Huila", "Guji", "Huila"])
     _ = arrive("oslo", "cy")
     expect rejection("phone", "JOIN {ann.key}") == "denied"
     expect send("cy", "SAY anew") == "OK\nREMARK 1 cy: anew"

@@ -287,7 +287,7 @@ fn Model.reveal_coffees(edit self) {
 
 fn with_model(actions: [Action], scenario: fn(edit Model)) {
   with_server(() => {
-    expect send("hana", "POUR spring Huila | Guji | Huila") == "OK"
+    expect send("hana", "POUR spring Huila | Guji | Huila") == "OK 2\nCOFFEE 2 Huila\nCOFFEE 1 Guji"
     var model = Model {}
     for person in [Person.ann, :bo, :cy] { model.seat(person) }
     for action in actions { model.act(action) }

@@ -2,7 +2,7 @@
 // compares every byte that someone is sent. This covers the code around what secrecy.stet proves.
 import clock { FakeRandom }
 import server/scenarios { close }
-import ./clients { invite, receive, send, with_server }
+import ./clients { invite, pour, receive, send, with_server }
 
 with scenarios
 
@@ -87,7 +87,7 @@ fn play(script: [Step], world: World, seed: u64) -> (Transcript, Transcript) {
   var blind = Transcript {}, revealed = Transcript {}
   with Random = FakeRandom { seed } {
     with_server(() => {
-      expect send("hana", "POUR spring {world.coffees.map(lot => lot.name).join("|")}") == "OK"
+      pour("spring", world.coffees.map(lot => lot.name))
       guests = Person.all.map(person => blind.arrive(person))
 
       // Di never scores, so the host's REVEAL is refused at every step.

@@ -1,7 +1,7 @@
 // Tries the ways of spreading a label out, and the near misses that are ordinary talk.
 import server/scenarios
 import ./characters { chars_with, widened }
-import ./clients { invite, labels_of, receive, send, with_server }
+import ./clients { invite, labels_of, pour, receive, send, with_server }
 
 with scenarios
 
@@ -65,7 +65,7 @@ fn Slip.remark(self, label: Str) -> (Text, Text) {
 // Ann and bo are at two tables, and have both had remark 1. This passes on a label from each.
 fn with_tables(scenario: fn(Str, Str)) {
   with_server(() => {
-    expect send("hana", "POUR spring Huila | Guji") == "OK"
+    pour("spring", ["Huila", "Guji"])
     _ = send("ann", "JOIN {invite("oslo", "ann")}\nSAY hello")
     _ = send("bo", "JOIN {invite("neiva", "bo")}")
     scenario(labels_of("oslo", "Guji")[0], labels_of("neiva", "Guji")[0])

@@ -66,7 +66,8 @@ fn main() {
   first_relay = start_relay(port)
   var host = Client(port, "HOST {host_token}")
   coffees = List.filled_by(samples, sample => "coffee {sample.zero_pad(2)}".pad_end(100, 'x'))
-  _ = host.ask("POUR big {coffees.join("|")}")
+  poured = host.listing("POUR big {coffees.join("|")}")
+  check("the coffees", poured.join("|"), coffees.map(coffee => "COFFEE 1 {coffee}").join("|"))
 
   // Each taster has a table, whose labels are listed here in the order of the coffees.
   var keys = List<Text>(), labels = List<List<Text>>()
