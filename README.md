@@ -187,4 +187,5 @@ it loads one.
 | host.stet, taster.stet, feed.stet | each side's commands, and what tasters are sent unasked |
 | talk.stet, main.stet | one connection, and starting up |
 | secrecy.stet | proofs that no reply depends on a secret |
-| main.tests, model.tests, secrecy.tests, spacing.tests, host.tests | tests of the whole relay, which use clients.tests |
+| main.tests, host.tests, spacing.tests, model.tests, secrecy.tests | tests of the whole relay, which use clients.tests |
+| state.tests | opens the store in test/folded-names/, which an earlier build saved |

@@ -6,9 +6,9 @@ pub const hana_token = "hana-0123456789abcdef"
 pub const ivo_token = "ivo-0123456789abcdef"
 
 // Starts the server, and signs in the host hana on a connection of that name.
-pub fn with_server(scenario: fn()) {
+pub fn with_server(files: [(Str, [u8])] = [], scenario: fn()) {
   tokens = "HOST_TOKENS=hana:{hana_token},ivo:{ivo_token}"
-  scenarios.run(main.main, settings: [tokens, "--listen", "127.0.0.1:8090"], () => {
+  scenarios.run(main.main, settings: [tokens, "--listen", "127.0.0.1:8090"], files: files, () => {
     expect send("hana", "HOST {hana_token}") == "OK host hana"
     scenario()
   })

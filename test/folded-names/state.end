@@ -1,0 +1,2 @@
+
+4102048490 2661 10 2 1669
