@@ -143,6 +143,31 @@ test "seating a taster again replaces their key, but can't move them" {
   })
 }
 
+test "names are shown as the host first typed them, also after a restart" {
+  with_server(() => {
+    pour("Spring", ["Huila"])
+    first_key = invite("Köln", "Groß")
+    nikos_key = send("hana", "SEAT SPRING KÖLN Νίκος").trim_prefix("OK ")
+    gross_key = invite("köln", "GROSS")
+    expect rejection("thief", "JOIN {first_key}") == "denied"
+
+    lists = "OK 1\nTASTING Spring\nOK 2\nTASTER Groß Köln 0/1\nTASTER Νίκος Köln 0/1"
+    remark = "REMARK 1 Νίκος: hello"
+    expect send("hana", "LIST\nWHO spring") == lists
+    expect send("nikos", "JOIN {nikos_key}\nSAY hello") == "OK taster Νίκος Köln\nOK\n{remark}"
+    expect send("gross", "JOIN {gross_key}") == "OK taster Groß Köln\n{remark}"
+
+    cup = "CUP {labels_of("köln", "Huila")[0]} not compared (Groß unscored, Νίκος unscored) Huila"
+    expect send("hana", "REVEAL spring anyway\nREPORT spring") == "OK\nOK 1\n{cup}"
+
+    power_loss()
+    start([])
+    host_again()
+    expect send("hana", "LIST\nWHO spring\nREPORT spring") == "{lists}\nOK 1\n{cup}"
+    expect send("phone", "JOIN {gross_key}") == "OK taster Groß Köln\n{remark}\nREVEALED 1\n{cup}"
+  })
+}
+
 test "no tasting, table or taster is given a name that seems to have a label in it" {
   with_tasting((_, _) => {
     name = each("a-4K7", "a-4\u{41a}7")
