@@ -1,5 +1,6 @@
 // Compares the whole relay with a plain model of SPEC.md.
 import json { Json }
+import unicode
 import server/scenarios { close, power_loss, start, stored_rows, write_bytes }
 import ./clients { hana_token, invite, receive, rejection, send, with_server }
 import ./protocol { refusal }
@@ -7,12 +8,24 @@ import ./protocol { refusal }
 with scenarios
 
 // The last two come late, one to a new table and one to a table that's in use.
-table Person | table_name: Str {
-  ann        | "oslo"
-  bo         | "neiva"
-  cy         | "oslo"
-  di         | "addis"
-  eli        | "neiva"
+table Person | spelling: Str | table_name: Str {
+  ann        | "Ann"         | "Oslo"
+  gross      | "Groß"        | "Köln"
+  nikos      | "Νίκος"       | "Oslo"
+  di         | "Di"          | "Addis"
+  eli        | "Éli"         | "Köln"
+}
+
+// How the host types a name.
+type Style = proper | upper | lower | decomposed
+
+fn Style.of(self, name: Str) -> Text {
+  match self {
+    :proper => name
+    :upper => unicode.upper(name)
+    :lower => unicode.lower(name)
+    :decomposed => unicode.nfd(name)
+  }
 }
 
 table Pour | coffee: Str {
@@ -33,7 +46,7 @@ type Action =
   | say(Pick, Pours)
   | reply(Pick, Recency, Pours)
   | space_out(Pick, owner: Pick, Pour)
-  | seat(Person)
+  | seat(Person, Style)
   | look
   | power_cut
 
@@ -42,11 +55,13 @@ type LastActions = List<Action> where it.size <= 8
 
 // ## The model
 
-data Message { text: Text, speaker: Person, pours: Pours, question: Text? }
+data Message { text: Text, speaker: Text, pours: Pours, question: Text? }
 
 // One taster, as SPEC.md describes them. A message is known by its text.
 data Listener {
   person: Person,
+  name: Text,  // as it was first typed, and so is the table's
+  table_name: Text,
   key: Text,
   labels: List<Text>,
   marks: Map<Pour, Mark> = Map(),
@@ -81,7 +96,7 @@ fn Listener.hear(edit self) -> Text {
     message = @waiting.remove(at)
     @heard.push(message.text)
     @locked.extend(message.pours)
-    lines.add("\nREMARK {@heard.size} {message.speaker.name}")
+    lines.add("\nREMARK {@heard.size} {message.speaker}")
     for index, text in @heard {
       if message.question == text { lines.add(" re {index + 1}") }
     }
@@ -109,7 +124,7 @@ fn Model.results(self, tables: [Listener]) -> List<Text> {
   names = Pour.all.map(pour => tables.map(each => each.label(pour)).join("/"))
   cups = tables[0].cups().map(pour => {
     marks = @listeners.filter_map(each => each.marks.get(pour))
-    shown = @listeners.map(each => "{each.person.name} {each.shown_mark(pour)}")
+    shown = @listeners.map(each => "{each.name} {each.shown_mark(pour)}")
     compared("CUP {names[Int(pour)]}", marks, shown, pour.coffee)
   })
 
@@ -117,7 +132,7 @@ fn Model.results(self, tables: [Listener]) -> List<Text> {
   duplicates = @listeners.map(each => {
     marks = twins.filter_map(pour => each.marks.get(pour))
     shown = twins.map(pour => "{names[Int(pour)]} {each.shown_mark(pour)}")
-    compared("DUPLICATE {each.person.name}", marks, shown, "Huila")
+    compared("DUPLICATE {each.name}", marks, shown, "Huila")
   })
 
   (cups.sorted_by(line => -line.0) + duplicates.sorted_by(line => -line.0)).map(line => line.1)
@@ -149,7 +164,7 @@ fn Model.act(edit self, action: Action) {
         @speak(pick % @listeners.size, "SAY", spaced, [], none)
       }
     }
-    :seat(person) => @seat(person)
+    :seat(person, style) => @seat(person, style)
     :look => @look()
     :power_cut => {
       power_loss()
@@ -186,7 +201,7 @@ fn Model.score(edit self, at: Size, pour: Pour, mark: Mark) {
 }
 
 fn Model.speak(edit self, at: Size, command: Str, text: Str, pours: Pours, question: Str?) {
-  message = Message { text, speaker: @listeners[at].person, pours, question }
+  message = Message { text, speaker: @listeners[at].name, pours, question }
   @said.push(message)
   for edit listener in @listeners { listener.waiting.push(message) }
 
@@ -204,9 +219,11 @@ fn Model.speak(edit self, at: Size, command: Str, text: Str, pours: Pours, quest
 }
 
 // Seats a newcomer, or replaces the key of someone who has a seat.
-fn Model.seat(edit self, person: Person) {
+fn Model.seat(edit self, person: Person, style: Style) {
+  name = style.of(person.spelling)
+  typed_table = style.of(person.table_name)
   if @listeners.find_where(each => each.person == person) is some(at) {
-    old_key = replace(edit @listeners[at].key, invite(person.table_name, person.name))
+    old_key = replace(edit @listeners[at].key, invite(typed_table, name))
     farewell = write_bytes(person.name, "", 1s)
     expect farewell.bytes().utf8_lossy() == "{refusal(:denied)}\n" and farewell.is_closed()
     close(person.name)
@@ -214,11 +231,13 @@ fn Model.seat(edit self, person: Person) {
     close(person.name)
     @join(at)
   } else if @is_revealed {
-    expect rejection("hana", "SEAT spring {person.table_name} {person.name}") == "revealed"
+    expect rejection("hana", "SEAT spring {typed_table} {name}") == "revealed"
   } else {
-    key = invite(person.table_name, person.name)
-    labels = dealt_labels(person.table_name)
-    @listeners.push(Listener { person, key, labels, waiting: @said })
+    key = invite(typed_table, name)
+    neighbor = @listeners.first_where(each => each.person.table_name == person.table_name)
+    table_name = neighbor?.table_name else typed_table
+    labels = dealt_labels(table_name)
+    @listeners.push(Listener { person, name, table_name, key, labels, waiting: @said })
     @join(@listeners.size - 1)
   }
 }
@@ -229,7 +248,9 @@ data SavedTasting is Json { sheets: List<SavedSheet> }
 // No reply says which of a duplicate's cups is which, so this reads them from the store, once.
 fn dealt_labels(table_name: Str) -> List<Text> {
   sheets = json.decode<SavedTasting>(stored_rows("tastings")[0].value).sheets
-  (sheets.first_where(each => each.table_name == table_name) else panic("there's no sheet")).labels
+  sheet =
+    sheets.first_where(each => unicode.name_key(each.table_name) == unicode.name_key(table_name))
+  (sheet else panic("there's no sheet")).labels
 }
 
 fn Model.join(edit self, at: Size) {
@@ -238,16 +259,14 @@ fn Model.join(edit self, at: Size) {
   person = listener.person
   reply = send(person.name, "JOIN {listener.key} {listener.heard.size}")
   ending = if @is_revealed { "\n{counted("REVEALED", results)}" } else { "" }
-  expect reply == "OK taster {person.name} {person.table_name}{listener.hear()}{ending}"
+  expect reply == "OK taster {listener.name} {listener.table_name}{listener.hear()}{ending}"
 }
 
 // Everyone asks for all that they can.
 fn Model.look(self) {
   who = counted(
     "OK",
-    @listeners.map(
-      each => "TASTER {each.person.name} {each.person.table_name} {each.marks.size}/3"
-    ),
+    @listeners.map(each => "TASTER {each.name} {each.table_name} {each.marks.size}/3"),
   )
   var tables = List<Listener>()
   for listener in @listeners {
@@ -289,7 +308,7 @@ fn with_model(actions: [Action], scenario: fn(edit Model)) {
   with_server(() => {
     expect send("hana", "POUR spring Huila | Guji | Huila") == "OK 2\nCOFFEE 2 Huila\nCOFFEE 1 Guji"
     var model = Model {}
-    for person in [Person.ann, :bo, :cy] { model.seat(person) }
+    for person in [Person.ann, :gross, :nikos] { model.seat(person, :proper) }
     for action in actions { model.act(action) }
 
     scenario(edit model)
