@@ -1,8 +1,7 @@
 # Notes
 
 ## Open questions
-- **Should a name be shown as the host typed it?** It's shown with its case folded, which misspells
-  some: `Groß` is `gross`, and `Νίκος` is `νίκοσ`. Keeping both forms would change the saved data.
+None.
 
 ## What must always hold
 1. Nobody receives a remark naming a cup that they haven't yet scored.
@@ -15,6 +14,8 @@
 7. What the relay has confirmed or delivered survives a crash.
 8. A new remark with a spaced label reaches nobody. That's one of the speaker's own table's labels
    with only spaces or hyphens between its characters, and no ASCII letter or digit touching an end.
+9. Spelling a name in another case never makes a second taster, table or tasting.
+10. A tasting that an earlier build saved still opens, with its keys, scores and remarks.
 
 ## Other rules
 - A remark waits only for the cup that it names, and not for that cup's hidden twin.
@@ -36,8 +37,12 @@
   seated after the reveal, and nobody can change tables or be unseated.
 - No label is on two tables of a tasting. Labels are dealt at random, and cups are listed in the
   order of their labels.
-- Names are the same if they differ only in case. A new one can't have an invisible character, or
-  anything that looks like a label.
+- Names are the same if they differ only in case, or in whether an accent is a character of its own.
+  Each is shown as the host first typed it, but one that an earlier build saved stays in lower case.
+  `LIST` is in the order of the lower-case names.
+- A new name can't have an invisible character, or anything that looks like a label. The rules for
+  one apply both as it's typed and in lower case. A later spelling is never shown, so only its
+  lower-case form has to meet them.
 - Coffees are the same if they differ only in case, in invisible characters or in how much space is
   between their words. They keep their first spelling. So `SL28` and `SL 28` differ, as do `Paraíso`
   and `Paraiso`, which the reply to `POUR` shows.

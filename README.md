@@ -13,6 +13,7 @@ reveals the coffees and shows who disagreed, with each other or with themselves 
 `HOST_TOKENS` lists the people who may host, as `name:token,name:token`. Tastings are saved in the
 folder that `DATA` names, or else in `data`. The protocol is lines of UTF-8 over TCP, so
 `nc 127.0.0.1 7000` is a client. It isn't encrypted, so between countries use a tunnel or a TLS proxy.
+Once this build has started a tasting, a build from before names kept their spelling refuses the data.
 
 ## A tasting
 
@@ -69,7 +70,8 @@ points apart count as a disagreement, and the widest come first.
 
 The first line signs in, and the connection is closed if it doesn't. Each command gets `OK …`, or
 `ERR word advice` (src/rejection.stet has most of the words). A listing is `OK n` and then n lines.
-Commands and labels may be in either case, and blank lines are ignored.
+Commands, labels and names may be in either case, and blank lines are ignored. A name is shown as the
+host first typed it.
 
 | A host sends | To |
 |-|-|
@@ -134,12 +136,14 @@ doesn't refuse a good score or remark, and that the results are sent once the co
 - The feed gives the inbox's remarks in order, skipping none. Each has the speaker's words, with the
   listener's labels in place of the speaker's.
 - Every label in such a line is on a cup that the listener has scored, as long as no taster's name
-  has a label in it. Refusing those names is only tested.
+  has a label in it. Nobody new is seated under such a name.
 
 **Proved, of every change to the saved data,** including any command that's added later (state.stet):
 - Until a tasting is deleted, its coffees stay the same, its labels, seats, remarks and inboxes are
   only added to, no remark's words change, and a reveal is never undone.
 - A score never changes once a remark about its cup is in the taster's inbox, or after the reveal.
+- No taster, table or tasting is added under another spelling of a name that's in use, and none has
+  its spelling changed. Which spellings are the same, and that the typed one is shown, is only tested.
 - No new remark is saved if one of its speaker's labels is found spaced out in it. Finding them is
   only tested.
 - Each remark is saved with words that have a blank for each of its labels, and no words or keys
@@ -167,8 +171,8 @@ it loads one.
 **Only tested:** that a connection is sent just its own feed and replies, the report's figures,
 `POUR`'s listing, and that what was confirmed survives a crash. The tests:
 - compare all that the tasters and the host are sent with a plain model, which has a duplicate, late
-  seats, replaced keys, power cuts, the reveal and the report. It has three cups and whole points.
-  Deleting, the limits and malformed commands have examples instead.
+  seats, replaced keys, names in any case, power cuts, the reveal and the report. It has three cups and
+  whole points. Deleting, the limits and malformed commands have examples instead.
 - play one script twice with different secrets, and compare every byte that a taster or the host gets.
 - put each invisible character, each script's digits and each styled character into a label.
 - spread labels out with drawn spaces, hyphens and neighbors, and check which remarks are refused.

@@ -84,7 +84,7 @@ pub fn Feed.next_lines(edit self, state: State) -> Text {
 fn remark_line(state: State, pass: Pass, position: Size) -> Text {
   claim if succeeds { result.bytes == expected_line(state, pass, position) }
 
-  // `read_new_name` refuses a name that has a label in it.
+  // `Tasting.seat` refuses a name that has a label in it.
   claim if succeeds and state.tasting_of(pass) is some(tasting) {
     (any taster in tasting.tasters { has_label(taster.name) })
       or names_only_scored_cups(result.bytes, tasting.value, pass.seat)

@@ -1,6 +1,7 @@
 // What a host can do. A host knows the coffees, and so neither scores nor talks.
 import codec
 import server/rules
+import ./names { key_of }
 import ./protocol { HostCommand, HostQuery, listing }
 import ./rejection { Rejection }
 import ./report
@@ -12,7 +13,7 @@ pub fn run(host: Str, command: HostCommand) -> Text {
   match command {
     :pour(name, coffees) => {
       tasting = Tasting(coffees)
-      database.change(rules.no_caller(), (state, _) => state.add_tasting((host, name), tasting))
+      database.change(rules.no_caller(), (state, _) => state.add_tasting(host, name, tasting))
       listing(
         coffees.group_by(coffee => coffee).map((coffee, cups) => "COFFEE {cups.size} {coffee}")
       )
@@ -44,7 +45,7 @@ pub fn run(host: Str, command: HostCommand) -> Text {
 pub fn answer(tasting: Tasting, query: HostQuery) -> Text {
   match query {
     :sheet(table_name) => {
-      sheet = tasting.sheets.first_where(each => each.table_name == table_name)
+      sheet = tasting.sheets.first_where(each => key_of(each.table_name) == table_name)
         else fail Rejection.missing
       listing(
         sheet.serving_order().map(sample => "POUR {sheet.labels[sample]} {tasting.coffees[sample]}")

@@ -597,6 +597,7 @@ test "whatever fails, a tasting is deleted with its remarks and keys, or is kept
     host_again()
     if send("hana", "LIST") == "OK 0" {
       expect stored_rows("wordings").is_empty() and stored_rows("keys").is_empty()
+      expect stored_rows("spellings").is_empty()
       expect not reply.starts_with("ERR down")
     } else {
       expect reply != "OK" and history(bo) == ["REMARK 1 ann: hello"]

@@ -4,26 +4,46 @@ import server/account
 import ./labels
 import ./rejection { Rejection }
 
-// The name of a tasting, a table or a taster.
+// The name of a tasting, a table or a taster, or the key of one.
 pub type Name = Text where 1 <= it.size <= 40
 
 pub type Coffee = Text where 1 <= it.size <= 100
 
-// Names are kept in lower case, so that "Oslo" and "oslo" can't become two tables.
-pub fn read_name(word: Str) -> Name {
-  name = unicode.name_key(word)
-  for char in name.chars {
+// A name in a command that may give it to something. It may also be another spelling of one in use.
+pub type TypedName { pub readonly key: Name, typed: Text }
+  claim @key == key_of(@typed)
+
+pub TypedName is Equal
+
+// Names are compared by their keys, so that "Oslo" and "oslo" can't become two tables.
+pub fn key_of(name: Str) -> Text { unicode.name_key(name) }
+
+// Reads the key of a name that's being looked up. That asks less than giving a name does, so that a
+// stricter rule for new ones doesn't put a saved tasting out of reach.
+pub fn read_name(word: Str) -> Name { well_formed(key_of(word)) }
+
+pub fn read_new_name(word: Str) -> TypedName {
+  TypedName { key: fit_to_give(key_of(word)), typed: word }
+}
+
+// What to show, if the name does turn out to be new. Only then does its spelling matter.
+pub fn TypedName.spelling(self) -> Name {
+  claim if succeeds { result == @typed and not labels.has_label(result) }
+
+  fit_to_give(@typed)
+}
+
+fn well_formed(text: Str) -> Name {
+  for char in text.chars {
     is_separator = char.is_space() or unicode.is_punctuation_or_symbol(char)
     if is_separator and char is not '-' | '_' { fail Rejection.name }
   }
 
-  Name.of(name) else fail Rejection.name
+  Name.of(text) else fail Rejection.name
 }
 
-// Reads a name that's being given to something. Looking one up asks less, so that a stricter rule
-// here doesn't put a saved tasting out of reach.
-pub fn read_new_name(word: Str) -> Name {
-  name = read_name(word)
+fn fit_to_give(text: Str) -> Name {
+  name = well_formed(text)
   if not account.is_visible_name(name) { fail Rejection.name }
 
   // A speaker's name is shown beside their remarks, where it mustn't seem to name a cup.

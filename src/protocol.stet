@@ -1,7 +1,7 @@
 // Turns lines into commands, and lays out replies. README.md describes the protocol.
 import unicode
 import ./labels { Label }
-import ./names { Coffee, Name, read_coffees, read_name, read_new_name }
+import ./names { Coffee, Name, TypedName, read_coffees, read_name, read_new_name }
 import ./rejection { Rejection }
 import ./tasting { Points, Score }
 import ./wording { Wording }
@@ -9,10 +9,11 @@ import ./wording { Wording }
 // A taster who comes back can say how many remarks they already have.
 pub type SignIn = host(token: Text) | join(key: Text, received: Size)
 
+// Each Name here is a key.
 pub type HostCommand =
-  | pour(tasting: Name, coffees: List<Coffee>)
+  | pour(tasting: TypedName, coffees: List<Coffee>)
   | list
-  | seat(tasting: Name, table_name: Name, taster: Name)
+  | seat(tasting: Name, table_name: TypedName, taster: TypedName)
   | ask(tasting: Name, query: HostQuery)
   | reveal_coffees(tasting: Name, even_if_unfinished: Bool)
   | delete(tasting: Name)

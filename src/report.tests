@@ -2,7 +2,7 @@
 fn report_of(coffees: List<Coffee>, cards: [(Str, List<Score?>)]) -> List<Text> {
   var revealed = Tasting(coffees)
   for (name, scores) in cards {
-    seat = revealed.seat("oslo", names.read_name(name))
+    seat = revealed.seat(names.read_new_name("oslo"), names.read_new_name(name))
     for sample, score in scores {
       label = copy revealed.sheets[0].labels[sample]
       if score is some(given) { revealed.score(seat, label, given) }

@@ -4,7 +4,7 @@
 import ./feed { Feed, expected_lines }
 import ./host
 import ./labels { Label }
-import ./names { Coffee, Name }
+import ./names { Coffee, TypedName }
 import ./protocol { HostQuery, TasterChange, TasterQuery }
 import ./rejection { Rejection }
 import ./state { Pass, State }
@@ -157,8 +157,8 @@ pub fn seats_keep_them_alike(
   edit a: Tasting,
   edit b: Tasting,
   viewer: Seat,
-  table_name: Name,
-  name: Name,
+  table_name: TypedName,
+  name: TypedName,
 ) fails nothing {
   claim if look_alike(old a, old b, viewer) and identical(a.sheets, b.sheets) {
     look_alike(a, b, viewer)
@@ -195,8 +195,8 @@ pub fn answers_tell_the_host_nothing(a: Tasting, b: Tasting, query: HostQuery) -
 pub fn seating_tells_the_host_nothing(
   edit a: Tasting,
   edit b: Tasting,
-  table_name: Name,
-  name: Name,
+  table_name: TypedName,
+  name: TypedName,
 ) -> Bool fails nothing {
   claim if look_alike_to_host(old a, old b) { result }
 

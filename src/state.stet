@@ -3,16 +3,17 @@ import sha256
 import server/saved_state
 import server/store
 import ./labels { Label }
-import ./names { Name }
+import ./names { Name, TypedName, key_of }
 import ./rejection { Rejection }
 import ./tasting {
-  Delivery, RemarkId, Score, Seat, Tasting, keeps_final_scores, keeps_history, means, refers_to,
+  Delivery, RemarkId, Score, Seat, Tasting, adds_only_new_names, keeps_final_scores, keeps_history,
+  means, refers_to,
 }
 import ./wording { Wording, has_only_labels }
 
 const max_tastings_per_host = 100
 
-// A host and their name for the tasting, so no host can name another's.
+// A host and the key of their name for the tasting, so no host can name another's.
 pub type TastingId = (Text, Name)
 
 type SeatId = (Text, Name, Seat)
@@ -31,6 +32,9 @@ pub type State {
   tastings: store.Table<TastingId, Frozen<Tasting>> = store.Table(),
   wordings: store.Table<WordingId, Wording> = store.Table(),
   keys: store.Table<SeatId, KeyHash, store.InMemory, KeyIndexes> = store.Table(),
+
+  // Each tasting's name as it was first typed. One that an earlier build saved has only its key.
+  spellings: store.Table<TastingId, Name> = store.Table(),
 }
 
 pub State is store.Tables
@@ -42,6 +46,7 @@ pub State is saved_state.Stored {
   fn rules(before: State, after: State, edit _tx: saved_state.Tx) {
     proved require keeps_tastings(before, after)
     proved require keeps_wordings(before, after)
+    proved require keeps_tasting_names(before, after)
     proved require adds_no_spaced_labels(before, after)
     proved require if before.has_fitting_wordings() { after.has_fitting_wordings() }
     proved require if before.has_no_stray_keys() { after.has_no_stray_keys() }
@@ -50,11 +55,28 @@ pub State is saved_state.Stored {
 
 // ## What always holds
 
-// Short of deleting a tasting, nothing takes back its history or its final scores.
+// Short of deleting a tasting, nothing takes back its history or its final scores, or gives
+// it a second taster or table of one name.
 spec fn keeps_tastings(before: State, after: State) -> Bool {
   every id: TastingId {
     if before.tastings.row(id) is some(was) and after.tastings.row(id) is some(now) {
-      keeps_history(was.value, now.value) and keeps_final_scores(was.value, now.value)
+      keeps_history(was.value, now.value)
+        and keeps_final_scores(was.value, now.value)
+        and adds_only_new_names(was.value, now.value)
+    }
+  }
+}
+
+// A new tasting is saved under its name's key, so no other spelling can make a second. It keeps the
+// spelling that it began with.
+spec fn keeps_tasting_names(before: State, after: State) -> Bool {
+  every id: TastingId {
+    if after.tastings.row(id) is none {
+      before.tastings.row(id) is none or after.spellings.row(id) is none
+    } else if before.tastings.row(id) is none {
+      after.spellings.row(id) is some(name) and key_of(name) == id.1
+    } else {
+      after.spellings.row(id) == before.spellings.row(id)
     }
   }
 }
@@ -122,15 +144,18 @@ fn State.edit_tasting<R: Owned>(
   outcome
 }
 
-pub fn State.add_tasting(edit self, id: TastingId, take tasting: Tasting) {
+pub fn State.add_tasting(edit self, host: Str, name: TypedName, take tasting: Tasting) {
+  id: TastingId = (host, name.key)
   if @tastings.has(id) { fail Rejection.exists }
-  if @tastings.count_under(id.0) >= max_tastings_per_host { fail Rejection.full }
+  if @tastings.count_under(host) >= max_tastings_per_host { fail Rejection.full }
+  @spellings.put(id, name.spelling())
   @tastings.insert(id, Frozen.of(tasting))
 }
 
 pub fn State.remove_tasting(edit self, id: TastingId) {
   if not @tastings.has(id) { fail Rejection.missing }
   @tastings.remove(id)
+  @spellings.remove(id)
   for key in @wordings.all().under(id).keys() { @wordings.remove(key) }
   for seat in @keys.all().under(id).keys() { @keys.remove(seat) }
 }
@@ -140,7 +165,7 @@ pub fn State.reveal_coffees(edit self, id: TastingId, even_if_unfinished: Bool) 
 }
 
 pub fn State.tasting_names(self, host: Str) -> List<Name> {
-  @tastings.all().under(host).keys().map(id => id.1)
+  @tastings.all().under(host).keys().map(id => @spellings.get(id) else id.1)
 }
 
 // ## Keys
@@ -149,7 +174,7 @@ pub fn State.tasting_names(self, host: Str) -> List<Name> {
 pub type Pass { tasting: TastingId, pub readonly seat: Seat, hash: KeyHash }
 
 // Any earlier key to the seat stops working.
-pub fn State.seat(edit self, id: TastingId, table_name: Name, taster: Name, key: Str) {
+pub fn State.seat(edit self, id: TastingId, table_name: TypedName, taster: TypedName, key: Str) {
   seat = @edit_tasting(id, it => it.seat(table_name, taster))
   @keys.put((id.0, id.1, seat), sha256.sha256(key))
 }

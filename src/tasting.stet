@@ -1,7 +1,7 @@
 // One tasting and its rules. Nothing here waits, and other modules can't write its fields.
 import server/store
 import ./labels { Label, Sample, Sheet, max_samples }
-import ./names { Coffee, Name }
+import ./names { Coffee, Name, TypedName, key_of }
 import ./rejection { Rejection }
 
 const max_tasters = 16
@@ -54,6 +54,7 @@ pub type Tasting {
   claim every pub method {
     keeps_history(old self, self) and keeps_final_scores(old self, self)
   }
+  claim every pub method { adds_only_new_names(old self, self) }
   claim every pub method except [score] { gives_no_scores(old self, self) }
   claim every pub method except [reveal_coffees] { @is_revealed == old @is_revealed }
 
@@ -130,6 +131,18 @@ pub spec fn keeps_final_scores(before: Tasting, after: Tasting) -> Bool {
       }
     }
   }
+}
+
+// A new taster's or table's name isn't another spelling of an earlier one's.
+pub spec fn adds_only_new_names(before: Tasting, after: Tasting) -> Bool {
+  (every at in before.tasters.size..after.tasters.size {
+    every other in after.tasters[..at] { key_of(other.name) != key_of(after.tasters[at].name) }
+  })
+    and every at in before.sheets.size..after.sheets.size {
+      every other in after.sheets[..at] {
+        key_of(other.table_name) != key_of(after.sheets[at].table_name)
+      }
+    }
 }
 
 spec fn gives_no_scores(before: Tasting, after: Tasting) -> Bool {
@@ -220,12 +233,15 @@ pub fn Tasting.sheet_of(self, seat: Seat) -> read Sheet {
 }
 
 // Seats a taster, or finds their seat if they have one. A table's first taster gets it its labels.
-pub fn Tasting.seat(edit self, table_name: Name, name: Name) -> Seat {
+pub fn Tasting.seat(edit self, table_name: TypedName, name: TypedName) -> Seat {
   claim if succeeds {
     result < @tasters.size
-      and @tasters[result].name == name
-      and @sheet_of(result).table_name == table_name
+      and key_of(@tasters[result].name) == name.key
+      and key_of(@sheet_of(result).table_name) == table_name.key
   }
+
+  // A speaker's name is shown beside their remarks.
+  claim every taster in @tasters[old @tasters.size..] { not labels.has_label(taster.name) }
 
   // A new table has none of another's labels.
   claim every at in old @sheets.size..@sheets.size {
@@ -234,17 +250,19 @@ pub fn Tasting.seat(edit self, table_name: Name, name: Name) -> Seat {
     }
   }
 
-  if @tasters.find_where(taster => taster.name == name) is some(seat) {
-    if @sheet_of(seat).table_name != table_name { fail Rejection.seated }
+  if @tasters.find_where(taster => key_of(taster.name) == name.key) is some(seat) {
+    if key_of(@sheet_of(seat).table_name) != table_name.key { fail Rejection.seated }
     return seat
   }
 
   if @is_revealed { fail Rejection.revealed }
   if @tasters.size >= max_tasters { fail Rejection.full }
-  sheet = @sheets.find_where(each => each.table_name == table_name) else @sheets.size
-  if sheet == @sheets.size { @sheets.push(Sheet.deal(table_name, @coffees.size, @sheets)) }
+  sheet = @sheets.find_where(each => key_of(each.table_name) == table_name.key) else @sheets.size
+  var taster = Taster { name: name.spelling(), sheet }
+  if sheet == @sheets.size {
+    @sheets.push(Sheet.deal(table_name.spelling(), @coffees.size, @sheets))
+  }
 
-  var taster = Taster { name, sheet }
   taster.catch_up(@remarks)
   @tasters.push(taster)
   @tasters.size - 1

@@ -4,8 +4,12 @@ const bo = 1
 // Samples 0 and 2 are the same coffee.
 fn two_tables() -> Tasting {
   var tasting = Tasting(["Huila", "Guji", "Huila"])
-  expect tasting.seat("oslo", "ann") == ann and tasting.seat("neiva", "bo") == bo
+  expect tasting.admit("oslo", "ann") == ann and tasting.admit("neiva", "bo") == bo
   tasting
+}
+
+fn Tasting.admit(edit self, table_name: Str, name: Str) -> Seat {
+  @seat(names.read_new_name(table_name), names.read_new_name(name))
 }
 
 fn Tasting.label(self, seat: Seat, sample: Sample) -> Label { @sheet_of(seat).labels[sample] }
@@ -77,7 +81,7 @@ test "a latecomer gets what was said before they were seated" {
   var tasting = two_tables()
   tasting.mention(ann, [0])
   tasting.mention(ann, [])
-  cy = tasting.seat("addis", "cy")
+  cy = tasting.admit("addis", "cy")
   expect tasting.tasters[cy].inbox == [1]
 
   tasting.rate(cy, 0)
