@@ -274,6 +274,18 @@ test "a label that isn't typed in plain characters doesn't slip past the wait" {
   })
 }
 
+test "a remark with direction marks waits like any other, and arrives with them" {
+  with_tasting((ann, bo) => {
+    _ = send("ann", "SCORE {ann.guji} 88")
+    expect send("ann", "SAY قهوة\u{200f} \u{200e}{ann.guji}\u{200e}").starts_with("OK\n")
+    expect rejection("ann", "SAY {typed_as("قهوة 4\u{200f}K7", ann.guji)}") == "lookalike"
+    expect rejection("ann", "SAY قهوة\u{202e} {ann.guji}") == "text"
+    expect receive("bo") == ""
+    expect send("bo", "SCORE {bo.guji} 84")
+      == "OK\nREMARK 1 ann: قهوة\u{200f} \u{200e}{bo.guji}\u{200e}"
+  })
+}
+
 // Lays a label out as the pattern lays out 4K7, so "(4 k-7)" and 9T3 give "(9 t-3)".
 fn typed_as(pattern: Str, label: Str) -> Text {
   var typed = ""
@@ -434,6 +446,13 @@ test "an invisible character doesn't keep a duplicate out of the report" {
     expect send("hana", "POUR spring Huila | Huila\u{200b}") == "OK 1\nCOFFEE 2 Huila"
     _ = invite("oslo", "ann")
     expect send("hana", "REVEAL spring anyway\nREPORT spring").contains("DUPLICATE ann")
+  })
+}
+
+test "a direction mark is ignored in comparing coffees, and refused in a new name" {
+  with_server(() => {
+    expect send("hana", "POUR spring حراز | حراز\u{200f}") == "OK 1\nCOFFEE 2 حراز"
+    expect rejection("hana", "SEAT spring oslo علي\u{200f}") == "name"
   })
 }
 
