@@ -52,6 +52,9 @@ None.
 - A look-alike is refused, and never guessed at. It's what would be a label but for invisible or
   styled characters, another script's digits, or a Cyrillic or Greek letter. So the Russian `3в1`
   has to be written `3 в 1`. The letters in times and sizes (м, с, ч, х, μ, χ) don't count.
+- The three direction marks (U+200E, U+200F and U+061C) are invisible characters like any other, and
+  are passed on in a remark. Direction overrides, embeddings and isolates, and all other control
+  characters but a tab, get `ERR text`.
 - In a spaced label, a full-width hyphen counts as a hyphen, but a dash doesn't, and an invisible
   character isn't a space. Remarks that were saved with a spaced label are still delivered.
 - No host's command shows a score before the reveal, and none ever shows the talk.

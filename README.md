@@ -175,6 +175,7 @@ it loads one.
   whole points. Deleting, the limits and malformed commands have examples instead.
 - play one script twice with different secrets, and compare every byte that a taster or the host gets.
 - put each invisible character, each script's digits and each styled character into a label.
+- put each direction mark everywhere in a command, and each control character in a remark.
 - spread labels out with drawn spaces, hyphens and neighbors, and check which remarks are refused.
 - race tasters against each other and the reveal, and fail the disk, the network and the power during
   a score, a remark, a new key, the reveal and a deletion.

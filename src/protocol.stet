@@ -34,12 +34,16 @@ pub data Request { verb: Text, rest: Text }
 pub fn read_request(line: [u8]) -> Request {
   text = (line.utf8() else fail Rejection.text).replace("\t", " ")
   for char in text.chars {
-    if char.is_unsafe_to_print() { fail Rejection.text }
+    if char.is_unsafe_to_print() and not is_direction_mark(char) { fail Rejection.text }
   }
 
   (verb, rest) = first_word(text)
   Request { verb: verb.upper_ascii(), rest }
 }
+
+// Arabic and Hebrew text often has these. Each acts as an invisible letter, so unlike an override,
+// it can't make a word read backward.
+fn is_direction_mark(char: Char) -> Bool { char is '\u{200e}' | '\u{200f}' | '\u{61c}' }
 
 pub fn Request.as_sign_in(self) -> SignIn {
   match (@verb, unicode.words(@rest)) {
