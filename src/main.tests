@@ -530,6 +530,21 @@ test "tasters who all score and talk at once each get every remark once" {
   })
 }
 
+test "two spellings that are given at once make one tasting, one table and one taster" {
+  with_server(() => {
+    expect send("laptop", "HOST {hana_token}") == "OK host hana"
+    typists = [("hana", "Groß"), ("laptop", "GROSS")]
+    _ = simulate(only: [], () => tasks.map(typists, ((connection, name)) => {
+      send(connection, "POUR {name} Huila\nSEAT {name} {name} {name}")
+    }))
+
+    host_again()
+    expect send("hana", "LIST") is "OK 1\nTASTING Groß" | "OK 1\nTASTING GROSS"
+    expect send("hana", "WHO gross") is "OK 1\nTASTER Groß Groß 0/1"
+      | "OK 1\nTASTER GROSS GROSS 0/1"
+  })
+}
+
 test "a score that races with the reveal is refused, or is in the report" {
   with_tasting((_, bo) => {
     (_, reply) = simulate(
