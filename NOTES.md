@@ -14,8 +14,14 @@ None.
 7. What the relay has confirmed or delivered survives a crash.
 8. A new remark with a spaced label reaches nobody. That's one of the speaker's own table's labels
    with only spaces or hyphens between its characters, and no ASCII letter or digit touching an end.
-9. Spelling a name in another case never makes a second taster, table or tasting.
+9. Spelling a name in another case never makes a second taster, table, tasting or attribute.
 10. A tasting that an earlier build saved still opens, with its keys, scores and remarks.
+11. With a form, a score is always the sum of a full set of marks within their bounds. A cup that's
+    only partly marked is unscored for every purpose, so its taster receives no remark about it.
+12. No mark changes once its cup has unlocked a remark for that taster, or after the reveal.
+13. Until the reveal, nobody else, the host included, is told anything of a taster's marks. `WHO`
+    counts the cups that have them all, as it counts any scored cup.
+14. A tasting's form, or its lack of one, never changes once someone is seated.
 
 ## Other rules
 - A remark waits only for the cup that it names, and not for that cup's hidden twin.
@@ -32,7 +38,7 @@ None.
   the order they were said.
 - Tasters at one table share labels, but each has their own scores and waits for them.
 - A score locks when it releases a remark, even if the taster isn't connected. Sending the same
-  score again is always accepted.
+  score or the same marks again is always accepted.
 - A taster who is seated late gets all the earlier remarks, by the same rules. Nobody new can be
   seated after the reveal, and nobody can change tables or be unseated.
 - No label is on two tables of a tasting. Labels are dealt at random, and cups are listed in the
@@ -46,9 +52,10 @@ None.
 - Coffees are the same if they differ only in case, in invisible characters or in how much space is
   between their words. They keep their first spelling. So `SL28` and `SL 28` differ, as do `Paraíso`
   and `Paraiso`, which the reply to `POUR` shows.
-- Labels and numbers may be typed in full-width characters, and a score with a decimal comma. Any
-  kind of space separates a command's words. In a remark, full-width letters and digits are passed
-  on as ordinary ones.
+- Labels and numbers may be typed in full-width characters, and a score, a bound or a mark with a
+  decimal comma. A minus sign is a hyphen of either width, and not a dash. Any kind of space
+  separates a command's words. In a remark, full-width letters and digits are passed on as ordinary
+  ones.
 - A look-alike is refused, and never guessed at. It's what would be a label but for invisible or
   styled characters, another script's digits, or a Cyrillic or Greek letter. So the Russian `3в1`
   has to be written `3 в 1`. The letters in times and sizes (м, с, ч, х, μ, χ) don't count.
@@ -57,6 +64,14 @@ None.
   characters but a tab, get `ERR text`.
 - In a spaced label, a full-width hyphen counts as a hyphen, but a dash doesn't, and an invisible
   character isn't a space. Remarks that were saved with a spaced label are still delivered.
-- No host's command shows a score before the reveal, and none ever shows the talk.
+- A form that replaces another brings its own spellings, even of the same names. A form can't be
+  taken away, and nor can a mark.
+- Once someone is seated, the present form is one with the same names and bounds in the same order,
+  and it keeps its spellings. Any other gets `ERR started`, even if it breaks the rules for a form.
+- A command that can't be read is refused before the tasting is looked at. That's `ERR form` for a
+  bound that isn't a number with at most two decimals, and `ERR score` for such a mark.
+- A `MARK` with several faults gets the first of `method`, `label`, `attribute`, `score`, `revealed`
+  and `locked`. A word that couldn't be a name is just an unknown attribute.
+- No host's command shows a score or a mark before the reveal, and none ever shows the talk.
 - A connection is closed if it takes over a minute to sign in, or to finish a line that it has begun.
 - A tasting is kept until its host deletes it.
