@@ -1,0 +1,2 @@
+
+971516921 2156 7 2 1785
