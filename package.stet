@@ -9,6 +9,6 @@ limits src/main.stet
   // A remark's words go only to a taster's feed, and so never into a reply to a host.
   only src/feed may use src/state.State.text_of
 
-  // No command of a taster's can reveal a tasting, delete it or hand out a key.
+  // No command of a taster's can reveal a tasting, delete it, hand out a key or set the form.
   only src/host may use src/state.State.reveal_coffees, src/state.State.remove_tasting
-  only src/host may use src/state.State.seat
+  only src/host may use src/state.State.seat, src/state.State.set_form

@@ -4,6 +4,7 @@ import ./main
 
 pub const hana_token = "hana-0123456789abcdef"
 pub const ivo_token = "ivo-0123456789abcdef"
+pub const usual_form = "Aroma 30 50 | Acidity 30 50 | defects -20 0"
 
 // Starts the server, and signs in the host hana on a connection of that name.
 pub fn with_server(files: [(Str, [u8])] = [], scenario: fn()) {

@@ -19,6 +19,10 @@ pub fn run(host: Str, command: HostCommand) -> Text {
       )
     }
     :list => listing(database.state().tasting_names(host).map(name => "TASTING {name}"))
+    :set_form(name, attributes) => {
+      database.change(rules.no_caller(), (state, _) => state.set_form((host, name), attributes))
+      "OK"
+    }
     :seat(name, table_name, taster) => {
       key = codec.hex(Random.bytes(16))
       database.change(rules.no_caller(), (state, _) => {
@@ -44,6 +48,7 @@ pub fn run(host: Str, command: HostCommand) -> Text {
 
 pub fn answer(tasting: Tasting, query: HostQuery) -> Text {
   match query {
+    :form => listing(report.attributes(tasting))
     :sheet(table_name) => {
       sheet = tasting.sheets.first_where(each => key_of(each.table_name) == table_name)
         else fail Rejection.missing

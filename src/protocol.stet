@@ -1,5 +1,6 @@
 // Turns lines into commands, and lays out replies. README.md describes the protocol.
 import unicode
+import ./form { TypedAttribute }
 import ./labels { Label }
 import ./names { Coffee, Name, TypedName, read_coffees, read_name, read_new_name }
 import ./rejection { Rejection }
@@ -13,15 +14,16 @@ pub type SignIn = host(token: Text) | join(key: Text, received: Size)
 pub type HostCommand =
   | pour(tasting: TypedName, coffees: List<Coffee>)
   | list
+  | set_form(tasting: Name, attributes: List<TypedAttribute>)
   | seat(tasting: Name, table_name: TypedName, taster: TypedName)
   | ask(tasting: Name, query: HostQuery)
   | reveal_coffees(tasting: Name, even_if_unfinished: Bool)
   | delete(tasting: Name)
 
-pub type HostQuery = sheet(table_name: Name) | who | report
+pub type HostQuery = form | sheet(table_name: Name) | who | report
 
 pub type TasterCommand = ask(TasterQuery) | change(TasterChange)
-pub type TasterQuery = cups | who | report
+pub type TasterQuery = form | cups | who | report
 
 pub type TasterChange =
   | score(label: Text, score: Score)
@@ -58,6 +60,8 @@ pub fn Request.as_host_command(self) -> HostCommand {
   match (@verb, unicode.words(@rest)) {
     ("POUR", [tasting, _, ..]) => :pour(read_new_name(tasting), read_coffees(first_word(@rest).1))
     ("LIST", []) => :list
+    ("FORM", [tasting]) => :ask(read_name(tasting), :form)
+    ("FORM", [tasting, _, ..]) => :set_form(read_name(tasting), read_form(first_word(@rest).1))
     ("SEAT", [tasting, table_name, taster]) =>
       :seat(read_name(tasting), read_new_name(table_name), read_new_name(taster))
     ("SHEET", [tasting, table_name]) => :ask(read_name(tasting), :sheet(read_name(table_name)))
@@ -67,7 +71,7 @@ pub fn Request.as_host_command(self) -> HostCommand {
       :reveal_coffees(read_name(tasting), true)
     ("REPORT", [tasting]) => :ask(read_name(tasting), :report)
     ("DELETE", [tasting]) => :delete(read_name(tasting))
-    ("POUR" | "LIST" | "SEAT" | "SHEET" | "WHO" | "REVEAL" | "REPORT" | "DELETE", _) =>
+    ("POUR" | "LIST" | "FORM" | "SEAT" | "SHEET" | "WHO" | "REVEAL" | "REPORT" | "DELETE", _) =>
       fail Rejection.usage
     else => fail Rejection.unknown
   }
@@ -75,13 +79,14 @@ pub fn Request.as_host_command(self) -> HostCommand {
 
 pub fn Request.as_taster_command(self) -> TasterCommand {
   match (@verb, unicode.words(@rest)) {
+    ("FORM", []) => :ask(:form)
     ("CUPS", []) => :ask(:cups)
     ("SCORE", [label, score]) => :change(:score(read_label(label), read_score(score)))
     ("SAY", [_, ..]) => read_remark(@rest, none)
     ("REPLY", [number, _, ..]) => read_remark(first_word(@rest).1, read_number(number) - 1)
     ("WHO", []) => :ask(:who)
     ("REPORT", []) => :ask(:report)
-    ("CUPS" | "SCORE" | "SAY" | "REPLY" | "WHO" | "REPORT", _) => fail Rejection.usage
+    ("FORM" | "CUPS" | "SCORE" | "SAY" | "REPLY" | "WHO" | "REPORT", _) => fail Rejection.usage
     else => fail Rejection.unknown
   }
 }
@@ -98,13 +103,31 @@ fn read_number(word: Str) -> Size {
 
 fn read_label(word: Str) -> Text { labels.with_ascii_width(word).upper_ascii() }
 
-// Much of the world writes 84.25 as 84,25, and either mark may be typed in full width.
+// Reads a list such as "Aroma 30 50 | defects -20 0".
+fn read_form(list: Str) -> List<TypedAttribute> {
+  list.split('|').list().map(item => {
+    [name, low, high] = unicode.words(item) else fail Rejection.usage
+    TypedAttribute {
+      name: read_new_name(name),
+      low: read_signed_points(low) else fail Rejection.form,
+      high: read_signed_points(high) else fail Rejection.form,
+    }
+  })
+}
+
 fn read_score(word: Str) -> Score {
+  points = read_points(word) else fail Rejection.score
+  Score.of(points) else fail Rejection.score
+}
+
+fn read_signed_points(word: Str) -> Points? { read_points(word.replace("－", "-")) }
+
+// Much of the world writes 84.25 as 84,25, and either mark may be typed in full width.
+fn read_points(word: Str) -> Points? {
   var number = labels.with_ascii_width(word)
   for mark in [",", "，", "．"] { number = number.replace(mark, ".") }
 
-  points = Points.read(number) else fail Rejection.score
-  Score.of(points) else fail Rejection.score
+  Points.read(number)
 }
 
 fn first_word(text: Str) -> (Str, Str) {

@@ -13,6 +13,8 @@ pub table Rejection | advice: Str {
   seated            | "a taster with that name is at another table"
   label             | "that isn't a label on your table, and CUPS lists those that are"
   score             | "a score is from 0 to 100, with at most two decimals"
+  form              | "give 1 to 12 different names, -100 <= low <= high <= 100, and totals of 0 to 100"
+  started           | "someone has been seated, so the form can't change"
   unclear           | "a word has what looks like a label inside it, so set that apart or break it up"
   lookalike         | "that seems to have a label, so retype it with 0-9 and A-Z, or break it up"
   spaced            | "that seems to be one of your labels, so write it in one piece, or reword"

@@ -7,6 +7,11 @@ import ./tasting { Points, Score, Tasting }
 // Scores that are at least this far apart count as a disagreement.
 const disagreement: Points = 2
 
+pub fn attributes(tasting: Tasting) -> List<Text> {
+  form = tasting.form else return []
+  form.attributes.map(each => "ATTRIBUTE {each.name} {each.low} {each.high}")
+}
+
 // Says how many cups each taster has scored, but not which or how.
 pub fn progress(tasting: Tasting) -> List<Text> {
   tasting.tasters.map(taster => {

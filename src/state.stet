@@ -2,6 +2,7 @@
 import sha256
 import server/saved_state
 import server/store
+import ./form { TypedAttribute }
 import ./labels { Label }
 import ./names { Name, TypedName, key_of }
 import ./rejection { Rejection }
@@ -158,6 +159,10 @@ pub fn State.remove_tasting(edit self, id: TastingId) {
   @spellings.remove(id)
   for key in @wordings.all().under(id).keys() { @wordings.remove(key) }
   for seat in @keys.all().under(id).keys() { @keys.remove(seat) }
+}
+
+pub fn State.set_form(edit self, id: TastingId, typed: [TypedAttribute]) {
+  @edit_tasting(id, it => it.set_form(typed))
 }
 
 pub fn State.reveal_coffees(edit self, id: TastingId, even_if_unfinished: Bool) {

@@ -1,6 +1,6 @@
 // Opens stores that earlier builds saved.
 import server/scenarios { close, power_loss, start }
-import ./clients { hana_token, invite, rejection, send, with_server }
+import ./clients { hana_token, invite, rejection, send, usual_form, with_server }
 
 with scenarios
 
@@ -58,6 +58,7 @@ const no_form_key = "d5e5d202ef988bb3b962d8253afd1029"
 test "a tasting that was saved before there were forms has none, and is scored as before" {
   with_old_store(no_form, () => {
     expect send("ann", "JOIN {no_form_key}\nCUPS") == "OK taster Ann Oslo\nOK 1\nCUP 3J8 85.00"
+    expect send("ann", "FORM") == "OK 0" and rejection("hana", "FORM s {usual_form}") == "started"
     expect send("ann", "SCORE 3J8 86\nCUPS") == "OK\nOK 1\nCUP 3J8 86.00"
   })
 }

@@ -23,6 +23,7 @@ pub fn greeting(state: State, pass: Pass) -> Text {
 pub fn answer(state: State, pass: Pass, query: TasterQuery) -> Text {
   tasting = state.tasting_for(pass)
   match query {
+    :form => listing(report.attributes(tasting))
     :cups => listing(cups(tasting, pass.seat))
     :who => listing(report.progress(tasting))
     :report => listing(report.results(tasting, [tasting.sheet_of(pass.seat)]))

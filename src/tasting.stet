@@ -1,5 +1,6 @@
 // One tasting and its rules. Nothing here waits, and other modules can't write its fields.
 import server/store
+import ./form { Form, TypedAttribute }
 import ./labels { Label, Sample, Sheet, max_samples }
 import ./names { Coffee, Name, TypedName, key_of }
 import ./rejection { Rejection }
@@ -40,6 +41,7 @@ pub type Tasting {
   pub readonly tasters: List<Taster> = [],
   pub readonly remarks: List<Remark> = [],
   pub readonly is_revealed: Bool = false,
+  pub readonly form: Form? = none,
 } where coffees.size <= max_samples and tasters.size <= max_tasters and remarks.size <= max_remarks
   claim every sheet in @sheets { sheet.labels.size == @coffees.size }
   claim every taster in @tasters { taster.sheet < @sheets.size }
@@ -218,6 +220,19 @@ pub proof fn scoring_everything_unlocks_everything(tasting: Tasting, seat: Seat,
   if tasting.remarks[id].question is some(question) {
     scoring_everything_unlocks_everything(tasting, seat, question)
   }
+}
+
+// ## The form
+
+pub fn Tasting.set_form(edit self, typed: [TypedAttribute]) {
+  if @tasters.is_empty() {
+    @form = Form(typed)
+    return
+  }
+
+  // A client that lost the reply can send the same form again.
+  form = @form else fail Rejection.started
+  if not form.is_same_as(typed) { fail Rejection.started }
 }
 
 // ## Tables and seats
