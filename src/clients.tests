@@ -1,5 +1,7 @@
 // Starts the real main on a simulated network, disk and clock, and talks to it.
-import server/scenarios { write_bytes }
+import json { Json }
+import unicode
+import server/scenarios { stored_rows, write_bytes }
 import ./main
 
 pub const hana_token = "hana-0123456789abcdef"
@@ -50,4 +52,41 @@ pub fn invite(table_name: Str, name: Str) -> Text {
 pub fn labels_of(table_name: Str, coffee: Str) -> List<Text> {
   lines = send("hana", "SHEET spring {table_name}").lines().filter(line => line.ends_with(coffee))
   lines.map(line => Text(line.words().list()[1]))
+}
+
+data SavedSheet is Json { table_name: Text, labels: List<Text> }
+data SavedTasting is Json { sheets: List<SavedSheet> }
+
+// No reply says which of a duplicate's cups is which, so this reads them from the store, once.
+pub fn dealt_labels(table_name: Str) -> List<Text> {
+  sheets = json.decode<SavedTasting>(stored_rows("tastings")[0].value).sheets
+  sheet =
+    sheets.first_where(each => unicode.name_key(each.table_name) == unicode.name_key(table_name))
+  (sheet else panic("there's no sheet")).labels
+}
+
+// A taster's key, and their labels in the order that the coffees were poured.
+pub data Cupper { name: Text, key: Text, labels: List<Text> }
+
+// Seats a taster, who joins on a connection with their own name.
+pub fn Cupper.new(table_name: Str, name: Str) -> Cupper {
+  key = invite(table_name, name)
+  expect send(name, "JOIN {key}") == "OK taster {name} {table_name}"
+  Cupper { name, key, labels: dealt_labels(table_name) }
+}
+
+// Gives a cup marks such as "41 42 0" for the usual form's three attributes.
+pub fn Cupper.mark_all(self, cup: Size, marks: Str) {
+  [aroma, acidity, defects] = marks.words().list() else panic("that isn't three marks")
+  expect send(@name, "MARK {@labels[cup]} aroma {aroma} acidity {acidity} defects {defects}")
+    == "OK"
+}
+
+// Pours Huila, Guji and Huila, sets the usual form, and seats Ann at Oslo and Bo at Neiva.
+pub fn with_usual_form(scenario: fn(Cupper, Cupper)) {
+  with_server(() => {
+    pour("spring", ["Huila", "Guji", "Huila"])
+    expect send("hana", "FORM spring {usual_form}") == "OK"
+    scenario(Cupper("Oslo", "Ann"), Cupper("Neiva", "Bo"))
+  })
 }

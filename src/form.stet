@@ -2,7 +2,7 @@
 import server/store
 import ./names { Name, TypedName, key_of }
 import ./rejection { Rejection }
-import ./tasting { Points }
+import ./tasting { Points, Score }
 
 const max_attributes = 12
 
@@ -13,6 +13,12 @@ pub data Attribute { name: Name, low: Mark, high: Mark } where low <= high
 
 // An attribute as the host sent it.
 pub data TypedAttribute { name: TypedName, low: Points, high: Points }
+
+// One taster's marks on one cup, in the form's order.
+pub type Card = List<Mark?>
+
+// A mark as a taster sent it, with the key of its attribute's name.
+pub data TypedMark { attribute: Text, points: Points }
 
 pub type Form { pub readonly attributes: List<Attribute> }
   where 1 <= attributes.size <= max_attributes
@@ -44,4 +50,35 @@ pub fn Form.is_same_as(self, typed: [TypedAttribute]) -> Bool {
       and each.low == typed[at].low
       and each.high == typed[at].high
   }
+}
+
+// ## Marks
+
+pub fn Form.blank_card(self) -> Card { List.filled(@attributes.size, none) }
+
+// The card with these marks set or changed.
+pub fn Form.marked(self, take card: Card, typed: [TypedMark]) -> Card {
+  require card.size == @attributes.size
+
+  var positions = List<Size>()
+  for mark in typed {
+    at = @attributes.find_where(each => key_of(each.name) == mark.attribute)
+      else fail Rejection.attribute
+    if positions.has(at) { fail Rejection.attribute }
+    positions.push(at)
+  }
+
+  for index, mark in typed {
+    at = positions[index]
+    if not (@attributes[at].low <= mark.points <= @attributes[at].high) { fail Rejection.mark }
+    card[at] = mark.points
+  }
+
+  card
+}
+
+// The cup's score, or none while a mark is missing.
+pub fn total(card: Card) -> Score? {
+  if card.any(mark => mark is none) { return none }
+  Score(card.sum(mark => mark else 0))
 }

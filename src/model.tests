@@ -1,8 +1,7 @@
 // Compares the whole relay with a plain model of SPEC.md.
-import json { Json }
 import unicode
-import server/scenarios { close, power_loss, start, stored_rows, write_bytes }
-import ./clients { hana_token, invite, receive, rejection, send, with_server }
+import server/scenarios { close, power_loss, start, write_bytes }
+import ./clients { dealt_labels, hana_token, invite, receive, rejection, send, with_server }
 import ./protocol { refusal }
 
 with scenarios
@@ -240,17 +239,6 @@ fn Model.seat(edit self, person: Person, style: Style) {
     @listeners.push(Listener { person, name, table_name, key, labels, waiting: @said })
     @join(@listeners.size - 1)
   }
-}
-
-data SavedSheet is Json { table_name: Text, labels: List<Text> }
-data SavedTasting is Json { sheets: List<SavedSheet> }
-
-// No reply says which of a duplicate's cups is which, so this reads them from the store, once.
-fn dealt_labels(table_name: Str) -> List<Text> {
-  sheets = json.decode<SavedTasting>(stored_rows("tastings")[0].value).sheets
-  sheet =
-    sheets.first_where(each => unicode.name_key(each.table_name) == unicode.name_key(table_name))
-  (sheet else panic("there's no sheet")).labels
 }
 
 fn Model.join(edit self, at: Size) {

@@ -1,8 +1,8 @@
 // Turns lines into commands, and lays out replies. README.md describes the protocol.
 import unicode
-import ./form { TypedAttribute }
+import ./form { TypedAttribute, TypedMark }
 import ./labels { Label }
-import ./names { Coffee, Name, TypedName, read_coffees, read_name, read_new_name }
+import ./names { Coffee, Name, TypedName, key_of, read_coffees, read_name, read_new_name }
 import ./rejection { Rejection }
 import ./tasting { Points, Score }
 import ./wording { Wording }
@@ -23,10 +23,11 @@ pub type HostCommand =
 pub type HostQuery = form | sheet(table_name: Name) | who | report
 
 pub type TasterCommand = ask(TasterQuery) | change(TasterChange)
-pub type TasterQuery = form | cups | who | report
+pub type TasterQuery = form | cups | marks(label: Text) | who | report
 
 pub type TasterChange =
   | score(label: Text, score: Score)
+  | mark(label: Text, marks: List<TypedMark>)
   | say(wording: Wording, mentions: List<Label>, answering: Int?)
 
 // A line's first word in upper case, and the rest of it.
@@ -82,11 +83,15 @@ pub fn Request.as_taster_command(self) -> TasterCommand {
     ("FORM", []) => :ask(:form)
     ("CUPS", []) => :ask(:cups)
     ("SCORE", [label, score]) => :change(:score(read_label(label), read_score(score)))
+    ("MARK", [label, _, _, ..]) =>
+      :change(:mark(read_label(label), read_marks(first_word(@rest).1)))
+    ("MARKS", [label]) => :ask(:marks(read_label(label)))
     ("SAY", [_, ..]) => read_remark(@rest, none)
     ("REPLY", [number, _, ..]) => read_remark(first_word(@rest).1, read_number(number) - 1)
     ("WHO", []) => :ask(:who)
     ("REPORT", []) => :ask(:report)
-    ("FORM" | "CUPS" | "SCORE" | "SAY" | "REPLY" | "WHO" | "REPORT", _) => fail Rejection.usage
+    ("FORM" | "CUPS" | "SCORE" | "MARK" | "MARKS" | "SAY" | "REPLY" | "WHO" | "REPORT", _) =>
+      fail Rejection.usage
     else => fail Rejection.unknown
   }
 }
@@ -112,6 +117,16 @@ fn read_form(list: Str) -> List<TypedAttribute> {
       low: read_signed_points(low) else fail Rejection.form,
       high: read_signed_points(high) else fail Rejection.form,
     }
+  })
+}
+
+// Reads a list such as "aroma 43 defects -2".
+fn read_marks(list: Str) -> List<TypedMark> {
+  words = unicode.words(list)
+  if words.size % 2 != 0 { fail Rejection.usage }
+  words.chunks(2).map(pair => TypedMark {
+    attribute: key_of(pair[0]),
+    points: read_signed_points(pair[1]) else fail Rejection.mark,
   })
 }
 
@@ -143,7 +158,7 @@ pub fn listing(lines: [Text], heading: Str = "OK") -> Text {
   reply
 }
 
-pub fn refusal(reason: Rejection) -> Text { "ERR {reason.name} {reason.advice}" }
+pub fn refusal(reason: Rejection) -> Text { "ERR {reason.word()} {reason.advice}" }
 
 expect read_request(" pour\tspring  a | b ") == Request { verb: "POUR", rest: "spring  a | b" }
 expect read_request("LIST\rOK") fails Rejection.text

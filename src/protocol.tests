@@ -51,7 +51,8 @@ fn meaning(line: Str) -> Text {
   match request.as_taster_command() catch reason { return reason.name } {
     :change(:say(words, mentions, _)) => "{words.fill(mentions)} about {mentions}"
     :change(:score(label, score)) => "{label} {score}"
-    :ask(query) => query.name
+    :change(:mark(label, marks)) => "{label} {marks}"
+    :ask(query) => "{query}"
   }
 }
 

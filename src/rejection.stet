@@ -1,4 +1,4 @@
-// Why a request was rejected. The client gets "ERR", the case's name and its advice.
+// Why a request was rejected. The client gets "ERR", its word and its advice.
 pub table Rejection | advice: Str {
   unknown           | "that isn't one of your commands"
   usage             | "that command takes other arguments"
@@ -15,6 +15,9 @@ pub table Rejection | advice: Str {
   score             | "a score is from 0 to 100, with at most two decimals"
   form              | "give 1 to 12 different names, -100 <= low <= high <= 100, and totals of 0 to 100"
   started           | "someone has been seated, so the form can't change"
+  method            | "use MARK and MARKS if the tasting has a form, and SCORE if it hasn't"
+  attribute         | "name each attribute at most once, and FORM lists them"
+  mark              | "a mark is within the bounds that FORM lists, with at most two decimals"
   unclear           | "a word has what looks like a label inside it, so set that apart or break it up"
   lookalike         | "that seems to have a label, so retype it with 0-9 and A-Z, or break it up"
   spaced            | "that seems to be one of your labels, so write it in one piece, or reword"
@@ -24,4 +27,9 @@ pub table Rejection | advice: Str {
   empty             | "nobody has been seated"
   blind             | "the coffees haven't been revealed yet"
   revealed          | "the coffees have been revealed, so it's too late"
+}
+
+// To a client, a bad mark is a bad score. Only the advice differs.
+pub fn Rejection.word(self) -> Str {
+  if self is :mark { "score" } else { @name }
 }

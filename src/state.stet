@@ -2,7 +2,7 @@
 import sha256
 import server/saved_state
 import server/store
-import ./form { TypedAttribute }
+import ./form { TypedAttribute, TypedMark }
 import ./labels { Label }
 import ./names { Name, TypedName, key_of }
 import ./rejection { Rejection }
@@ -231,6 +231,11 @@ pub fn State.score(edit self, pass: Pass, label: Str, score: Score) {
 
   @check_pass(pass)
   @edit_tasting(pass.tasting, it => it.score(pass.seat, label, score))
+}
+
+pub fn State.mark(edit self, pass: Pass, label: Str, marks: [TypedMark]) {
+  @check_pass(pass)
+  @edit_tasting(pass.tasting, it => it.mark(pass.seat, label, marks))
 }
 
 pub fn State.say(edit self, pass: Pass, take wording: Wording, mentions: [Label], answering: Int?) {

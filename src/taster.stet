@@ -2,6 +2,7 @@
 import server/rules
 import ./labels { Label, Sample, Sheet }
 import ./protocol { TasterChange, TasterCommand, TasterQuery, listing }
+import ./rejection { Rejection }
 import ./report
 import ./state { Pass, State, database }
 import ./tasting { Score, Seat, Tasting }
@@ -25,6 +26,7 @@ pub fn answer(state: State, pass: Pass, query: TasterQuery) -> Text {
   match query {
     :form => listing(report.attributes(tasting))
     :cups => listing(cups(tasting, pass.seat))
+    :marks(label) => listing(marks_on(tasting, pass.seat, label))
     :who => listing(report.progress(tasting))
     :report => listing(report.results(tasting, [tasting.sheet_of(pass.seat)]))
   }
@@ -34,6 +36,10 @@ pub fn apply(edit state: State, pass: Pass, change: TasterChange) -> Text {
   match change {
     :score(label, score) => {
       state.score(pass, label, score)
+      "OK"
+    }
+    :mark(label, marks) => {
+      state.mark(pass, label, marks)
       "OK"
     }
     :say(wording, mentions, answering) => {
@@ -51,6 +57,15 @@ fn cups(tasting: Tasting, seat: Seat) -> List<Text> {
     none => "CUP {sheet.labels[sample]} unscored"
     some(score) => "CUP {sheet.labels[sample]} {score}"
   })
+}
+
+fn marks_on(tasting: Tasting, seat: Seat, label: Str) -> List<Text> {
+  form = tasting.form else fail Rejection.method
+  card = tasting.tasters[seat].card(tasting.sheet_of(seat).sample_of(label), form)
+  List.filled_by(
+    card.size,
+    at => "MARK {form.attributes[at].name} {card[at]?.text() else "unmarked"}",
+  )
 }
 
 // Tells a speaker why their own remark won't come back yet, if it won't.

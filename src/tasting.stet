@@ -1,6 +1,6 @@
 // One tasting and its rules. Nothing here waits, and other modules can't write its fields.
 import server/store
-import ./form { Form, TypedAttribute }
+import ./form { Card, Form, TypedAttribute, TypedMark, total }
 import ./labels { Label, Sample, Sheet, max_samples }
 import ./names { Coffee, Name, TypedName, key_of }
 import ./rejection { Rejection }
@@ -30,6 +30,7 @@ pub data Taster {
   sheet: Size,  // the position of their table's sheet
   scores: Map<Sample, Score> = Map(),
   inbox: List<RemarkId> = [],  // All that they may be sent, in order. Other remarks are waiting.
+  cards: Map<Sample, Card> = Map(),  // With a form, each full one's total is in `scores`.
 }
 
 // The store also tests the claims on these fields whenever it saves or loads a tasting. That takes
@@ -57,7 +58,7 @@ pub type Tasting {
     keeps_history(old self, self) and keeps_final_scores(old self, self)
   }
   claim every pub method { adds_only_new_names(old self, self) }
-  claim every pub method except [score] { gives_no_scores(old self, self) }
+  claim every pub method except [score, mark] { gives_no_scores(old self, self) }
   claim every pub method except [reveal_coffees] { @is_revealed == old @is_revealed }
 
 pub Tasting is store.Row, Equal
@@ -288,13 +289,15 @@ pub fn Tasting.seat(edit self, table_name: TypedName, name: TypedName) -> Seat {
 pub fn Tasting.score(edit self, seat: Seat, label: Str, score: Score) {
   require seat < @tasters.size
 
-  // Any cup on the taster's table can be scored, and scored again until that's final.
+  // With no form, any cup on the taster's table can be scored, and scored again until that's final.
   claim every sample, each in (old self).sheet_of(seat).labels {
     if each == label {
       if succeeds {
         @tasters[seat].scores.get(sample) == score
       } else {
-        old @is_revealed or has_heard_of(old @tasters[seat], sample, old @remarks)
+        @form is not none
+          or old @is_revealed
+          or has_heard_of(old @tasters[seat], sample, old @remarks)
       }
     } else {
       @tasters[seat].scores.get(sample) == old @tasters[seat].scores.get(sample)
@@ -309,6 +312,7 @@ pub fn Tasting.score(edit self, seat: Seat, label: Str, score: Score) {
     == caught_up(old @tasters[seat].inbox, @tasters[seat].scores.keys(), @remarks, @remarks.size)
   spec scored = (old @tasters)[seat].scores.keys()
   claim if @sheet_of(seat).labels.find_where(each => each == label) is some(sample)
+      and @form is none
       and not @is_revealed
       and not scored.has(sample) {
     @tasters[seat].scores.keys() == scored + [sample]
@@ -317,6 +321,7 @@ pub fn Tasting.score(edit self, seat: Seat, label: Str, score: Score) {
   }
 
   proof nothing_to_catch_up(@tasters[seat], @remarks, @remarks.size)
+  if @form is not none { fail Rejection.method }
   sample = @sheet_of(seat).sample_of(label)
   edit taster = @tasters[seat]
 
@@ -326,6 +331,31 @@ pub fn Tasting.score(edit self, seat: Seat, label: Str, score: Score) {
   if taster.is_locked(sample, @remarks) { fail Rejection.locked }
   taster.scores[sample] = score
   taster.catch_up(@remarks)
+}
+
+pub fn Taster.card(self, sample: Sample, form: Form) -> Card {
+  @cards.get(sample) else form.blank_card()
+}
+
+// Sets or changes some of a cup's marks. Its last missing mark scores it.
+pub fn Tasting.mark(edit self, seat: Seat, label: Str, marks: [TypedMark]) {
+  require seat < @tasters.size
+
+  form = @form else fail Rejection.method
+  sample = @sheet_of(seat).sample_of(label)
+  edit taster = @tasters[seat]
+  before = taster.card(sample, form)
+  card = form.marked(before, marks)
+
+  // This compares the marks and not their totals, since each mark is final when the score is.
+  if card == before { return }
+  if @is_revealed { fail Rejection.revealed }
+  if taster.is_locked(sample, @remarks) { fail Rejection.locked }
+  taster.cards[sample] = card
+  if total(card) is some(score) {
+    taster.scores[sample] = score
+    taster.catch_up(@remarks)
+  }
 }
 
 // A score is locked once its remark is in the inbox, even if the taster isn't connected. The relay
