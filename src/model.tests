@@ -1,4 +1,4 @@
-// Compares the whole relay with a plain model of SPEC.md.
+// Compares the whole relay with a plain model of SPEC.md, with a form and without one.
 import unicode
 import server/scenarios { close, power_loss, start, write_bytes }
 import ./clients { dealt_labels, hana_token, invite, receive, rejection, send, with_server }
@@ -34,14 +34,26 @@ table Pour | coffee: Str {
 }
 
 type Pours = List<Pour> where it.size <= 3
-type Mark = Int where 84 <= it <= 86
+type Score = Int where 84 <= it <= 86
 type Recency = Int where 0 <= it <= 2
+
+// The form, if there is one.
+table Quality | shown: Str | low: Int | high: Int {
+  aroma       | "Aroma"    | 40       | 42
+  acidity     | "Acidity"  | 44       | 45
+  defects     | "defects"  | -2       | 0
+}
+
+// A mark, by how far it is above its low. The last is too much for acidity.
+type Above = Int where 0 <= it <= 2
+type Marks = List<(Quality, Above)> where it.size <= 3
 
 // Any of those who are seated so far.
 type Pick = Int where 0 <= it < 5
 
 type Action =
-  | score(Pick, Pour, Mark)
+  | score(Pick, Pour, Score)
+  | mark(Pick, Pour, Marks)
   | say(Pick, Pours)
   | reply(Pick, Recency, Pours)
   | space_out(Pick, owner: Pick, Pour)
@@ -63,20 +75,26 @@ data Listener {
   table_name: Text,
   key: Text,
   labels: List<Text>,
-  marks: Map<Pour, Mark> = Map(),
+  scores: Map<Pour, Int> = Map(),
+  marks: Map<(Pour, Quality), Int> = Map(),
   locked: Set<Pour> = Set(),
   waiting: List<Message>,
   heard: List<Text> = [],
 }
 
-data Model { listeners: List<Listener> = [], said: List<Message> = [], is_revealed: Bool = false }
+data Model {
+  has_form: Bool,
+  listeners: List<Listener> = [],
+  said: List<Message> = [],
+  is_revealed: Bool = false,
+}
 
 fn Listener.label(self, pour: Pour) -> Text { @labels[Int(pour)] }
 
 fn Listener.cups(self) -> List<Pour> { Pour.all.sorted_by(pour => @label(pour)) }
 
-fn Listener.shown_mark(self, pour: Pour) -> Text {
-  @marks.get(pour).map(mark => "{mark}.00") else "unscored"
+fn Listener.shown_score(self, pour: Pour) -> Text {
+  @scores.get(pour).map(score => "{score}.00") else "unscored"
 }
 
 fn Listener.phrase(self, text: Str, pours: Pours) -> Text {
@@ -88,7 +106,7 @@ fn Listener.hear(edit self) -> Text {
   var lines = ""
   loop {
     at = @waiting.find_where(message => {
-      message.pours.all(pour => @marks.has(pour))
+      message.pours.all(pour => @scores.has(pour))
         and (message.question.map(question => @heard.has(question)) else true)
     }) else return lines
 
@@ -107,8 +125,8 @@ fn Listener.hear(edit self) -> Text {
 fn counted(heading: Str, lines: [Text]) -> Text { "{heading} {lines.size}\n{lines.join("\n")}" }
 
 // One line of the results, with its gap, or -1 if nothing was compared.
-fn compared(subject: Str, marks: [Mark], shown: [Text], coffee: Str) -> (Int, Text) {
-  gap = if marks.size < 2 { -1 } else { (marks.max() else 0) - (marks.min() else 0) }
+fn compared(subject: Str, scores: [Int], shown: [Text], coffee: Str) -> (Int, Text) {
+  gap = if scores.size < 2 { -1 } else { (scores.max() else 0) - (scores.min() else 0) }
   verdict = match gap {
     -1 => "not compared"
     0 | 1 => "agreed within {gap}.00"
@@ -122,16 +140,16 @@ fn compared(subject: Str, marks: [Mark], shown: [Text], coffee: Str) -> (Int, Te
 fn Model.results(self, tables: [Listener]) -> List<Text> {
   names = Pour.all.map(pour => tables.map(each => each.label(pour)).join("/"))
   cups = tables[0].cups().map(pour => {
-    marks = @listeners.filter_map(each => each.marks.get(pour))
-    shown = @listeners.map(each => "{each.name} {each.shown_mark(pour)}")
-    compared("CUP {names[Int(pour)]}", marks, shown, pour.coffee)
+    scores = @listeners.filter_map(each => each.scores.get(pour))
+    shown = @listeners.map(each => "{each.name} {each.shown_score(pour)}")
+    compared("CUP {names[Int(pour)]}", scores, shown, pour.coffee)
   })
 
   twins = tables[0].cups().filter(pour => pour != :guji)
   duplicates = @listeners.map(each => {
-    marks = twins.filter_map(pour => each.marks.get(pour))
-    shown = twins.map(pour => "{names[Int(pour)]} {each.shown_mark(pour)}")
-    compared("DUPLICATE {each.name}", marks, shown, "Huila")
+    scores = twins.filter_map(pour => each.scores.get(pour))
+    shown = twins.map(pour => "{names[Int(pour)]} {each.shown_score(pour)}")
+    compared("DUPLICATE {each.name}", scores, shown, "Huila")
   })
 
   (cups.sorted_by(line => -line.0) + duplicates.sorted_by(line => -line.0)).map(line => line.1)
@@ -142,7 +160,8 @@ fn Model.results(self, tables: [Listener]) -> List<Text> {
 fn Model.act(edit self, action: Action) {
   text = "remark {@said.size}"
   match action {
-    :score(pick, pour, mark) => @score(pick % @listeners.size, pour, mark)
+    :score(pick, pour, score) => @score(pick % @listeners.size, pour, score)
+    :mark(pick, pour, marks) => @mark(pick % @listeners.size, pour, marks)
     :say(pick, pours) => @speak(pick % @listeners.size, "SAY", text, pours, none)
     :reply(pick, recency, pours) => {
       speaker = copy @listeners[pick % @listeners.size]
@@ -184,17 +203,49 @@ fn Model.act(edit self, action: Action) {
   expect receive("hana") == ""
 }
 
-fn Model.score(edit self, at: Size, pour: Pour, mark: Mark) {
+fn Model.score(edit self, at: Size, pour: Pour, score: Score) {
   edit listener = @listeners[at]
-  reply = send(listener.person.name, "SCORE {listener.label(pour)} {mark}")
-  if listener.marks.get(pour) == mark {
+  reply = send(listener.person.name, "SCORE {listener.label(pour)} {score}")
+  if @has_form {
+    // Make up the same score of marks, so that a run with a form unlocks as many remarks.
+    expect reply == refusal(:method)
+    @mark(at, pour, [(:aroma, score - 84), (:acidity, 1), (:defects, 1)])
+  } else if listener.scores.get(pour) == score {
     expect reply == "OK"
   } else if @is_revealed {
     expect reply == refusal(:revealed)
   } else if listener.locked.has(pour) {
     expect reply == refusal(:locked)
   } else {
-    listener.marks[pour] = mark
+    listener.scores[pour] = score
+    expect reply == "OK{listener.hear()}"
+  }
+}
+
+fn Model.mark(edit self, at: Size, pour: Pour, marks: Marks) {
+  edit listener = @listeners[at]
+  given = marks.map(((quality, above)) => (quality, quality.low + above))
+  words = given.map(((quality, mark)) => "{quality.name} {mark}")
+  reply = send(listener.person.name, "MARK {listener.label(pour)} {words.join(" ")}")
+  if marks.is_empty() {
+    expect reply == refusal(:usage)
+  } else if not @has_form {
+    expect reply == refusal(:method)
+  } else if Set.of(given.map(each => each.0)).size < given.size {
+    expect reply == refusal(:attribute)
+  } else if given.any(((quality, mark)) => mark > quality.high) {
+    expect reply == refusal(:mark)
+  } else if given.all(((quality, mark)) => listener.marks.get((pour, quality)) == mark) {
+    expect reply == "OK"
+  } else if @is_revealed {
+    expect reply == refusal(:revealed)
+  } else if listener.locked.has(pour) {
+    expect reply == refusal(:locked)
+  } else {
+    for (quality, mark) in given { listener.marks[(pour, quality)] = mark }
+
+    card = Quality.all.filter_map(quality => listener.marks.get((pour, quality)))
+    if card.size == 3 { listener.scores[pour] = card.sum() }
     expect reply == "OK{listener.hear()}"
   }
 }
@@ -206,7 +257,7 @@ fn Model.speak(edit self, at: Size, command: Str, text: Str, pours: Pours, quest
 
   edit speaker = @listeners[at]
   reply = send(speaker.person.name, "{command} {speaker.phrase(text, pours)}")
-  awaited = speaker.cups().filter(pour => pours.has(pour) and not speaker.marks.has(pour))
+  awaited = speaker.cups().filter(pour => pours.has(pour) and not speaker.scores.has(pour))
   cups = awaited.map(pour => speaker.label(pour)).join(" ")
   if awaited.is_empty() {
     expect reply == "OK{speaker.hear()}"
@@ -254,13 +305,19 @@ fn Model.join(edit self, at: Size) {
 fn Model.look(self) {
   who = counted(
     "OK",
-    @listeners.map(each => "TASTER {each.name} {each.table_name} {each.marks.size}/3"),
+    @listeners.map(each => "TASTER {each.name} {each.table_name} {each.scores.size}/3"),
   )
+  attributes = Quality.all.map(each => "ATTRIBUTE {each.shown} {each.low}.00 {each.high}.00")
+  form = if @has_form { counted("OK", attributes) } else { "OK 0" }
   var tables = List<Listener>()
   for listener in @listeners {
-    cups = listener.cups().map(pour => "CUP {listener.label(pour)} {listener.shown_mark(pour)}")
-    expect send(listener.person.name, "CUPS\nWHO\nREPORT")
-      == "{counted("OK", cups)}\n{who}\n{@report([listener])}"
+    cups = listener.cups().map(pour => "CUP {listener.label(pour)} {listener.shown_score(pour)}")
+    expect send(listener.person.name, "FORM\nCUPS\nWHO\nREPORT")
+      == "{form}\n{counted("OK", cups)}\n{who}\n{@report([listener])}"
+    expect send(
+      listener.person.name,
+      Pour.all.map(pour => "MARKS {listener.label(pour)}").join("\n"),
+    ) == Pour.all.map(pour => @card(listener, pour)).join("\n")
 
     pours = listener.cups().map(pour => "POUR {listener.label(pour)} {pour.coffee}")
     expect send("hana", "SHEET spring {listener.person.table_name}") == counted("OK", pours)
@@ -269,7 +326,16 @@ fn Model.look(self) {
     }
   }
 
-  expect send("hana", "WHO spring\nREPORT spring") == "{who}\n{@report(tables)}"
+  expect send("hana", "FORM spring\nWHO spring\nREPORT spring")
+    == "{form}\n{who}\n{@report(tables)}"
+}
+
+fn Model.card(self, listener: Listener, pour: Pour) -> Text {
+  if not @has_form { return refusal(:method) }
+  counted("OK", Quality.all.map(quality => {
+    shown = listener.marks.get((pour, quality)).map(mark => "{mark}.00") else "unmarked"
+    "MARK {quality.shown} {shown}"
+  }))
 }
 
 fn Model.report(self, tables: [Listener]) -> Text {
@@ -278,7 +344,7 @@ fn Model.report(self, tables: [Listener]) -> Text {
 
 fn Model.reveal_coffees(edit self) {
   reply = send("hana", "REVEAL spring")
-  if @listeners.all(each => each.marks.size == 3) {
+  if @listeners.all(each => each.scores.size == 3) {
     expect reply == "OK"
   } else {
     expect reply == refusal(:unfinished) and send("hana", "REVEAL spring anyway") == "OK"
@@ -295,12 +361,26 @@ fn Model.reveal_coffees(edit self) {
 fn with_model(actions: [Action], scenario: fn(edit Model)) {
   with_server(() => {
     expect send("hana", "POUR spring Huila | Guji | Huila") == "OK 2\nCOFFEE 2 Huila\nCOFFEE 1 Guji"
-    var model = Model {}
+    var model = Model { has_form: each(false, true) }
+    if model.has_form {
+      form = Quality.all.map(quality => "{quality.shown} {quality.low} {quality.high}")
+      expect send("hana", "FORM spring {form.join(" | ")}") == "OK"
+    }
+
     for person in [Person.ann, :gross, :nikos] { model.seat(person, :proper) }
     for action in actions { model.act(action) }
 
     scenario(edit model)
   })
+}
+
+// Scores a cup, with the points or marks that it already has if it has any.
+fn Model.finishing(self, at: Pick, pour: Pour) -> Action {
+  listener = @listeners[at]
+  if not @has_form { return :score(at, pour, listener.scores.get(pour) else 85) }
+  :mark(at, pour, Quality.all.map(quality => {
+    (quality, Above((listener.marks.get((pour, quality)) else quality.high) - quality.low))
+  }))
 }
 
 test "each taster is sent exactly what the model says, and in the end every remark" (
@@ -309,9 +389,7 @@ test "each taster is sent exactly what the model says, and in the end every rema
   set_time_limit(120s)
   with_model(actions, model => {
     for at in 0..model.listeners.size {
-      for pour in Pour.all {
-        model.act(:score(at, pour, model.listeners[at].marks.get(pour) else 85))
-      }
+      for pour in Pour.all { model.act(model.finishing(at, pour)) }
     }
 
     expect model.listeners.all(listener => listener.heard.size == model.said.size)

@@ -14,6 +14,12 @@ table Person | table_name: Str {
 
 type Lot = huila | guji | nyeri
 type Mark = Int where 84 <= it <= 86
+
+// Marking these never scores a cup, since it leaves out `overall`. The lowest mark is refused.
+type Quality = aroma | acidity
+
+const form = "aroma 0 2 | acidity 0 2 | overall 84 86"
+
 type Number = Int where 0 <= it <= 3
 
 // A place in the list that CUPS gives. The last is past its end, and stands for a guessed label.
@@ -22,6 +28,7 @@ type Cups = List<Cup> where it.size <= 2
 
 type Step =
   | score(Person, Cup, Mark, other_mark: Mark)
+  | mark(Person, Cup, Quality, Mark, other_quality: Quality, other_mark: Mark)
   | say(Person, Cups)
   | reply(Person, Number, Cups)
   | space_out(Person, Cup)
@@ -29,7 +36,12 @@ type Step =
 
 type Script = List<Step> where it.size <= 24
 
-data World { coffees: [Lot; 3], gives_other_marks: List<Person> = [], is_silent: Bool = false }
+data World {
+  coffees: [Lot; 3],
+  has_form: Bool,
+  gives_other_marks: List<Person> = [],
+  is_silent: Bool = false,
+}
 
 // All that ann and the host are sent.
 data Transcript { ann: Text = "", host: Text = "" }
@@ -56,7 +68,24 @@ fn Transcript.follow(edit self, step: Step, guests: [Guest], world: World) {
   match step {
     :score(person, cup, mark, other_mark) => {
       given = if world.gives_other_marks.has(person) { other_mark } else { mark }
-      _ = @tell(person, "SCORE {guests[Int(person)].labels[cup]} {given}")
+      label = guests[Int(person)].labels[cup]
+      _ = @tell(
+        person,
+        if world.has_form {
+          "MARK {label} aroma {mark - 84} acidity {given - 84} overall {given}"
+        } else {
+          "SCORE {label} {given}"
+        },
+      )
+    }
+    :mark(person, cup, quality, mark, other_quality, other_mark) => {
+      given = if world.gives_other_marks.has(person) {
+        "{other_quality} {other_mark - 85}"
+      } else {
+        "{quality} {mark - 85}"
+      }
+
+      _ = @tell(person, "MARK {guests[Int(person)].labels[cup]} {given}")
     }
     :say(person, cups) => if not world.is_silent {
       _ = @tell(person, "SAY {guests[Int(person)].phrase(cups)}")
@@ -78,8 +107,11 @@ fn Transcript.follow(edit self, step: Step, guests: [Guest], world: World) {
   }
 
   @ann.add(receive("ann"))
-  _ = @tell(:ann, "CUPS\nWHO\nREPORT")
-  @host.add(send("hana", "LIST\nWHO spring\nSHEET spring oslo\nREPORT spring\nREVEAL spring"))
+  cards = guests[Int(Person.ann)].labels.map(label => "MARKS {label}")
+  _ = @tell(:ann, "FORM\nCUPS\n{cards.join("\n")}\nWHO\nREPORT")
+  @host.add(
+    send("hana", "LIST\nFORM spring\nWHO spring\nSHEET spring oslo\nREPORT spring\nREVEAL spring")
+  )
 }
 
 // Returns the transcript up to the reveal, and the one after it.
@@ -88,6 +120,7 @@ fn play(script: [Step], world: World, seed: u64) -> (Transcript, Transcript) {
   with Random = FakeRandom { seed } {
     with_server(() => {
       pour("spring", world.coffees.map(lot => lot.name))
+      if world.has_form { expect send("hana", "FORM spring {form}") == "OK" }
       guests = Person.all.map(person => blind.arrive(person))
 
       // Di never scores, so the host's REVEAL is refused at every step.
@@ -109,8 +142,10 @@ test "a taster is sent the same, whatever the coffees and the others' points are
   seed: u64,
 ) {
   set_time_limit(120s)
-  (first, _) = play(script, World { coffees }, seed)
-  (second, _) = play(script, World { coffees: other_coffees, gives_other_marks: [:bo, :cy] }, seed)
+  world = World { coffees, has_form: each(false, true) }
+  (first, _) = play(script, world, seed)
+  (second, _) =
+    play(script, World { ..world, coffees: other_coffees, gives_other_marks: [:bo, :cy] }, seed)
   expect first.ann == second.ann
 }
 
@@ -120,16 +155,17 @@ test "the host is sent the same, whatever the points and the talk are" (
   seed: u64,
 ) {
   set_time_limit(120s)
-  (first, revealed) = play(script, World { coffees }, seed)
+  world = World { coffees, has_form: each(false, true) }
+  (first, revealed) = play(script, world, seed)
   (second, _) =
-    play(script, World { coffees, gives_other_marks: Person.all, is_silent: true }, seed)
+    play(script, World { ..world, gives_other_marks: Person.all, is_silent: true }, seed)
   expect first.host == second.host
   expect not revealed.host.contains("about")
 }
 
 test "the secrets that these tests vary do show after the reveal" {
   script: Script = [:score(:bo, 0, 84, 86), :say(:bo, [])]
-  world = World { coffees: [:huila, :guji, :huila] }
+  world = World { coffees: [:huila, :guji, :huila], has_form: each(false, true) }
   other_world = each(
     World { ..world, coffees: [:huila, :guji, :nyeri] },
     World { ..world, gives_other_marks: [:bo] },
