@@ -1,6 +1,8 @@
 // These tests mark cups on the real main.
-import server/scenarios { close, power_loss, start }
+import tasks
+import server/scenarios { close, power_loss, start, wait }
 import ./clients { Cupper, pour, receive, rejection, send, with_server, with_usual_form }
+import ./protocol { refusal }
 
 with scenarios
 
@@ -108,5 +110,70 @@ test "a partly marked cup holds up the reveal, which makes its marks final" {
     expect rejection("Bo", "MARK {cup} defects 0") == "revealed"
     expect rejection("Bo", "MARK {bo.labels[guji]} aroma 43 acidity 45") == "revealed"
     expect send("Bo", "MARK {cup} aroma 50") == "OK"
+  })
+}
+
+// ## Races and failures
+
+test "marks that one taster sends from three devices at once are all kept, and score the cup" {
+  with_usual_form((ann, bo) => {
+    cup = ann.labels[guji]
+    _ = send("Bo", "SAY {bo.labels[guji]} is sour")
+    devices = [("Ann", "aroma 43"), ("phone", "acidity 44"), ("tablet", "defects -2")]
+    for (device, _) in devices[1..] { _ = send(device, "JOIN {ann.key}") }
+
+    heard = simulate(only: [], () => tasks.map(devices, ((device, mark)) => {
+      send(device, "MARK {cup} {mark}")
+    }))
+
+    for at, (device, _) in devices {
+      expect "{heard[at]}\n{receive(device)}".trim_end() == "OK\nREMARK 1 Bo: {cup} is sour"
+    }
+
+    expect send("Ann", "MARKS {cup}") == card("43.00", "44.00", "-2.00")
+    expect send("Ann", "CUPS").contains("CUP {cup} 85.00")
+  })
+}
+
+test "marks that race with a remark or the reveal are all changed first, or all refused" {
+  with_usual_form((ann, bo) => {
+    cup = ann.labels[guji]
+    ann.mark_all(guji, "41 42 0")
+    (rival, line, reason) = each(
+      ("Bo", "SAY {bo.labels[guji]} is sour", refusal(:locked)),
+      ("hana", "REVEAL spring anyway", refusal(:revealed)),
+    )
+    (_, reply) = simulate(
+      only: [],
+      () => tasks.all(() => send(rival, line), () => send("Ann", "MARK {cup} aroma 45 acidity 45")),
+    )
+
+    _ = receive("Ann")
+    if reply.lines().has(reason) {
+      expect send("Ann", "MARKS {cup}") == card("41.00", "42.00", "0.00")
+    } else {
+      expect reply.starts_with("OK")
+        and send("Ann", "MARKS {cup}") == card("45.00", "45.00", "0.00")
+    }
+  })
+}
+
+test "whatever fails, a cup's last marks are saved with its score and its remark, or none is" {
+  with_usual_form((ann, bo) => {
+    cup = ann.labels[guji]
+    _ = send("Bo", "SAY {bo.labels[guji]} is sour")
+    _ = send("Ann", "MARK {cup} aroma 43")
+    heard = simulate(() => send("Ann", "MARK {cup} acidity 44 defects -2"))
+
+    wait(10s)  // A change that got no reply may still be on its way to a slow disk.
+    if rejoin(ann) == "OK taster Ann Oslo\nREMARK 1 Bo: {cup} is sour" {
+      expect send("Ann", "MARKS {cup}") == card("43.00", "44.00", "-2.00")
+      expect send("Ann", "CUPS").contains("CUP {cup} 85.00")
+      expect rejection("Ann", "MARK {cup} aroma 44") == "locked"
+    } else {
+      expect not heard.contains("OK") and not heard.contains("sour")
+      expect send("Ann", "MARKS {cup}") == card("43.00", "unmarked", "unmarked")
+      expect send("Ann", "CUPS").count("unscored") == 3
+    }
   })
 }
