@@ -6,6 +6,7 @@ import ./protocol { HostCommand, HostQuery, listing }
 import ./rejection { Rejection }
 import ./report
 import ./state { database }
+import ./summary
 import ./tasting { Tasting }
 
 // Returns the reply, once any change is on disk.
@@ -58,5 +59,6 @@ pub fn answer(tasting: Tasting, query: HostQuery) -> Text {
     }
     :who => listing(report.progress(tasting))
     :report => listing(report.results(tasting, tasting.sheets))
+    :summary => listing(summary.lines(tasting))
   }
 }

@@ -20,10 +20,10 @@ pub type HostCommand =
   | reveal_coffees(tasting: Name, even_if_unfinished: Bool)
   | delete(tasting: Name)
 
-pub type HostQuery = form | sheet(table_name: Name) | who | report
+pub type HostQuery = form | sheet(table_name: Name) | who | report | summary
 
 pub type TasterCommand = ask(TasterQuery) | change(TasterChange)
-pub type TasterQuery = form | cups | marks(label: Text) | who | report
+pub type TasterQuery = form | cups | marks(label: Text) | who | report | summary
 
 pub type TasterChange =
   | score(label: Text, score: Score)
@@ -71,9 +71,13 @@ pub fn Request.as_host_command(self) -> HostCommand {
     ("REVEAL", [tasting, word]) if word.equals_no_case_ascii("anyway") =>
       :reveal_coffees(read_name(tasting), true)
     ("REPORT", [tasting]) => :ask(read_name(tasting), :report)
+    ("SUMMARY", [tasting]) => :ask(read_name(tasting), :summary)
     ("DELETE", [tasting]) => :delete(read_name(tasting))
-    ("POUR" | "LIST" | "FORM" | "SEAT" | "SHEET" | "WHO" | "REVEAL" | "REPORT" | "DELETE", _) =>
-      fail Rejection.usage
+    (
+      "POUR" | "LIST" | "FORM" | "SEAT" | "SHEET" | "WHO" | "REVEAL" | "REPORT" | "SUMMARY"
+        | "DELETE",
+      _,
+    ) => fail Rejection.usage
     else => fail Rejection.unknown
   }
 }
@@ -90,8 +94,11 @@ pub fn Request.as_taster_command(self) -> TasterCommand {
     ("REPLY", [number, _, ..]) => read_remark(first_word(@rest).1, read_number(number) - 1)
     ("WHO", []) => :ask(:who)
     ("REPORT", []) => :ask(:report)
-    ("FORM" | "CUPS" | "SCORE" | "MARK" | "MARKS" | "SAY" | "REPLY" | "WHO" | "REPORT", _) =>
-      fail Rejection.usage
+    ("SUMMARY", []) => :ask(:summary)
+    (
+      "FORM" | "CUPS" | "SCORE" | "MARK" | "MARKS" | "SAY" | "REPLY" | "WHO" | "REPORT" | "SUMMARY",
+      _,
+    ) => fail Rejection.usage
     else => fail Rejection.unknown
   }
 }

@@ -108,9 +108,12 @@ fn Transcript.follow(edit self, step: Step, guests: [Guest], world: World) {
 
   @ann.add(receive("ann"))
   cards = guests[Int(Person.ann)].labels.map(label => "MARKS {label}")
-  _ = @tell(:ann, "FORM\nCUPS\n{cards.join("\n")}\nWHO\nREPORT")
+  _ = @tell(:ann, "FORM\nCUPS\n{cards.join("\n")}\nWHO\nREPORT\nSUMMARY")
   @host.add(
-    send("hana", "LIST\nFORM spring\nWHO spring\nSHEET spring oslo\nREPORT spring\nREVEAL spring")
+    send(
+      "hana",
+      "LIST\nFORM spring\nWHO spring\nSHEET spring oslo\nREPORT spring\nSUMMARY spring\nREVEAL spring",
+    )
   )
 }
 

@@ -1,6 +1,6 @@
 // Opens stores that earlier builds saved.
 import server/scenarios { close, power_loss, start }
-import ./clients { hana_token, invite, rejection, send, usual_form, with_server }
+import ./clients { hana_token, invite, receive, rejection, send, usual_form, with_server }
 
 with scenarios
 
@@ -60,5 +60,8 @@ test "a tasting that was saved before there were forms has none, and is scored a
     expect send("ann", "JOIN {no_form_key}\nCUPS") == "OK taster Ann Oslo\nOK 1\nCUP 3J8 85.00"
     expect send("ann", "FORM") == "OK 0" and rejection("hana", "FORM s {usual_form}") == "started"
     expect send("ann", "SCORE 3J8 86\nCUPS") == "OK\nOK 1\nCUP 3J8 86.00"
+
+    expect send("hana", "REVEAL s") == "OK" and receive("ann").starts_with("REVEALED 1")
+    expect send("ann", "SUMMARY") == "OK 1\nRANK 1 86.00 (Oslo 86.00) Guji"
   })
 }

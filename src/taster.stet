@@ -5,6 +5,7 @@ import ./protocol { TasterChange, TasterCommand, TasterQuery, listing }
 import ./rejection { Rejection }
 import ./report
 import ./state { Pass, State, database }
+import ./summary
 import ./tasting { Score, Seat, Tasting }
 
 // Returns the reply, once any change is on disk.
@@ -29,6 +30,7 @@ pub fn answer(state: State, pass: Pass, query: TasterQuery) -> Text {
     :marks(label) => listing(marks_on(tasting, pass.seat, label))
     :who => listing(report.progress(tasting))
     :report => listing(report.results(tasting, [tasting.sheet_of(pass.seat)]))
+    :summary => listing(summary.lines(tasting))
   }
 }
 
