@@ -1,14 +1,15 @@
 // Which coffee did best, and why the tasters disagreed. Only scored cups count.
+import ./form { Mark }
 import ./labels { Sample }
 import ./names { Coffee }
 import ./rejection { Rejection }
-import ./tasting { Points, Score, Tasting }
+import ./tasting { Points, Score, Seat, Taster, Tasting }
 
 pub fn lines(tasting: Tasting) -> List<Text> {
   claim succeeds == tasting.is_revealed
 
   if not tasting.is_revealed { fail Rejection.blind }
-  ranks(tasting)
+  ranks(tasting) + leans(tasting)
 }
 
 // ## The coffees
@@ -47,4 +48,65 @@ fn standings(tasting: Tasting) -> List<Standing> {
 
 fn mean_of(scores: [Score]) -> Points? {
   if scores.is_empty() { none } else { scores.sum().div(scores.size, :half_up) }
+}
+
+// ## The tasters
+
+// A score or a mark for each cup and then each seat, or none where the cup isn't scored.
+type Grid = List<List<Points?>>
+
+fn grid_of(tasting: Tasting, figure: fn(Taster, Sample) -> Points?) -> Grid {
+  List.filled_by(
+    tasting.coffees.size,
+    sample => tasting.tasters.map(taster => figure(taster, sample)),
+  )
+}
+
+fn counted_mark(taster: Taster, sample: Sample, attribute: Size) -> Mark? {
+  if taster.scores.has(sample) { taster.cards[sample][attribute] } else { none }
+}
+
+fn leans(tasting: Tasting) -> List<Text> {
+  scores = grid_of(tasting, (taster, sample) => taster.scores.get(sample))
+  attributes = tasting.form?.attributes else []
+  marks = List.filled_by(attributes.size, at => {
+    grid_of(tasting, (taster, sample) => counted_mark(taster, sample, at))
+  })
+
+  var found = List<Text>()
+  for seat, taster in tasting.tasters {
+    overall = lean(scores, seat) else continue
+    parts = List.filled_by(attributes.size, at => {
+      part = lean(marks[at], seat) else panic("a scored cup has every mark")
+      "{attributes[at].name} {signed(part)}"
+    })
+
+    breakdown = if parts.is_empty() { "" } else { " ({parts.join(", ")})" }
+    found.push("LEAN {taster.name} {signed(overall)}{breakdown}")
+  }
+
+  found
+}
+
+// How far a seat is above each cup's mean, on average, or none if they share no cup with anyone.
+fn lean(grid: Grid, seat: Seat) -> Points? {
+  // The differences so far add up to exactly `excess / divisor`. The divisor is the least common
+  // multiple of the cups' numbers of scorers, so with 16 tasters it's at most 720,720.
+  var excess: Points = 0, divisor = 1, cups = 0
+  for figures in grid {
+    own = figures[seat] else continue
+    given = figures.filter_map(figure => figure)
+    if given.size < 2 { continue }
+
+    scale = given.size / divisor.gcd(given.size)
+    divisor *= scale
+    excess = excess * scale + (own * given.size - given.sum()) * (divisor / given.size)
+    cups += 1
+  }
+
+  if cups == 0 { none } else { excess.div(divisor * cups, :half_up) }
+}
+
+fn signed(points: Points) -> Text {
+  if points < 0 { "{points}" } else { "+{points}" }
 }

@@ -29,9 +29,11 @@ test "after the reveal, a taster gets the summary in their own labels" {
     expect receive("Ann").lines()[1]
       == "CUP {ann.labels[1]} disagreed by 2.50 (Ann 88.00, Bo 85.50) Guji"
     expect send("Ann", "SUMMARY") == """
-      OK 2
+      OK 4
       RANK 1 86.75 (Oslo 88.00, Neiva 85.50) Guji
       RANK 2 84.00 (Oslo 83.50, Neiva 84.50) Huila
+      LEAN Ann +0.08 (Aroma -0.17, Acidity -0.42, defects +0.67)
+      LEAN Bo -0.08 (Aroma +0.17, Acidity +0.42, defects -0.67)
       """
   })
 }
@@ -43,9 +45,11 @@ test "a partly marked cup counts for nothing in the summary" {
     bo.mark_all(1, "45 43 0")
     expect send("Bo", "MARK {bo.labels[0]} aroma 50 acidity 50") == "OK"
     expect revealed_summary() == """
-      OK 2
+      OK 4
       RANK 1 88.00 (Oslo 88.00, Neiva 88.00) Guji
       RANK 2 83.00 (Oslo 83.00, Neiva unscored) Huila
+      LEAN Ann +0.00 (Aroma -0.50, Acidity +0.50, defects +0.00)
+      LEAN Bo +0.00 (Aroma +0.50, Acidity -0.50, defects +0.00)
       """
   })
 }
@@ -58,10 +62,13 @@ test "with no form there's still a summary, and coffees whose means show the sam
     score_as("Oslo", "Cy", [none, none, 80])
     score_as("Oslo", "Di", [])
     expect revealed_summary() == """
-      OK 3
+      OK 6
       RANK 1 84.13 (Oslo 84.00, Neiva 84.25) Nyeri
       RANK 1 84.13 (Oslo 84.13, Neiva unscored) Guji
       RANK 3 81.00 (Oslo 80.00, Neiva 83.00) Huila
+      LEAN Ann -0.56
+      LEAN Bo +1.06
+      LEAN Cy -1.00
       """
   })
 }
@@ -72,4 +79,43 @@ test "the summary of a tasting with no scores is empty" {
     expect rejection("hana", "SUMMARY") == "usage"
       and rejection("hana", "SUMMARY fall") == "missing"
   })
+}
+
+// ## Rounding
+
+// What the first seat's lean is shown as.
+fn shown_lean(grid: Grid) -> Text { lean(grid, 0).map(points => signed(points)) else "none" }
+
+test shown_lean {
+  [[80.01, 80]]                         => "+0.01"
+  [[80, 80.01]]                         => "-0.01"
+  [[80, 80, 80.01]]                     => "+0.00"
+  [[80, 80.01], [80, 80]]               => "+0.00"
+  [[80, 80.01, 80.01], [80, 80.01, 80]] => "-0.01"
+  [[80, none], [none, 90]]              => "none"
+  [[-100, 100], [50, none]]             => "-100.00"
+}
+
+// Up to 16 scorers on each of up to 32 cups, with any marks.
+type Figures = List<[Mark?; 16]> where it.size <= 32
+
+test "a lean is the nearest hundredth to the exact one, with halves away from zero" (
+  cups: Figures,
+) {
+  // Every number of scorers divides this.
+  parts = 720_720
+  differences = cups.filter_map(figures => {
+    own = try figures[0]
+    given = figures.filter_map(figure => figure)
+    if given.size < 2 { return none }
+    some(own.units * parts - given.sum().units * parts / given.size)
+  })
+
+  shown = lean(cups.map(figures => List.filled_by(16, seat => figures[seat])), 0)
+  expect (shown is none) == differences.is_empty()
+  if shown is some(points) {
+    (exact, hundredth) = (differences.sum(), parts * differences.size)
+    error = 2 * (points.units * hundredth - exact)
+    expect error.abs() < hundredth or error == hundredth * exact.sign()
+  }
 }
