@@ -59,6 +59,6 @@ pub fn answer(tasting: Tasting, query: HostQuery) -> Text {
     }
     :who => listing(report.progress(tasting))
     :report => listing(report.results(tasting, tasting.sheets))
-    :summary => listing(summary.lines(tasting))
+    :summary => listing(summary.lines(tasting, tasting.sheets))
   }
 }

@@ -29,19 +29,30 @@ pub fn results(tasting: Tasting, sheets: [Sheet]) -> List<Text> {
   claim succeeds == tasting.is_revealed
 
   if not tasting.is_revealed { fail Rejection.blind }
-  cups = sheets[0].serving_order()
-    .map(sample => Cup { sample, name: sheets.map(sheet => sheet.labels[sample]).join("/") })
-  widest_first(compare_tasters(tasting, cups)) + widest_first(compare_duplicates(tasting, cups))
+  duplicates =
+    compare_duplicates(tasting, served_cups(sheets)).sorted_by(each => each.widest_first())
+  ordered_cups(tasting, sheets).map(cup => compare_tasters(tasting, cup).line())
+    + duplicates.map(each => each.line())
 }
 
-data Cup { sample: Sample, name: Text }
+pub data Cup { sample: Sample, name: Text }
 
-fn compare_tasters(tasting: Tasting, cups: [Cup]) -> List<Comparison> {
-  cups.map(cup => Comparison {
+fn served_cups(sheets: [Sheet]) -> List<Cup> {
+  sheets[0].serving_order()
+    .map(sample => Cup { sample, name: sheets.map(sheet => sheet.labels[sample]).join("/") })
+}
+
+// The cups as the results list them.
+pub fn ordered_cups(tasting: Tasting, sheets: [Sheet]) -> List<Cup> {
+  served_cups(sheets).sorted_by(cup => compare_tasters(tasting, cup).widest_first())
+}
+
+fn compare_tasters(tasting: Tasting, cup: Cup) -> Comparison {
+  Comparison {
     subject: "CUP {cup.name}",
     scores: tasting.tasters.map(taster => (taster.name[..], taster.scores.get(cup.sample))),
     coffee: tasting.coffees[cup.sample],
-  })
+  }
 }
 
 fn compare_duplicates(tasting: Tasting, cups: [Cup]) -> List<Comparison> {
@@ -57,10 +68,8 @@ fn compare_duplicates(tasting: Tasting, cups: [Cup]) -> List<Comparison> {
   comparisons
 }
 
-fn widest_first(comparisons: [Comparison]) -> List<Text> {
-  ordered = comparisons.sorted_by(each => (each.gap() is none, -(each.gap() else 0).units))
-  ordered.map(each => each.line())
-}
+// A key to sort by.
+fn Comparison.widest_first(self) -> (Bool, Int) { (@gap() is none, -(@gap() else 0).units) }
 
 // From the lowest score to the highest, or none if there are fewer than two.
 fn Comparison.gap(self) -> Points? {

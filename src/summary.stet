@@ -1,15 +1,17 @@
 // Which coffee did best, and why the tasters disagreed. Only scored cups count.
 import ./form { Mark }
-import ./labels { Sample }
+import ./labels { Sample, Sheet }
 import ./names { Coffee }
 import ./rejection { Rejection }
+import ./report
 import ./tasting { Points, Score, Seat, Taster, Tasting }
 
-pub fn lines(tasting: Tasting) -> List<Text> {
+// A cup is shown by its labels on the given sheets.
+pub fn lines(tasting: Tasting, sheets: [Sheet]) -> List<Text> {
   claim succeeds == tasting.is_revealed
 
   if not tasting.is_revealed { fail Rejection.blind }
-  ranks(tasting) + leans(tasting)
+  ranks(tasting) + leans(tasting) + gaps(tasting, sheets)
 }
 
 // ## The coffees
@@ -109,4 +111,35 @@ fn lean(grid: Grid, seat: Seat) -> Points? {
 
 fn signed(points: Points) -> Text {
   if points < 0 { "{points}" } else { "+{points}" }
+}
+
+// ## The cups
+
+// For each cup on which any marks differ, the attribute on which they differ most.
+fn gaps(tasting: Tasting, sheets: [Sheet]) -> List<Text> {
+  form = tasting.form else return []
+  var found = List<Text>()
+  for cup in report.ordered_cups(tasting, sheets) {
+    widths = List.filled_by(form.attributes.size, at => {
+      width(tasting.tasters.filter_map(taster => counted_mark(taster, cup.sample, at)))
+    })
+
+    widest = widths.find_max_by(each => each.units) else panic("a form has an attribute")
+    if widths[widest] == 0 { continue }
+
+    marks = tasting.tasters.filter_map(taster => {
+      counted_mark(taster, cup.sample, widest).map(mark => "{taster.name} {mark}")
+    })
+
+    subject = "GAP {cup.name} {form.attributes[widest].name}"
+    found.push("{subject} {widths[widest]} ({marks.join(", ")}) {tasting.coffees[cup.sample]}")
+  }
+
+  found
+}
+
+// From the lowest mark to the highest.
+fn width(marks: [Mark]) -> Points {
+  ordered = marks.sorted()
+  if ordered.is_empty() { 0 } else { ordered[ordered.size - 1] - ordered[0] }
 }

@@ -29,11 +29,13 @@ test "after the reveal, a taster gets the summary in their own labels" {
     expect receive("Ann").lines()[1]
       == "CUP {ann.labels[1]} disagreed by 2.50 (Ann 88.00, Bo 85.50) Guji"
     expect send("Ann", "SUMMARY") == """
-      OK 4
+      OK 6
       RANK 1 86.75 (Oslo 88.00, Neiva 85.50) Guji
       RANK 2 84.00 (Oslo 83.50, Neiva 84.50) Huila
       LEAN Ann +0.08 (Aroma -0.17, Acidity -0.42, defects +0.67)
       LEAN Bo -0.08 (Aroma +0.17, Acidity +0.42, defects -0.67)
+      GAP {ann.labels[1]} defects 4.00 (Ann 0.00, Bo -4.00) Guji
+      GAP {ann.labels[0]} Aroma 1.00 (Ann 41.00, Bo 42.00) Huila
       """
   })
 }
@@ -44,12 +46,16 @@ test "a partly marked cup counts for nothing in the summary" {
     ann.mark_all(1, "44 44 0")
     bo.mark_all(1, "45 43 0")
     expect send("Bo", "MARK {bo.labels[0]} aroma 50 acidity 50") == "OK"
-    expect revealed_summary() == """
-      OK 4
+    expect send("hana", "REVEAL spring anyway") == "OK" and receive("Bo").starts_with("REVEALED")
+    expect rejection("Bo", "MARK {bo.labels[0]} defects 0") == "revealed"
+    expect send("Bo", "MARK {bo.labels[0]} aroma 50") == "OK"
+    expect send("hana", "SUMMARY spring") == """
+      OK 5
       RANK 1 88.00 (Oslo 88.00, Neiva 88.00) Guji
       RANK 2 83.00 (Oslo 83.00, Neiva unscored) Huila
       LEAN Ann +0.00 (Aroma -0.50, Acidity +0.50, defects +0.00)
       LEAN Bo +0.00 (Aroma +0.50, Acidity -0.50, defects +0.00)
+      GAP {ann.labels[1]}/{bo.labels[1]} Aroma 1.00 (Ann 44.00, Bo 45.00) Guji
       """
   })
 }
@@ -70,6 +76,20 @@ test "with no form there's still a summary, and coffees whose means show the sam
       LEAN Bo +1.06
       LEAN Cy -1.00
       """
+  })
+}
+
+test "gaps come in the report's order, and list only those who scored the cup" {
+  with_usual_form((ann, bo) => {
+    cy = Cupper("Oslo", "Cy")
+    for cup, marks in ["35 45 0", "42 42 0"] { ann.mark_all(cup, marks) }
+    for cup, marks in ["45 35 0", "42 42 -1", "42 42 0"] { cy.mark_all(cup, marks) }
+    bo.mark_all(1, "42 42 0")
+    expect send("Bo", "MARK {bo.labels[0]} defects -20\nMARK {bo.labels[2]} aroma 30") == "OK\nOK"
+    expect revealed_summary().lines().filter(line => line.starts_with("GAP ")) == [
+      "GAP {ann.labels[1]}/{bo.labels[1]} defects 1.00 (Ann 0.00, Bo 0.00, Cy -1.00) Guji",
+      "GAP {ann.labels[0]}/{bo.labels[0]} Aroma 10.00 (Ann 35.00, Cy 45.00) Huila",
+    ]
   })
 }
 

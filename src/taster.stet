@@ -30,7 +30,7 @@ pub fn answer(state: State, pass: Pass, query: TasterQuery) -> Text {
     :marks(label) => listing(marks_on(tasting, pass.seat, label))
     :who => listing(report.progress(tasting))
     :report => listing(report.results(tasting, [tasting.sheet_of(pass.seat)]))
-    :summary => listing(summary.lines(tasting))
+    :summary => listing(summary.lines(tasting, [tasting.sheet_of(pass.seat)]))
   }
 }
 
