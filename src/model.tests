@@ -122,7 +122,7 @@ fn Listener.hear(edit self) -> Text {
   }
 }
 
-fn counted(heading: Str, lines: [Text]) -> Text { "{heading} {lines.size}\n{lines.join("\n")}" }
+fn counted(heading: Str, lines: [Text]) -> Text { (["{heading} {lines.size}"] + lines).join("\n") }
 
 // One line of the results, with its gap, or -1 if nothing was compared.
 fn compared(subject: Str, scores: [Int], shown: [Text], coffee: Str) -> (Int, Text) {
@@ -153,6 +153,95 @@ fn Model.results(self, tables: [Listener]) -> List<Text> {
   })
 
   (cups.sorted_by(line => -line.0) + duplicates.sorted_by(line => -line.0)).map(line => line.1)
+}
+
+// ## The summary
+
+// A quotient in hundredths, with halves away from zero.
+fn hundredths(total: Int, count: Int) -> Int {
+  total.sign() * ((200 * total.abs() + count) / (2 * count))
+}
+
+fn figure(hundredths: Int, plus: Str = "") -> Text {
+  size = hundredths.abs()
+  "{if hundredths < 0 { "-" } else { plus }}{size / 100}.{(size % 100).zero_pad(2)}"
+}
+
+fn mean_on(coffee: Str, listeners: [Listener]) -> Int? {
+  scores = listeners.flat_map(each => {
+    Pour.all.filter(pour => pour.coffee == coffee).filter_map(pour => each.scores.get(pour))
+  })
+
+  if scores.is_empty() { none } else { hundredths(scores.sum(), scores.size) }
+}
+
+fn Model.ranks(self) -> List<Text> {
+  means =
+    ["Huila", "Guji"].filter_map(coffee => mean_on(coffee, @listeners).map(mean => (coffee, mean)))
+  table_names = Set.of(@listeners.map(each => each.table_name)).keys()
+  means.sorted_by(each => -each.1).map(((coffee, mean)) => {
+    tables = table_names.map(name => {
+      own = mean_on(coffee, @listeners.filter(each => each.table_name == name))
+      "{name} {own.map(each => figure(each)) else "unscored"}"
+    })
+
+    rank = if means.any(other => other.1 > mean) { 2 } else { 1 }
+    "RANK {rank} {figure(mean)} ({tables.join(", ")}) {coffee}"
+  })
+}
+
+fn Model.scorers(self, pour: Pour) -> List<Listener> {
+  @listeners.filter(each => each.scores.has(pour))
+}
+
+fn Model.leans(self) -> List<Text> {
+  @listeners.filter_map(listener => {
+    cups = Pour.all.filter(pour => listener.scores.has(pour) and @scorers(pour).size > 1)
+    if cups.is_empty() { return none }
+
+    var line = "LEAN {listener.name} {@lean(listener, cups, (each, pour) => each.scores[pour])}"
+    if @has_form {
+      parts = Quality.all.map(quality => {
+        "{quality.shown} {@lean(listener, cups, (each, pour) => each.marks[(pour, quality)])}"
+      })
+
+      line.add(" ({parts.join(", ")})")
+    }
+
+    some(line)
+  })
+}
+
+// A mean of up to five whole numbers is a whole number of sixtieths.
+fn Model.lean(self, listener: Listener, cups: [Pour], given: fn(Listener, Pour) -> Int) -> Text {
+  sixtieths = cups.sum(pour => {
+    scorers = @scorers(pour)
+    60 * given(listener, pour) - 60 * scorers.sum(each => given(each, pour)) / scorers.size
+  })
+
+  figure(hundredths(sixtieths, 60 * cups.size), "+")
+}
+
+// Goes through the results, so as to have their order and their labels.
+fn Model.gaps(self, tables: [Listener]) -> List<Text> {
+  if not @has_form { return [] }
+  @results(tables).first_items(3).filter_map(result => {
+    name = result.words().list()[1]
+    pour = Pour.all.first_where(each => name.starts_with(tables[0].label(each)))
+      else panic("that isn't a cup")
+
+    var line: Text? = none, widest = 0
+    for quality in Quality.all {
+      marks = @scorers(pour).map(each => each.marks[(pour, quality)])
+      gap = (marks.max() else 0) - (marks.min() else 0)
+      if gap <= widest { continue }
+      widest = gap
+      shown = @scorers(pour).map(each => "{each.name} {each.marks[(pour, quality)]}.00")
+      line = "GAP {name} {quality.shown} {gap}.00 ({shown.join(", ")}) {pour.coffee}"
+    }
+
+    line
+  })
 }
 
 // ## Acting on both the relay and the model
@@ -312,7 +401,7 @@ fn Model.look(self) {
   var tables = List<Listener>()
   for listener in @listeners {
     cups = listener.cups().map(pour => "CUP {listener.label(pour)} {listener.shown_score(pour)}")
-    expect send(listener.person.name, "FORM\nCUPS\nWHO\nREPORT")
+    expect send(listener.person.name, "FORM\nCUPS\nWHO\nREPORT\nSUMMARY")
       == "{form}\n{counted("OK", cups)}\n{who}\n{@report([listener])}"
     expect send(
       listener.person.name,
@@ -326,7 +415,7 @@ fn Model.look(self) {
     }
   }
 
-  expect send("hana", "FORM spring\nWHO spring\nREPORT spring")
+  expect send("hana", "FORM spring\nWHO spring\nREPORT spring\nSUMMARY spring")
     == "{form}\n{who}\n{@report(tables)}"
 }
 
@@ -338,8 +427,10 @@ fn Model.card(self, listener: Listener, pour: Pour) -> Text {
   }))
 }
 
+// What REPORT and then SUMMARY answer.
 fn Model.report(self, tables: [Listener]) -> Text {
-  if @is_revealed { counted("OK", @results(tables)) } else { refusal(:blind) }
+  if not @is_revealed { return "{refusal(:blind)}\n{refusal(:blind)}" }
+  "{counted("OK", @results(tables))}\n{counted("OK", @ranks() + @leans() + @gaps(tables))}"
 }
 
 fn Model.reveal_coffees(edit self) {
