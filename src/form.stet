@@ -22,10 +22,20 @@ pub data TypedMark { attribute: Text, points: Points }
 
 pub type Form { pub readonly attributes: List<Attribute> }
   where 1 <= attributes.size <= max_attributes
+  // So any full set of marks adds up to a Score.
+  claim @attributes.sum(each => each.low.units) >= 0
+  claim @attributes.sum(each => each.high.units) <= 100_00
 
 pub Form is store.Row, Equal
 
 pub fn Form.new(typed: [TypedAttribute]) -> Form {
+  claim if succeeds { result.is_same_as(typed) }
+  claim if succeeds {
+    every at, each in result.attributes {
+      every earlier in result.attributes[..at] { key_of(earlier.name) != key_of(each.name) }
+    }
+  }
+
   if not (1 <= typed.size <= max_attributes) { fail Rejection.form }
 
   var attributes = List<Attribute>()
@@ -35,7 +45,6 @@ pub fn Form.new(typed: [TypedAttribute]) -> Form {
     attributes.push(Attribute { name: each.name.spelling(), low: each.low, high: each.high })
   }
 
-  // Any full set of marks then adds up to a Score.
   if attributes.sum(each => each.low) < 0 or attributes.sum(each => each.high) > 100 {
     fail Rejection.form
   }
@@ -54,14 +63,80 @@ pub fn Form.is_same_as(self, typed: [TypedAttribute]) -> Bool {
 
 // ## Marks
 
+// The card has a place for each attribute, and each mark on it is within its bounds.
+pub spec fn Form.fits(self, card: [Mark?]) -> Bool {
+  card.size == @attributes.size and every at, each in @attributes {
+    if card[at] is some(mark) { each.low <= mark <= each.high }
+  }
+}
+
+// A full card's score is the sum of its marks, and any other card has no score.
+pub spec fn adds_up_to(card: [Mark?], score: Score?) -> Bool {
+  match score {
+    none => any mark in card { mark is none }
+    some(points) => (every mark in card { mark is not none })
+      and points.units == card.sum(mark => (mark else 0).units)
+  }
+}
+
+// Each mark that was sent is on the card under its attribute, and the others are as they were.
+pub spec fn Form.records(self, typed: [TypedMark], before: [Mark?], after: [Mark?]) -> Bool {
+  before.size == @attributes.size
+    and after.size == @attributes.size
+    and (every mark in typed {
+      any at, each in @attributes {
+        key_of(each.name) == mark.attribute and after[at] == mark.points
+      }
+    })
+    and every at, each in @attributes {
+      after[at] == before[at] or any mark in typed { mark.attribute == key_of(each.name) }
+    }
+}
+
+// Each mark is for a different attribute on the form, and is within its bounds.
+pub spec fn Form.allows(self, typed: [TypedMark]) -> Bool {
+  every index, mark in typed {
+    (every earlier in typed[..index] { earlier.attribute != mark.attribute })
+      and (any each in @attributes { key_of(each.name) == mark.attribute })
+      and every each in @attributes {
+        if key_of(each.name) == mark.attribute { each.low <= mark.points <= each.high }
+      }
+  }
+}
+
+// The card already has each of these marks.
+pub spec fn Form.repeats(self, typed: [TypedMark], card: [Mark?]) -> Bool {
+  card.size == @attributes.size and every mark in typed {
+    every at, each in @attributes {
+      if key_of(each.name) == mark.attribute { card[at] == mark.points }
+    }
+  }
+}
+
 pub fn Form.blank_card(self) -> Card { List.filled(@attributes.size, none) }
 
 // The card with these marks set or changed.
 pub fn Form.marked(self, take card: Card, typed: [TypedMark]) -> Card {
   require card.size == @attributes.size
+  claim if succeeds and @fits(old card) { @fits(result) }
+
+  // So a cup that's been scored stays scored.
+  claim if succeeds {
+    every at, mark in old card { mark is none or result[at] is not none }
+  }
+
+  claim if succeeds { @records(typed, old card, result) }
+  claim if @allows(typed) { succeeds }
+  claim if succeeds and @repeats(typed, old card) { result == old card }
 
   var positions = List<Size>()
-  for mark in typed {
+  for index, mark in typed {
+    invariant positions.size == index and every done, at in positions {
+      at < @attributes.size
+        and key_of(@attributes[at].name) == typed[done].attribute
+        and not positions[..done].has(at)
+    }
+
     at = @attributes.find_where(each => key_of(each.name) == mark.attribute)
       else fail Rejection.attribute
     if positions.has(at) { fail Rejection.attribute }
@@ -69,6 +144,10 @@ pub fn Form.marked(self, take card: Card, typed: [TypedMark]) -> Card {
   }
 
   for index, mark in typed {
+    invariant card.size == @attributes.size
+    invariant every done in 0..index { card[positions[done]] == typed[done].points }
+    invariant every at in 0..card.size { card[at] == (old card)[at] or positions[..index].has(at) }
+
     at = positions[index]
     if not (@attributes[at].low <= mark.points <= @attributes[at].high) { fail Rejection.mark }
     card[at] = mark.points
@@ -78,7 +157,26 @@ pub fn Form.marked(self, take card: Card, typed: [TypedMark]) -> Card {
 }
 
 // The cup's score, or none while a mark is missing.
-pub fn total(card: Card) -> Score? {
+pub fn Form.total(self, card: Card) -> Score? {
+  proved require @fits(card)
+  claim never panics
+  claim adds_up_to(card, result)
+
   if card.any(mark => mark is none) { return none }
+  proof sum_is_within_bounds(@attributes, card)
   Score(card.sum(mark => mark else 0))
+}
+
+proof fn sum_is_within_bounds(attributes: [Attribute], card: [Mark?]) {
+  require card.size == attributes.size
+    and every at, each in attributes { card[at] is some(mark) and each.low <= mark <= each.high }
+
+  claim attributes.sum(each => each.low.units)
+    <= card.sum(mark => (mark else 0).units)
+    <= attributes.sum(each => each.high.units)
+  decreases card.size
+
+  if card.size > 0 {
+    sum_is_within_bounds(attributes[..card.size - 1], card[..card.size - 1])
+  }
 }

@@ -2,6 +2,7 @@
 // thing in two tastings that differ only in their secrets, and compares the replies, or the
 // refusals. Nothing calls this code.
 import ./feed { Feed, expected_lines }
+import ./form { TypedAttribute, TypedMark }
 import ./host
 import ./labels { Label }
 import ./names { Coffee, TypedName }
@@ -20,12 +21,13 @@ fn outcome<T>(run: fn() -> T fails Rejection) -> Outcome<T> {
 // ## From a taster
 
 // Neither is revealed, and they differ at most in the coffees, and so in which cups are duplicates,
-// and in the points that the other tasters gave.
+// and in the points and marks that the other tasters gave, even on cups that they haven't finished.
 spec fn look_alike(a: Tasting, b: Tasting, viewer: Seat) -> Bool {
   not a.is_revealed
     and not b.is_revealed
     and a.coffees.size == b.coffees.size
     and identical(a.sheets, b.sheets)
+    and identical(a.form, b.form)
     and identical(a.remarks, b.remarks)
     and a.tasters.size == b.tasters.size
     and (viewer >= a.tasters.size or identical(a.tasters[viewer], b.tasters[viewer]))
@@ -133,6 +135,52 @@ pub fn scores_keep_them_alike(
   b.score(seat, label, in_b) catch _ {}
 }
 
+// Another taster may mark different cups and attributes in each, or be refused in one, as long as
+// they end with the same cups scored.
+pub fn others_marks_keep_them_alike(
+  edit a: Tasting,
+  edit b: Tasting,
+  viewer: Seat,
+  seat: Seat,
+  in_a: (Str, [TypedMark]),
+  in_b: (Str, [TypedMark]),
+) fails nothing {
+  require seat < a.tasters.size and seat < b.tasters.size and seat != viewer
+  claim if look_alike(old a, old b, viewer)
+      and a.tasters[seat].scores.keys() == b.tasters[seat].scores.keys() {
+    look_alike(a, b, viewer)
+  }
+
+  a.mark(seat, in_a.0, in_a.1) catch _ {}
+  b.mark(seat, in_b.0, in_b.1) catch _ {}
+}
+
+pub fn own_marks_keep_them_alike(
+  edit a: Tasting,
+  edit b: Tasting,
+  viewer: Seat,
+  label: Str,
+  marks: [TypedMark],
+) fails nothing {
+  require viewer < a.tasters.size and viewer < b.tasters.size
+  claim if look_alike(old a, old b, viewer) { look_alike(a, b, viewer) }
+
+  a.mark(viewer, label, marks) catch _ {}
+  b.mark(viewer, label, marks) catch _ {}
+}
+
+pub fn forms_keep_them_alike(
+  edit a: Tasting,
+  edit b: Tasting,
+  viewer: Seat,
+  typed: [TypedAttribute],
+) fails nothing {
+  claim if look_alike(old a, old b, viewer) { look_alike(a, b, viewer) }
+
+  a.set_form(typed) catch _ {}
+  b.set_form(typed) catch _ {}
+}
+
 pub fn remarks_keep_them_alike(
   edit a: Tasting,
   edit b: Tasting,
@@ -170,12 +218,13 @@ pub fn seats_keep_them_alike(
 
 // ## From the host
 
-// Neither is revealed. They differ at most in the talk, and in which cups each taster has scored
-// and how, though not in how many.
+// Neither is revealed. They differ at most in the talk, in the marks, and in which cups each taster
+// has scored and how, though not in how many.
 spec fn look_alike_to_host(a: Tasting, b: Tasting) -> Bool {
   not a.is_revealed
     and not b.is_revealed
     and a.coffees == b.coffees
+    and identical(a.form, b.form)
     and identical(a.sheets, b.sheets)
     and a.tasters.size == b.tasters.size
     and every seat, each in a.tasters {
@@ -201,6 +250,16 @@ pub fn seating_tells_the_host_nothing(
   claim if look_alike_to_host(old a, old b) { result }
 
   outcome(() => a.seat(table_name, name)) == outcome(() => b.seat(table_name, name))
+}
+
+pub fn forms_tell_the_host_nothing(
+  edit a: Tasting,
+  edit b: Tasting,
+  typed: [TypedAttribute],
+) -> Bool fails nothing {
+  claim if look_alike_to_host(old a, old b) { result }
+
+  outcome(() => a.set_form(typed)) == outcome(() => b.set_form(typed))
 }
 
 pub fn revealing_tells_the_host_nothing(edit a: Tasting, edit b: Tasting, anyway: Bool) -> Bool

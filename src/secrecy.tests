@@ -18,7 +18,7 @@ type Mark = Int where 84 <= it <= 86
 // Marking these never scores a cup, since it leaves out `overall`. The lowest mark is refused.
 type Quality = aroma | acidity
 
-const form = "aroma 0 2 | acidity 0 2 | overall 84 86"
+const narrow_form = "aroma 0 2 | acidity 0 2 | overall 84 86"
 
 type Number = Int where 0 <= it <= 3
 
@@ -123,7 +123,7 @@ fn play(script: [Step], world: World, seed: u64) -> (Transcript, Transcript) {
   with Random = FakeRandom { seed } {
     with_server(() => {
       pour("spring", world.coffees.map(lot => lot.name))
-      if world.has_form { expect send("hana", "FORM spring {form}") == "OK" }
+      if world.has_form { expect send("hana", "FORM spring {narrow_form}") == "OK" }
       guests = Person.all.map(person => blind.arrive(person))
 
       // Di never scores, so the host's REVEAL is refused at every step.

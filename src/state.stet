@@ -7,8 +7,8 @@ import ./labels { Label }
 import ./names { Name, TypedName, key_of }
 import ./rejection { Rejection }
 import ./tasting {
-  Delivery, RemarkId, Score, Seat, Tasting, adds_only_new_names, keeps_final_scores, keeps_history,
-  means, refers_to,
+  Delivery, RemarkId, Score, Seat, Tasting, adds_only_new_names, has_marked, keeps_final_scores,
+  keeps_history, means, refers_to,
 }
 import ./wording { Wording, has_only_labels }
 
@@ -234,6 +234,13 @@ pub fn State.score(edit self, pass: Pass, label: Str, score: Score) {
 }
 
 pub fn State.mark(edit self, pass: Pass, label: Str, marks: [TypedMark]) {
+  claim if succeeds {
+    (old self).admits(pass)
+      and (old self).tasting_of(pass) is some(was)
+      and @tasting_of(pass) is some(now)
+      and has_marked(was.value, now.value, pass.seat, label, marks)
+  }
+
   @check_pass(pass)
   @edit_tasting(pass.tasting, it => it.mark(pass.seat, label, marks))
 }

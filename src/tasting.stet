@@ -1,6 +1,6 @@
 // One tasting and its rules. Nothing here waits, and other modules can't write its fields.
 import server/store
-import ./form { Card, Form, TypedAttribute, TypedMark, total }
+import ./form { Card, Form, TypedAttribute, TypedMark, adds_up_to }
 import ./labels { Label, Sample, Sheet, max_samples }
 import ./names { Coffee, Name, TypedName, key_of }
 import ./rejection { Rejection }
@@ -50,6 +50,7 @@ pub type Tasting {
     remark.author < @tasters.size and every sample in remark.samples { sample < @coffees.size }
   }
   claim questions_are_older(@remarks)
+  claim every taster in @tasters { scores_only_by_marks(taster, @form) }
   claim every taster in @tasters { has_scored_all_heard(taster, @remarks) }
   claim every taster in @tasters { hears_questions_first(taster, @remarks) }
   claim every taster in @tasters { hears_nothing_twice(taster) }
@@ -59,6 +60,7 @@ pub type Tasting {
   }
   claim every pub method { adds_only_new_names(old self, self) }
   claim every pub method except [score, mark] { gives_no_scores(old self, self) }
+  claim every pub method except [set_form] { identical(@form, old @form) }
   claim every pub method except [reveal_coffees] { @is_revealed == old @is_revealed }
 
 pub Tasting is store.Row, Equal
@@ -99,6 +101,18 @@ spec fn waits_only_with_cause(taster: Taster, remarks: [Remark]) -> Bool {
   }
 }
 
+// With a form, a score is the sum of a full set of marks within their bounds. A cup that's only
+// partly marked has none, so by `has_scored_all_heard` its taster receives no remark about it.
+spec fn scores_only_by_marks(taster: Taster, form: Form?) -> Bool {
+  present = form else return taster.cards.is_empty()
+  every sample in 0..max_samples {
+    match taster.cards.get(sample) {
+      none => not taster.scores.has(sample)
+      some(card) => present.fits(card) and adds_up_to(card, taster.scores.get(sample))
+    }
+  }
+}
+
 spec fn is_sound(taster: Taster, remarks: [Remark]) -> Bool {
   has_scored_all_heard(taster, remarks)
     and hears_questions_first(taster, remarks)
@@ -112,9 +126,11 @@ spec fn questions_are_older(remarks: [Remark]) -> Bool {
 }
 
 // Labels, seats, remarks and inboxes are only ever added to, so none of them changes its meaning.
+// Nor does a mark, since the form is fixed once anyone is seated.
 pub spec fn keeps_history(before: Tasting, after: Tasting) -> Bool {
   after.coffees == before.coffees
     and (after.is_revealed or not before.is_revealed)
+    and (before.tasters.is_empty() or identical(after.form, before.form))
     and begins_with(after.sheets, before.sheets)
     and begins_with(after.remarks, before.remarks)
     and before.tasters.size <= after.tasters.size
@@ -125,12 +141,14 @@ pub spec fn keeps_history(before: Tasting, after: Tasting) -> Bool {
     }
 }
 
-// A score can't be changed once it has unlocked a remark, and none can after the reveal.
+// A score can't be changed once it has unlocked a remark, and none can after the reveal. Nor can
+// any of its marks.
 pub spec fn keeps_final_scores(before: Tasting, after: Tasting) -> Bool {
   before.tasters.size <= after.tasters.size and every seat, taster in before.tasters {
     every sample: Sample {
       if before.is_revealed or has_heard_of(taster, sample, before.remarks) {
         after.tasters[seat].scores.get(sample) == taster.scores.get(sample)
+          and after.tasters[seat].cards.get(sample) == taster.cards.get(sample)
       }
     }
   }
@@ -152,8 +170,9 @@ spec fn gives_no_scores(before: Tasting, after: Tasting) -> Bool {
   every seat, taster in after.tasters {
     if seat < before.tasters.size {
       identical(taster.scores, before.tasters[seat].scores)
+        and identical(taster.cards, before.tasters[seat].cards)
     } else {
-      taster.scores.is_empty()
+      taster.scores.is_empty() and taster.cards.is_empty()
     }
   }
 }
@@ -334,13 +353,60 @@ pub fn Tasting.score(edit self, seat: Seat, label: Str, score: Score) {
 }
 
 pub fn Taster.card(self, sample: Sample, form: Form) -> Card {
+  // The code and the other claims both call this, so only this claim would notice a slip in it.
+  claim match @cards.get(sample) {
+    some(card) => result == card
+    none => result.size == form.attributes.size and every mark in result { mark is none }
+  }
+
   @cards.get(sample) else form.blank_card()
+}
+
+// The marks are on this seat's cup with this label, and every other mark is as it was.
+pub spec fn has_marked(
+  before: Tasting,
+  after: Tasting,
+  seat: Seat,
+  label: Str,
+  marks: [TypedMark],
+) -> Bool {
+  before.form is some(form)
+    and after.tasters.size == before.tasters.size
+    and every at, taster in before.tasters {
+      every sample, each in before.sheet_of(at).labels {
+        if at == seat and each == label {
+          form.records(marks, taster.card(sample, form), after.tasters[at].card(sample, form))
+        } else {
+          after.tasters[at].cards.get(sample) == taster.cards.get(sample)
+        }
+      }
+    }
 }
 
 // Sets or changes some of a cup's marks. Its last missing mark scores it.
 pub fn Tasting.mark(edit self, seat: Seat, label: Str, marks: [TypedMark]) {
   require seat < @tasters.size
 
+  // Good marks can be given and changed until the score is final, and can always be sent again.
+  claim every sample, each in (old self).sheet_of(seat).labels {
+    if each == label and @form is some(form) and form.allows(marks) {
+      spec taster = old @tasters[seat]
+      spec is_final = old @is_revealed or has_heard_of(taster, sample, old @remarks)
+      succeeds or (is_final and not form.repeats(marks, taster.card(sample, form)))
+    }
+  }
+
+  // It's all or nothing, and only these marks on this taster's cup change.
+  claim if fails { identical(self, old self) }
+  claim if succeeds { has_marked(old self, self, seat, label, marks) }
+  claim @tasters.size == old @tasters.size
+  claim every other, taster in old @tasters { other == seat or identical(@tasters[other], taster) }
+
+  // What it releases depends on which cups are scored, and never on the marks.
+  claim @tasters[seat].inbox
+    == caught_up(old @tasters[seat].inbox, @tasters[seat].scores.keys(), @remarks, @remarks.size)
+
+  proof nothing_to_catch_up(@tasters[seat], @remarks, @remarks.size)
   form = @form else fail Rejection.method
   sample = @sheet_of(seat).sample_of(label)
   edit taster = @tasters[seat]
@@ -352,7 +418,7 @@ pub fn Tasting.mark(edit self, seat: Seat, label: Str, marks: [TypedMark]) {
   if @is_revealed { fail Rejection.revealed }
   if taster.is_locked(sample, @remarks) { fail Rejection.locked }
   taster.cards[sample] = card
-  if total(card) is some(score) {
+  if form.total(card) is some(score) {
     taster.scores[sample] = score
     taster.catch_up(@remarks)
   }
