@@ -144,7 +144,6 @@ pub fn Form.marked(self, take card: Card, typed: [TypedMark]) -> Card {
   }
 
   for index, mark in typed {
-    invariant card.size == @attributes.size
     invariant every done in 0..index { card[positions[done]] == typed[done].points }
     invariant every at in 0..card.size { card[at] == (old card)[at] or positions[..index].has(at) }
 
