@@ -4,6 +4,7 @@ A chat relay for people who taste the same coffees in different places. Each tab
 secret cup labels. The relay rewrites every label into the listener's, holds a remark until the
 listener has scored the cups that it names, and holds replies behind their questions. At the end it
 reveals the coffees and shows who disagreed, with each other or with themselves on a duplicate.
+Cups get a single score, or are marked on a cupping form.
 
 ## Running it
 
@@ -14,6 +15,7 @@ reveals the coffees and shows who disagreed, with each other or with themselves 
 folder that `DATA` names, or else in `data`. The protocol is lines of UTF-8 over TCP, so
 `nc 127.0.0.1 7000` is a client. It isn't encrypted, so between countries use a tunnel or a TLS proxy.
 Once this build has started a tasting, a build from before names kept their spelling refuses the data.
+Once a tasting has a form, so does a build from before forms.
 
 ## A tasting
 
@@ -66,6 +68,43 @@ points apart count as a disagreement, and the widest come first.
     DUPLICATE ann disagreed by 3.50 (1A6 83.50, 9T3 80.00) Huila washed
     DUPLICATE bo agreed within 0.00 (1A6 83.00, 9T3 83.00) Huila washed
 
+## With a cupping form
+
+Before seating anyone, the host can send a form, such as
+`FORM spring Aroma 30 50 | Acidity 30 50 | defects -20 0`. Tasters then mark each cup in as many
+passes as they like. It's unscored until it has every mark, and then its score is their sum.
+
+    > MARK 4K7 aroma 44 acidity 44
+    OK
+    > MARKS 4K7
+    OK 3
+    MARK Aroma 44.00
+    MARK Acidity 44.00
+    MARK defects unmarked
+    > MARK 4K7 defects 0
+    OK
+    REMARK 1 bo: 4K7 is sour
+
+After the reveal, `SUMMARY` says which coffee did best, and why the tasters disagreed:
+
+    OK 6
+    RANK 1 86.75 (oslo 88.00, neiva 85.50) Guji natural
+    RANK 2 84.00 (oslo 83.50, neiva 84.50) Huila washed
+    LEAN ann +0.08 (Aroma -0.17, Acidity -0.42, defects +0.67)
+    LEAN bo -0.08 (Aroma +0.17, Acidity +0.42, defects -0.67)
+    GAP 4K7 defects 4.00 (ann 0.00, bo -4.00) Guji natural
+    GAP 1A6 Aroma 1.00 (ann 41.00, bo 42.00) Huila washed
+
+- `RANK` has the mean of all the scores on a coffee's cups, and each table's mean or `unscored`.
+  Coffees whose means show the same share a rank, and come in the order first poured.
+- `LEAN` has how far a taster was above each cup's mean, which includes their own score, on average
+  over the cups that someone else scored too.
+- `GAP` has the attribute on which a cup's marks are furthest apart, or the first on the form in a
+  tie. Cups are in the report's order, and those on which no marks differ are left out.
+
+Only scored cups count. Figures are worked out exactly, and shown with halves rounded away from zero.
+With no form, the summary has just the ranks and the overall leans.
+
 ## The protocol
 
 The first line signs in, and the connection is closed if it doesn't. Each command gets `OK …`, or
@@ -77,20 +116,29 @@ host first typed it.
 |-|-|
 | `HOST token` | sign in |
 | `POUR tasting coffee \| coffee \| …` | start a tasting, and list `COFFEE cups name` for each different coffee, in the order first given |
+| `FORM tasting attribute low high \| …` | set the form, or replace it until someone is seated |
+| `FORM tasting` | list `ATTRIBUTE name low high` for each attribute, if there's a form |
 | `SEAT tasting table taster` | get a taster's key. Seating them again replaces it |
 | `SHEET tasting table` | list which coffee goes in each of a table's cups |
 | `WHO tasting` | list the tasters, and how many cups each has scored |
 | `REVEAL tasting [anyway]` | end the scoring and reveal. With `anyway`, cups may be unscored |
-| `REPORT tasting` | list the results, with each cup's labels at all the tables |
+| `REPORT tasting`, `SUMMARY tasting` | list the results or the summary, with each cup's labels at all the tables |
 | `LIST`, `DELETE tasting` | list their tastings, or delete one |
 
 | A taster sends | To |
 |-|-|
 | `JOIN key [n]` | sign in, and get their remarks so far, or those after number n |
 | `CUPS` | list their labels and scores |
-| `SCORE label points` | score a cup from 0 to 100, with up to two decimals |
+| `SCORE label points` | with no form, score a cup from 0 to 100, with up to two decimals |
+| `FORM` | list the form, as the host does |
+| `MARK label attribute points …` | with a form, set or change any of a cup's marks, all or none |
+| `MARKS label` | list their own marks on a cup |
 | `SAY text`, `REPLY n text` | make a remark, or reply to the one that they got as number n |
-| `WHO`, `REPORT` | list the tasters, or after the reveal the results |
+| `WHO`, `REPORT`, `SUMMARY` | list the tasters, or after the reveal the results or the summary |
+
+A form has 1 to 12 attributes, which are named as tasters are. Bounds and marks are written as scores
+are, but may be negative. Each bound is from -100 to 100, the lows total at least 0, and the highs at
+most 100. Whenever a score is final, so is each of its marks.
 
 Between replies a taster is sent `REMARK n name: text` or `REMARK n name re m: text`, their own
 remarks included, and `REVEALED n` with n lines. Each taster's remarks are numbered as they arrive,
@@ -115,9 +163,10 @@ have 1,000 bytes and 64 labels. At all of those limits, saving a remark takes ab
 ## How sure it is
 
 The proofs cover calls that return, and take the store's word for how its tables work. They follow a
-score or a remark from when it's passed to state.stet until its line is handed to a connection.
+score, a mark or a remark from when it's passed to state.stet until its line is handed to a connection.
 Reading commands and passing them on, signing in and sending are only tested. So is that state.stet
-doesn't refuse a good score or remark, and that the results are sent once the coffees are revealed.
+doesn't refuse a good score, mark or remark, and that the results are sent once the coffees are
+revealed.
 
 **Proved, of each taster's inbox** (tasting.stet):
 - It never has a remark naming a cup that its taster hasn't scored, a reply ahead of its question,
@@ -126,8 +175,17 @@ doesn't refuse a good score or remark, and that the results are sent once the co
   every remark.
 - A remark is recorded as being about the samples that the speaker's labels stand for, and is given
   the listener's labels for those same samples. A reply keeps its question in the same way.
-- Any cup on a taster's table can be scored until a remark about it is in their inbox, or until the
-  reveal. Nothing but scoring gives anyone a score.
+- With no form, any cup on a taster's table can be scored until a remark about it is in their inbox,
+  or until the reveal. Nothing but scoring and marking gives anyone a score.
+
+**Proved, of marks** (form.stet, tasting.stet):
+- With a form, a cup has a score exactly when it has every mark. Each mark is within its bounds, and
+  the score is their sum. So no inbox has a remark about a cup that's only partly marked.
+- `MARK` sets all the marks that were sent and changes no others, or changes nothing.
+- Marks that are within bounds, each for a different attribute on the form, are accepted until the
+  cup's score would be final, and after that if they change nothing.
+- A form has no name twice, and any full set of marks on it adds up to between 0 and 100. That a good
+  form is accepted, and what `FORM` and `MARKS` list, is only tested.
 
 **Proved, of the lines that a taster reads** (wording.stet, feed.stet):
 - Every label is taken out of a remark, and nothing else is. It's refused there only if it's too
@@ -141,7 +199,8 @@ doesn't refuse a good score or remark, and that the results are sent once the co
 **Proved, of every change to the saved data,** including any command that's added later (state.stet):
 - Until a tasting is deleted, its coffees stay the same, its labels, seats, remarks and inboxes are
   only added to, no remark's words change, and a reveal is never undone.
-- A score never changes once a remark about its cup is in the taster's inbox, or after the reveal.
+- A score or a mark never changes once a remark about its cup is in the taster's inbox, or after the
+  reveal. The form, or the lack of one, never changes once someone is seated.
 - No taster, table or tasting is added under another spelling of a name that's in use, and none has
   its spelling changed. Which spellings are the same, and that the typed one is shown, is only tested.
 - No new remark is saved if one of its speaker's labels is found spaced out in it. Finding them is
@@ -151,46 +210,51 @@ doesn't refuse a good score or remark, and that the results are sent once the co
 
 **Proved, of secrets before the reveal** (secrecy.stet):
 - A taster's greeting, feed, replies and refusals are the same whatever the coffees, the duplicates
-  and the others' points are.
-- The host's `SHEET`, `WHO` and `REPORT`, and whether `SEAT` or `REVEAL` is refused, are the same
-  whatever the points and the talk are. The host's other replies are only tested.
-- The results are refused to everyone.
+  and the others' points and marks are. That includes marks on cups that they haven't finished.
+- The host's `SHEET`, `WHO`, `REPORT`, `SUMMARY` and listing of the form, and whether a form, `SEAT` or
+  `REVEAL` is refused, are the same whatever the points, the marks and the talk are. The host's other
+  replies are only tested.
+- The results and the summary are refused to everyone.
 
-Those proofs compare tastings that were dealt the same labels. It's proved that a new table gets none
-of another's, but it's only tested that the deal is fair and that cups are listed by label, so that
-their order tells nothing. Nothing covers how long a reply takes, or what people choose to say.
+Those proofs compare tastings that have the same form and were dealt the same labels, and in which
+each taster has scored the same cups, or for the host as many. It's proved that a new table gets none
+of another's labels, but it's only tested that the deal is fair and that cups are listed by label, so
+that their order tells nothing. Nothing covers how long a reply takes, or what people choose to say.
 **The host is trusted with the keys:** one who signs in as a taster sees all that the taster would.
 
 **Enforced by the compiler** (package.stet): only a taster's feed can fetch a remark's words, and only
-a host's commands can reveal, delete or seat.
+a host's commands can reveal, delete, seat or set the form.
 
 **Checked as it runs:** no table has the same label twice, and a new remark has as many labels as
 its words have blanks. The store also tests each tasting and wording against its type's claims when
 it loads one.
 
-**Only tested:** that a connection is sent just its own feed and replies, the report's figures,
-`POUR`'s listing, and that what was confirmed survives a crash. The tests:
+**Only tested:** that a connection is sent just its own feed and replies, the figures in the report
+and the summary, `POUR`'s listing, and that what was confirmed survives a crash. The tests:
 - compare all that the tasters and the host are sent with a plain model, which has a duplicate, late
-  seats, replaced keys, names in any case, power cuts, the reveal and the report. It has three cups and
-  whole points. Deleting, the limits and malformed commands have examples instead.
+  seats, replaced keys, names in any case, power cuts, the reveal, the report and the summary, with a
+  form and without one. It has three cups and whole points. Deleting, replacing a form, the limits and
+  malformed commands have examples instead.
+- check a lean's rounding against exact arithmetic, for up to 16 tasters and 32 cups.
 - play one script twice with different secrets, and compare every byte that a taster or the host gets.
 - put each invisible character, each script's digits and each styled character into a label.
 - put each direction mark everywhere in a command, and each control character in a remark.
 - spread labels out with drawn spaces, hyphens and neighbors, and check which remarks are refused.
 - race tasters against each other and the reveal, and fail the disk, the network and the power during
-  a score, a remark, a new key, the reveal and a deletion.
+  a score, a cup's last marks, a remark, a new key, the reveal and a deletion.
 
 ## The source
 
 | In src/ | |
 |-|-|
 | tasting.stet | the rules of one tasting, and their claims |
+| form.stet | a cupping form, and the marks on one cup |
 | labels.stet, wording.stet | dealing labels, and finding and replacing them in text |
-| report.stet | progress and results |
+| report.stet, summary.stet | progress and results, and the summary |
 | state.stet | the stored tables, the rules of every change, and the tasters' keys |
 | protocol.stet, names.stet, rejection.stet | reading commands, and refusing them |
 | host.stet, taster.stet, feed.stet | each side's commands, and what tasters are sent unasked |
 | talk.stet, main.stet | one connection, and starting up |
 | secrecy.stet | proofs that no reply depends on a secret |
-| main.tests, host.tests, spacing.tests, model.tests, secrecy.tests | tests of the whole relay, which use clients.tests |
-| state.tests | opens the store in test/folded-names/, which an earlier build saved |
+| main.tests, host.tests, form.tests, marking.tests, summary.tests, spacing.tests, model.tests, secrecy.tests | tests of the whole relay, which use clients.tests |
+| state.tests | opens the stores in test/folded-names/ and test/no-form/, which earlier builds saved |
