@@ -22,6 +22,9 @@ None.
 13. Until the reveal, nobody else, the host included, is told anything of a taster's marks. `WHO`
     counts the cups that have them all, as it counts any scored cup.
 14. A tasting's form, or its lack of one, never changes once someone is seated.
+15. A swap moves all of both cups' entries or none, even through a crash, and never loses or invents a
+    score or a mark.
+16. A swap changes no other cup's entries, and nobody else's, even at the same table.
 
 ## Other rules
 - A remark waits only for the cup that it names, and not for that cup's hidden twin.
@@ -65,13 +68,20 @@ None.
 - In a spaced label, a full-width hyphen counts as a hyphen, but a dash doesn't, and an invisible
   character isn't a space. Remarks that were saved with a spaced label are still delivered.
 - A form that replaces another brings its own spellings, even of the same names. A form can't be
-  taken away, and nor can a mark.
+  taken away, and a mark leaves a cup only by a swap.
 - Once someone is seated, the present form is one with the same names and bounds in the same order,
   and it keeps its spellings. Any other gets `ERR started`, even if it breaks the rules for a form.
 - A command that can't be read is refused before the tasting is looked at. That's `ERR form` for a
   bound that isn't a number with at most two decimals, and `ERR score` for such a mark.
 - A `MARK` with several faults gets the first of `method`, `label`, `attribute`, `score`, `revealed`
   and `locked`. A word that couldn't be a name is just an unknown attribute.
+- Rules 4, 6 and 12 hold for a swap too. It gets `ERR locked` if either cup has unlocked a remark for
+  that taster, and `ERR revealed` after the reveal. But one that changes nothing is always accepted:
+  the cups have the same score, or with a form the same marks, or are both untouched.
+- A swap that gives a cup a score releases the remarks that waited for it, which lock it, so it can't
+  be swapped back. Remarks about the cup that lost its score go on waiting.
+- A `SWAP` with several faults gets the first of `usage`, `label`, `revealed` and `locked`. The same
+  word twice, in any case or width, gets `ERR usage` even if it isn't a label on the table.
 - No host's command shows a score or a mark before the reveal, and none ever shows the talk.
 - A connection is closed if it takes over a minute to sign in, or to finish a line that it has begun.
 - A tasting is kept until its host deletes it.
