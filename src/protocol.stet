@@ -28,6 +28,7 @@ pub type TasterQuery = form | cups | marks(label: Text) | who | report | summary
 pub type TasterChange =
   | score(label: Text, score: Score)
   | mark(label: Text, marks: List<TypedMark>)
+  | swap(first: Text, second: Text)
   | say(wording: Wording, mentions: List<Label>, answering: Int?)
 
 // A line's first word in upper case, and the rest of it.
@@ -90,13 +91,16 @@ pub fn Request.as_taster_command(self) -> TasterCommand {
     ("MARK", [label, _, _, ..]) =>
       :change(:mark(read_label(label), read_marks(first_word(@rest).1)))
     ("MARKS", [label]) => :ask(:marks(read_label(label)))
+    ("SWAP", [first, second]) if read_label(first) != read_label(second) =>
+      :change(:swap(read_label(first), read_label(second)))
     ("SAY", [_, ..]) => read_remark(@rest, none)
     ("REPLY", [number, _, ..]) => read_remark(first_word(@rest).1, read_number(number) - 1)
     ("WHO", []) => :ask(:who)
     ("REPORT", []) => :ask(:report)
     ("SUMMARY", []) => :ask(:summary)
     (
-      "FORM" | "CUPS" | "SCORE" | "MARK" | "MARKS" | "SAY" | "REPLY" | "WHO" | "REPORT" | "SUMMARY",
+      "FORM" | "CUPS" | "SCORE" | "MARK" | "MARKS" | "SWAP" | "SAY" | "REPLY" | "WHO" | "REPORT"
+        | "SUMMARY",
       _,
     ) => fail Rejection.usage
     else => fail Rejection.unknown

@@ -52,6 +52,7 @@ fn meaning(line: Str) -> Text {
     :change(:say(words, mentions, _)) => "{words.fill(mentions)} about {mentions}"
     :change(:score(label, score)) => "{label} {score}"
     :change(:mark(label, marks)) => "{label} {marks}"
+    :change(:swap(first, second)) => "{first} {second}"
     :ask(query) => "{query}"
   }
 }

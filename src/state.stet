@@ -245,6 +245,11 @@ pub fn State.mark(edit self, pass: Pass, label: Str, marks: [TypedMark]) {
   @edit_tasting(pass.tasting, it => it.mark(pass.seat, label, marks))
 }
 
+pub fn State.swap_cups(edit self, pass: Pass, first: Str, second: Str) {
+  @check_pass(pass)
+  @edit_tasting(pass.tasting, it => it.swap_cups(pass.seat, first, second))
+}
+
 pub fn State.say(edit self, pass: Pass, take wording: Wording, mentions: [Label], answering: Int?) {
   require mentions.size == wording.blanks()
 

@@ -44,6 +44,10 @@ pub fn apply(edit state: State, pass: Pass, change: TasterChange) -> Text {
       state.mark(pass, label, marks)
       "OK"
     }
+    :swap(first, second) => {
+      state.swap_cups(pass, first, second)
+      "OK"
+    }
     :say(wording, mentions, answering) => {
       state.say(pass, wording, mentions, answering)
       tasting = state.tasting_for(pass)

@@ -59,7 +59,7 @@ pub type Tasting {
     keeps_history(old self, self) and keeps_final_scores(old self, self)
   }
   claim every pub method { adds_only_new_names(old self, self) }
-  claim every pub method except [score, mark] { gives_no_scores(old self, self) }
+  claim every pub method except [score, mark, swap_cups] { gives_no_scores(old self, self) }
   claim every pub method except [set_form] { identical(@form, old @form) }
   claim every pub method except [reveal_coffees] { @is_revealed == old @is_revealed }
 
@@ -421,6 +421,47 @@ pub fn Tasting.mark(edit self, seat: Seat, label: Str, marks: [TypedMark]) {
   if form.total(card) is some(score) {
     taster.scores[sample] = score
     taster.catch_up(@remarks)
+  }
+}
+
+// Exchanges what a taster has entered for the cups with these labels, and what's missing too.
+pub fn Tasting.swap_cups(edit self, seat: Seat, first: Str, second: Str) {
+  require seat < @tasters.size
+
+  one = @sheet_of(seat).sample_of(first)
+  other = @sheet_of(seat).sample_of(second)
+  edit taster = @tasters[seat]
+
+  // As with a score that's sent again, changing nothing is allowed even once it's final.
+  if taster.has_same_entries(one, other) { return }
+  if @is_revealed { fail Rejection.revealed }
+  if taster.is_locked(one, @remarks) or taster.is_locked(other, @remarks) { fail Rejection.locked }
+  exchange(edit taster.scores, one, other)
+  exchange(edit taster.cards, one, other)
+  taster.catch_up(@remarks)
+}
+
+fn Taster.has_same_entries(self, one: Sample, other: Sample) -> Bool {
+  @scores.get(one) == @scores.get(other) and @cards.get(one) == @cards.get(other)
+}
+
+// If both have an entry, the keys keep their order, just as when the entries are equal and the swap
+// is skipped. So that order doesn't depend on any points, which secrecy.stet relies on.
+fn exchange<T: Copy>(edit entries: Map<Sample, T>, one: Sample, other: Sample) {
+  match (entries.get(one), entries.get(other)) {
+    (some(from_one), some(from_other)) => {
+      entries[one] = from_other
+      entries[other] = from_one
+    }
+    (some(entry), none) => {
+      entries.swap_remove(one)
+      entries[other] = entry
+    }
+    (none, some(entry)) => {
+      entries.swap_remove(other)
+      entries[one] = entry
+    }
+    (none, none) => {}
   }
 }
 
