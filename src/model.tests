@@ -54,6 +54,7 @@ type Pick = Int where 0 <= it < 5
 type Action =
   | score(Pick, Pour, Score)
   | mark(Pick, Pour, Marks)
+  | swap(Pick, Pour, Pour)
   | say(Pick, Pours)
   | reply(Pick, Recency, Pours)
   | space_out(Pick, owner: Pick, Pour)
@@ -251,6 +252,7 @@ fn Model.act(edit self, action: Action) {
   match action {
     :score(pick, pour, score) => @score(pick % @listeners.size, pour, score)
     :mark(pick, pour, marks) => @mark(pick % @listeners.size, pour, marks)
+    :swap(pick, one, other) => @swap(pick % @listeners.size, one, other)
     :say(pick, pours) => @speak(pick % @listeners.size, "SAY", text, pours, none)
     :reply(pick, recency, pours) => {
       speaker = copy @listeners[pick % @listeners.size]
@@ -335,6 +337,29 @@ fn Model.mark(edit self, at: Size, pour: Pour, marks: Marks) {
 
     card = Quality.all.filter_map(quality => listener.marks.get((pour, quality)))
     if card.size == 3 { listener.scores[pour] = card.sum() }
+    expect reply == "OK{listener.hear()}"
+  }
+}
+
+fn Model.swap(edit self, at: Size, one: Pour, other: Pour) {
+  edit listener = @listeners[at]
+  reply = send(listener.person.name, "SWAP {listener.label(one)} {listener.label(other)}")
+
+  // Each entry goes to the cup that it was meant for.
+  meant = Pour.all.map(pour => if pour == one { other } else if pour == other { one } else { pour })
+  scores = Map.of_pairs(listener.scores.map((pour, score) => (meant[Int(pour)], score)))
+  marks = Map.of_pairs(listener.marks.map((key, mark) => ((meant[Int(key.0)], key.1), mark)))
+  if one == other {
+    expect reply == refusal(:usage)
+  } else if scores == listener.scores and marks == listener.marks {
+    expect reply == "OK"
+  } else if @is_revealed {
+    expect reply == refusal(:revealed)
+  } else if listener.locked.has(one) or listener.locked.has(other) {
+    expect reply == refusal(:locked)
+  } else {
+    listener.scores = scores
+    listener.marks = marks
     expect reply == "OK{listener.hear()}"
   }
 }

@@ -29,6 +29,7 @@ type Cups = List<Cup> where it.size <= 2
 type Step =
   | score(Person, Cup, Mark, other_mark: Mark)
   | mark(Person, Cup, Quality, Mark, other_quality: Quality, other_mark: Mark)
+  | swap(Person, Cup, Cup)
   | say(Person, Cups)
   | reply(Person, Number, Cups)
   | space_out(Person, Cup)
@@ -86,6 +87,10 @@ fn Transcript.follow(edit self, step: Step, guests: [Guest], world: World) {
       }
 
       _ = @tell(person, "MARK {guests[Int(person)].labels[cup]} {given}")
+    }
+    :swap(person, one, other) => {
+      labels = guests[Int(person)].labels
+      _ = @tell(person, "SWAP {labels[one]} {labels[other]}")
     }
     :say(person, cups) => if not world.is_silent {
       _ = @tell(person, "SAY {guests[Int(person)].phrase(cups)}")
