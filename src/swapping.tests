@@ -1,7 +1,9 @@
 // These tests swap cups on the real main.
-import server/scenarios { close, power_loss, start }
+import tasks
+import server/scenarios { close, power_loss, start, wait }
 import ./characters { widened }
 import ./clients { Cupper, pour, receive, rejection, send, usual_form, with_server }
+import ./protocol { refusal }
 
 with scenarios
 
@@ -179,5 +181,69 @@ test "after the reveal, a score can't be moved to an untouched cup" {
     expect rejection("Ann", "SWAP {ann.labels[huila]} {bo.labels[guji]}") == "label"
     expect send("Ann", swap_line(ann, guji, nyeri)) == "OK"
     expect scores(ann) == "83.00 unscored unscored"
+  })
+}
+
+// ## Races and failures
+
+test "swaps that are sent at once, from two devices and by a neighbor, are each made whole" {
+  with_three_cups(false, (ann, _) => {
+    cy = Cupper("Oslo", "Cy")
+    score(cy, huila, "80")
+    score(ann, huila, "83")
+    score(ann, guji, "88")
+    _ = send("phone", "JOIN {ann.key}")
+    swaps = [("Ann", huila, guji), ("phone", guji, nyeri), ("Cy", huila, guji)]
+    replies = simulate(only: [], () => tasks.map(swaps, ((connection, one, other)) => {
+      send(connection, swap_line(ann, one, other))
+    }))
+
+    expect replies == ["OK", "OK", "OK"]
+    expect scores(ann) is "88.00 unscored 83.00" | "unscored 83.00 88.00"
+    expect scores(cy) == "unscored 80.00 unscored"
+  })
+}
+
+test "a swap that races with a remark or the reveal is made first, or is refused" {
+  with_three_cups(false, (ann, bo) => {
+    score(ann, huila, "83")
+    (rival, line, reason) = each(
+      ("Bo", "SAY {bo.labels[huila]} is sweet", refusal(:locked)),
+      ("hana", "REVEAL spring anyway", refusal(:revealed)),
+    )
+    (_, reply) = simulate(
+      only: [],
+      () => tasks.all(() => send(rival, line), () => send("Ann", swap_line(ann, huila, guji))),
+    )
+
+    heard = "{reply}\n{receive("Ann")}"
+    if reply.lines().has(reason) {
+      expect scores(ann) == "83.00 unscored unscored"
+      expect heard.contains(if rival == "Bo" { "is sweet" } else { "83.00, Bo unscored) Huila" })
+    } else {
+      expect reply.starts_with("OK") and scores(ann) == "unscored 83.00 unscored"
+      expect not heard.contains("is sweet") and not heard.contains("83.00, Bo unscored) Huila")
+    }
+  })
+}
+
+test "whatever fails, a swap moves both cups' marks and releases its remark, or does nothing" {
+  with_three_cups(true, (ann, bo) => {
+    ann.mark_all(huila, "41 42 -2")
+    _ = send("Ann", "MARK {ann.labels[guji]} aroma 44")
+    _ = send("Bo", "SAY {bo.labels[guji]} is sour")
+    heard = simulate(() => send("Ann", swap_line(ann, huila, guji)))
+
+    wait(10s)  // A change that got no reply may still be on its way to a slow disk.
+    (full, partial) = ("41.00 42.00 -2.00", "44.00 unmarked unmarked")
+    if rejoin(ann) == "OK taster Ann Oslo\nREMARK 1 Bo: {ann.labels[guji]} is sour" {
+      expect not heard.starts_with("ERR down")
+      expect marks(ann, huila) == partial and marks(ann, guji) == full
+      expect scores(ann) == "unscored 81.00 unscored"
+    } else {
+      expect not heard.contains("OK") and not heard.contains("sour")
+      expect marks(ann, huila) == full and marks(ann, guji) == partial
+      expect scores(ann) == "81.00 unscored unscored"
+    }
   })
 }
