@@ -169,6 +169,22 @@ pub fn own_marks_keep_them_alike(
   b.mark(viewer, label, marks) catch _ {}
 }
 
+// Another taster's swap may be refused in just one, or change nothing in just one.
+pub fn swaps_keep_them_alike(
+  edit a: Tasting,
+  edit b: Tasting,
+  viewer: Seat,
+  seat: Seat,
+  first: Str,
+  second: Str,
+) fails nothing {
+  require seat < a.tasters.size and seat < b.tasters.size
+  claim if look_alike(old a, old b, viewer) { look_alike(a, b, viewer) }
+
+  a.swap_cups(seat, first, second) catch _ {}
+  b.swap_cups(seat, first, second) catch _ {}
+}
+
 pub fn forms_keep_them_alike(
   edit a: Tasting,
   edit b: Tasting,

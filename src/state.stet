@@ -7,8 +7,8 @@ import ./labels { Label }
 import ./names { Name, TypedName, key_of }
 import ./rejection { Rejection }
 import ./tasting {
-  Delivery, RemarkId, Score, Seat, Tasting, adds_only_new_names, has_marked, keeps_final_scores,
-  keeps_history, means, refers_to,
+  Delivery, RemarkId, Score, Seat, Tasting, adds_only_new_names, has_marked, has_swapped,
+  keeps_final_scores, keeps_history, means, refers_to,
 }
 import ./wording { Wording, has_only_labels }
 
@@ -246,6 +246,13 @@ pub fn State.mark(edit self, pass: Pass, label: Str, marks: [TypedMark]) {
 }
 
 pub fn State.swap_cups(edit self, pass: Pass, first: Str, second: Str) {
+  claim if succeeds {
+    (old self).admits(pass)
+      and (old self).tasting_of(pass) is some(was)
+      and @tasting_of(pass) is some(now)
+      and has_swapped(was.value, now.value, pass.seat, first, second)
+  }
+
   @check_pass(pass)
   @edit_tasting(pass.tasting, it => it.swap_cups(pass.seat, first, second))
 }

@@ -424,10 +424,75 @@ pub fn Tasting.mark(edit self, seat: Seat, label: Str, marks: [TypedMark]) {
   }
 }
 
+// Each of this seat's two cups has the score and the marks that the other had, or lacks them as the
+// other did. Every other cup's are as they were, and so are everyone else's.
+pub spec fn has_swapped(
+  before: Tasting,
+  after: Tasting,
+  seat: Seat,
+  first: Str,
+  second: Str,
+) -> Bool {
+  seat < before.tasters.size
+    and before.sheet_of(seat).labels.find_where(each => each == first) is some(one)
+    and before.sheet_of(seat).labels.find_where(each => each == second) is some(other)
+    and after.tasters.size == before.tasters.size
+    and every at, taster in before.tasters {
+      every sample: Sample {
+        if at == seat and sample == one {
+          entries_on(after.tasters[at], sample) == entries_on(taster, other)
+        } else if at == seat and sample == other {
+          entries_on(after.tasters[at], sample) == entries_on(taster, one)
+        } else {
+          entries_on(after.tasters[at], sample) == entries_on(taster, sample)
+        }
+      }
+    }
+}
+
+spec fn entries_on(taster: Taster, sample: Sample) -> (Score?, Card?) {
+  (taster.scores.get(sample), taster.cards.get(sample))
+}
+
 // Exchanges what a taster has entered for the cups with these labels, and what's missing too.
 pub fn Tasting.swap_cups(edit self, seat: Seat, first: Str, second: Str) {
   require seat < @tasters.size
 
+  // Any two of the taster's cups can be swapped, unless that would change what's final.
+  spec was = old @tasters[seat]
+  spec cups = (old self).sheet_of(seat).labels
+  claim if cups.find_where(each => each == first) is some(one)
+      and cups.find_where(each => each == second) is some(other) {
+    succeeds
+      == (entries_on(was, one) == entries_on(was, other)
+        or not (old @is_revealed
+          or has_heard_of(was, one, old @remarks)
+          or has_heard_of(was, other, old @remarks)))
+  } else {
+    fails Rejection.label
+  }
+
+  // It's all or nothing, and only this taster's two cups change.
+  claim if fails { identical(self, old self) }
+  claim if succeeds { has_swapped(old self, self, seat, first, second) }
+  claim @tasters.size == old @tasters.size
+  claim every other, taster in old @tasters { other == seat or identical(@tasters[other], taster) }
+
+  // Nothing is lost or invented: the taster ends with the scores and the cards that they began
+  // with.
+  claim is_permutation(@tasters[seat].scores.values(), was.scores.values())
+  claim is_permutation(@tasters[seat].cards.values(), was.cards.values())
+
+  // What it releases depends on which cups are scored, and never on the points.
+  claim @tasters[seat].inbox
+    == caught_up(was.inbox, @tasters[seat].scores.keys(), @remarks, @remarks.size)
+  claim if succeeds
+      and cups.find_where(each => each == first) is some(one)
+      and cups.find_where(each => each == second) is some(other) {
+    @tasters[seat].scores.keys() == exchanged_keys(was.scores.keys(), one, other)
+  }
+
+  proof nothing_to_catch_up(@tasters[seat], @remarks, @remarks.size)
   one = @sheet_of(seat).sample_of(first)
   other = @sheet_of(seat).sample_of(second)
   edit taster = @tasters[seat]
@@ -436,8 +501,10 @@ pub fn Tasting.swap_cups(edit self, seat: Seat, first: Str, second: Str) {
   if taster.has_same_entries(one, other) { return }
   if @is_revealed { fail Rejection.revealed }
   if taster.is_locked(one, @remarks) or taster.is_locked(other, @remarks) { fail Rejection.locked }
+  prove not has_heard_of(was, one, @remarks) and not has_heard_of(was, other, @remarks)
   exchange(edit taster.scores, one, other)
   exchange(edit taster.cards, one, other)
+  proof swapping_keeps_sums(was, taster, one, other, @form)
   taster.catch_up(@remarks)
 }
 
@@ -448,6 +515,15 @@ fn Taster.has_same_entries(self, one: Sample, other: Sample) -> Bool {
 // If both have an entry, the keys keep their order, just as when the entries are equal and the swap
 // is skipped. So that order doesn't depend on any points, which secrecy.stet relies on.
 fn exchange<T: Copy>(edit entries: Map<Sample, T>, one: Sample, other: Sample) {
+  claim identical(entries.get(one), (old entries).get(other))
+  claim identical(entries.get(other), (old entries).get(one))
+  claim every sample: Sample {
+    sample == one or sample == other or identical(entries.get(sample), (old entries).get(sample))
+  }
+
+  claim is_permutation(entries.values(), (old entries).values())
+  claim entries.keys() == exchanged_keys((old entries).keys(), one, other)
+
   match (entries.get(one), entries.get(other)) {
     (some(from_one), some(from_other)) => {
       entries[one] = from_other
@@ -463,6 +539,42 @@ fn exchange<T: Copy>(edit entries: Map<Sample, T>, one: Sample, other: Sample) {
     }
     (none, none) => {}
   }
+}
+
+// Each score moves with its marks, so it's still their sum.
+proof fn swapping_keeps_sums(
+  before: Taster,
+  after: Taster,
+  one: Sample,
+  other: Sample,
+  form: Form?,
+) {
+  require scores_only_by_marks(before, form) and after.cards.size == before.cards.size
+  require every sample: Sample {
+    spec source = if sample == one { other } else if sample == other { one } else { sample }
+    identical(after.scores.get(sample), before.scores.get(source))
+      and identical(after.cards.get(sample), before.cards.get(source))
+  }
+
+  claim scores_only_by_marks(after, form)
+
+  if form is some(present) {
+    prove every sample: Sample {
+      match before.cards.get(sample) {
+        none => not before.scores.has(sample)
+        some(card) => present.fits(card) and adds_up_to(card, before.scores.get(sample))
+      }
+    } by {
+      cases sample
+    }
+  }
+}
+
+// A Map fills a removed key's place with its last key, and adds a new one at the end.
+spec fn exchanged_keys(keys: [Sample], one: Sample, other: Sample) -> [Sample] {
+  if keys.has(one) == keys.has(other) { return keys }
+  (from, to) = if keys.has(one) { (one, other) } else { (other, one) }
+  keys[..keys.size - 1].map(key => if key == from { keys[keys.size - 1] } else { key }) + [to]
 }
 
 // A score is locked once its remark is in the inbox, even if the taster isn't connected. The relay
