@@ -564,8 +564,6 @@ proof fn swapping_keeps_sums(
         none => not before.scores.has(sample)
         some(card) => present.fits(card) and adds_up_to(card, before.scores.get(sample))
       }
-    } by {
-      cases sample
     }
   }
 }
