@@ -121,10 +121,14 @@ fn run_tasting(port: net.Port, has_form: Bool) {
   _ = exec.stop(first_relay, :kill, 10s)
   relay = start_relay(port)
 
-  // The others hear nothing until their last score, and then everything.
+  // The others hear nothing until their last score, and then everything. A swap first moves the gap
+  // in their scores to the second cup.
   for seat in 1..tasters {
     var taster = Client(port, "JOIN {keys[seat]}")
-    _ = taster.ask(scoring(labels[seat][0], seat, has_form))
+    _ = taster.ask("SWAP {labels[seat][0]} {labels[seat][1]}")
+    unscored = taster.listing("CUPS").filter(line => line.ends_with(" unscored"))
+    check("the swap", unscored.join("|"), "CUP {labels[seat][1]} unscored")
+    _ = taster.ask(scoring(labels[seat][1], seat, has_form))
     for heard in 0..remarks {
       heading = "REMARK {heard + 1} taster-0{if heard == 0 { "" } else { " re {heard}" }}"
       check("a remark", taster.next_line(), "{heading}: {remark(labels[seat])}")
