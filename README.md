@@ -105,6 +105,20 @@ After the reveal, `SUMMARY` says which coffee did best, and why the tasters disa
 Only scored cups count. Figures are worked out exactly, and shown with halves rounded away from zero.
 With no form, the summary has just the ranks and the overall leans.
 
+## Two cups that were mixed up
+
+A taster who has entered one cup's score or marks under another's label sends `SWAP 1A6 4K7`. That
+exchanges all that they've entered for the two cups, and what's missing too, so a score can be moved
+to an untouched cup. Labels, coffees and remarks stay as they are.
+
+A cup that gets a score this way releases its remarks, as it would by `SCORE`. A swap can't change
+what's final, so it's refused once either cup has unlocked a remark for that taster, and after the
+reveal, unless it would change nothing.
+
+**A second swap undoes the first.** If you get no reply, or `ERR unsure`, check your cups before you
+send it again: use `CUPS`, and with a form `MARKS` too. Wait a little first, since a swap that got no
+reply may still be on its way to the disk.
+
 ## The protocol
 
 The first line signs in, and the connection is closed if it doesn't. Each command gets `OK …`, or
@@ -133,6 +147,7 @@ host first typed it.
 | `FORM` | list the form, as the host does |
 | `MARK label attribute points …` | with a form, set or change any of a cup's marks, all or none |
 | `MARKS label` | list their own marks on a cup |
+| `SWAP label label` | exchange their scores, or all their marks, on two cups |
 | `SAY text`, `REPLY n text` | make a remark, or reply to the one that they got as number n |
 | `WHO`, `REPORT`, `SUMMARY` | list the tasters, or after the reveal the results or the summary |
 
@@ -155,7 +170,8 @@ The relay guesses at no other slips. `OE5` for `0E5`, `4.K.7`, or a label that's
 look-alike goes to everyone at once, as "the second cup is sour" does.
 
 `OK` means that a change is on disk, and `ERR down` that it wasn't saved. After `ERR unsure` or no
-reply, it's safe to send the command again, except that a remark might then be said twice.
+reply, it's safe to send the command again, except that a remark might then be said twice, and a swap
+undone.
 
 A host can keep 100 tastings, each with 32 cups a table, 16 tasters and 2,000 remarks. A remark can
 have 1,000 bytes and 64 labels. At all of those limits, saving a remark takes about 25 ms.
@@ -165,7 +181,7 @@ have 1,000 bytes and 64 labels. At all of those limits, saving a remark takes ab
 The proofs cover calls that return, and take the store's word for how its tables work. They follow a
 score, a mark or a remark from when it's passed to state.stet until its line is handed to a connection.
 Reading commands and passing them on, signing in and sending are only tested. So is that state.stet
-doesn't refuse a good score, mark or remark, and that the results are sent once the coffees are
+doesn't refuse a good score, mark, swap or remark, and that the results are sent once the coffees are
 revealed.
 
 **Proved, of each taster's inbox** (tasting.stet):
@@ -176,7 +192,7 @@ revealed.
 - A remark is recorded as being about the samples that the speaker's labels stand for, and is given
   the listener's labels for those same samples. A reply keeps its question in the same way.
 - With no form, any cup on a taster's table can be scored until a remark about it is in their inbox,
-  or until the reveal. Nothing but scoring and marking gives anyone a score.
+  or until the reveal. Nothing but scoring, marking and swapping gives a cup a score.
 
 **Proved, of marks** (form.stet, tasting.stet):
 - With a form, a cup has a score exactly when it has every mark. Each mark is within its bounds, and
@@ -186,6 +202,13 @@ revealed.
   cup's score would be final, and after that if they change nothing.
 - A form has no name twice, and any full set of marks on it adds up to between 0 and 100. That a good
   form is accepted, and what `FORM` and `MARKS` list, is only tested.
+
+**Proved, of swaps** (tasting.stet):
+- A swap exchanges the two cups' scores and marks, missing ones included, or changes nothing. The
+  taster ends with the same scores and sets of marks that they began with.
+- It changes no other cup's scores or marks, and nobody else's.
+- It's refused only for a label that isn't the taster's, or because it would change what's final.
+  Refusing the same label twice, and that a crash leaves no swap half done, are only tested.
 
 **Proved, of the lines that a taster reads** (wording.stet, feed.stet):
 - Every label is taken out of a remark, and nothing else is. It's refused there only if it's too
@@ -232,16 +255,16 @@ it loads one.
 **Only tested:** that a connection is sent just its own feed and replies, the figures in the report
 and the summary, `POUR`'s listing, and that what was confirmed survives a crash. The tests:
 - compare all that the tasters and the host are sent with a plain model, which has a duplicate, late
-  seats, replaced keys, names in any case, power cuts, the reveal, the report and the summary, with a
-  form and without one. It has three cups and whole points. Deleting, replacing a form, the limits and
-  malformed commands have examples instead.
+  seats, replaced keys, names in any case, swaps, power cuts, the reveal, the report and the summary,
+  with a form and without one. It has three cups and whole points. Deleting, replacing a form, the
+  limits and malformed commands have examples instead.
 - check a lean's rounding against exact arithmetic, for up to 16 tasters and 32 cups.
 - play one script twice with different secrets, and compare every byte that a taster or the host gets.
 - put each invisible character, each script's digits and each styled character into a label.
 - put each direction mark everywhere in a command, and each control character in a remark.
 - spread labels out with drawn spaces, hyphens and neighbors, and check which remarks are refused.
 - race tasters against each other and the reveal, and fail the disk, the network and the power during
-  a score, a cup's last marks, a remark, a new key, the reveal and a deletion.
+  a score, a cup's last marks, a swap, a remark, a new key, the reveal and a deletion.
 
 ## The source
 
@@ -256,5 +279,5 @@ and the summary, `POUR`'s listing, and that what was confirmed survives a crash.
 | host.stet, taster.stet, feed.stet | each side's commands, and what tasters are sent unasked |
 | talk.stet, main.stet | one connection, and starting up |
 | secrecy.stet | proofs that no reply depends on a secret |
-| main.tests, host.tests, form.tests, marking.tests, summary.tests, spacing.tests, model.tests, secrecy.tests | tests of the whole relay, which use clients.tests |
+| main.tests, host.tests, form.tests, marking.tests, swapping.tests, summary.tests, spacing.tests, model.tests, secrecy.tests | tests of the whole relay, which use clients.tests |
 | state.tests | opens the stores in test/folded-names/ and test/no-form/, which earlier builds saved |
