@@ -178,13 +178,20 @@ have 1,000 bytes and 64 labels. At all of those limits, saving a remark takes ab
 
 ## How sure it is
 
-The proofs cover calls that return, and take the store's word for how its tables work. They follow a
-score, a mark or a remark from when it's passed to state.stet until its line is handed to a connection.
-Reading commands and passing them on, signing in and sending are only tested. So is that state.stet
-doesn't refuse a good score, mark, swap or remark, and that the results are sent once the coffees are
-revealed.
+The proofs follow a score, a mark or a remark from when it reaches the saved data (state.stet) until
+its line is handed to a connection. They don't rule out a crash or a hang, and they trust the library
+that stores the data. A *sample* below is one entry in the host's `POUR`, of which each table has a cup.
 
-**Proved, of each taster's inbox** (tasting.stet):
+The proved rules rely on these, which are only tested:
+- Signing in, reading commands and passing them on, and sending each connection just its own lines.
+- That every label that's dealt has the form that's looked for in remarks.
+- That `SHEET` gives the right coffee for each label, and that `CUPS`, `MARKS`, `WHO`, `FORM` and
+  `POUR` list the right things.
+- That a score, mark, swap or remark that the rules accept isn't refused on its way to being saved.
+- Which spellings count as the same name or the same coffee.
+- That what was confirmed survives a crash, and that a crash leaves no change half done.
+
+**Proved, of each taster's inbox,** which holds the remarks released to them (tasting.stet):
 - It never has a remark naming a cup that its taster hasn't scored, a reply ahead of its question,
   or the same remark twice.
 - A remark waits only for one of its cups or for its question, so whoever has scored every cup has
@@ -199,16 +206,17 @@ revealed.
   the score is their sum. So no inbox has a remark about a cup that's only partly marked.
 - `MARK` sets all the marks that were sent and changes no others, or changes nothing.
 - Marks that are within bounds, each for a different attribute on the form, are accepted until the
-  cup's score would be final, and after that if they change nothing.
+  cup is final, and after that if they change nothing. A cup is *final* for a taster once a remark
+  about it is in their inbox, or after the reveal.
 - A form has no name twice, and any full set of marks on it adds up to between 0 and 100. That a good
-  form is accepted, and what `FORM` and `MARKS` list, is only tested.
+  form is accepted is only tested.
 
 **Proved, of swaps** (tasting.stet):
 - A swap exchanges the two cups' scores and marks, missing ones included, or changes nothing. The
   taster ends with the same scores and sets of marks that they began with.
 - It changes no other cup's scores or marks, and nobody else's.
 - It's refused only for a label that isn't the taster's, or because it would change what's final.
-  Refusing the same label twice, and that a crash leaves no swap half done, are only tested.
+  Refusing the same label twice is only tested.
 
 **Proved, of the lines that a taster reads** (wording.stet, feed.stet):
 - Every label is taken out of a remark, and nothing else is. It's refused there only if it's too
@@ -225,11 +233,12 @@ revealed.
 - A score or a mark never changes once a remark about its cup is in the taster's inbox, or after the
   reveal. The form, or the lack of one, never changes once someone is seated.
 - No taster, table or tasting is added under another spelling of a name that's in use, and none has
-  its spelling changed. Which spellings are the same, and that the typed one is shown, is only tested.
+  its spelling changed. That the typed spelling is shown is only tested.
 - No new remark is saved if one of its speaker's labels is found spaced out in it. Finding them is
   only tested.
-- Each remark is saved with words that have a blank for each of its labels, and no words or keys
-  outlive their tasting. That's proved from an empty store on, and isn't checked of one that's loaded.
+- Each remark's words are saved with a blank for each of its labels, and deleting a tasting removes
+  its words and keys. That's proved from an empty store on, and isn't checked of one that's loaded.
+  What's deleted can stay in the data folder's files for a day.
 
 **Proved, of secrets before the reveal** (secrecy.stet):
 - A taster's greeting, feed, replies and refusals are the same whatever the coffees, the duplicates
@@ -239,21 +248,24 @@ revealed.
   replies are only tested.
 - The results and the summary are refused to everyone.
 
-Those proofs compare tastings that have the same form and were dealt the same labels, and in which
-each taster has scored the same cups, or for the host as many. It's proved that a new table gets none
-of another's labels, but it's only tested that the deal is fair and that cups are listed by label, so
-that their order tells nothing. Nothing covers how long a reply takes, or what people choose to say.
+It isn't proved that these are hidden from a taster: which cups the others have scored, in what order,
+and whether a remark is waiting. It's proved that a new table gets none of another's labels, but it's
+only tested that the deal is fair and that cups are listed by label, so that their order tells nothing.
+Nothing covers how long a reply takes, or what people choose to say.
 **The host is trusted with the keys:** one who signs in as a taster sees all that the taster would.
 
-**Enforced by the compiler** (package.stet): only a taster's feed can fetch a remark's words, and only
-a host's commands can reveal, delete, seat or set the form.
+**Enforced by the compiler** (package.stet): only a taster's feed can ask state.stet for a remark's
+words, and only a host's commands can ask it to reveal, delete, seat or set the form. That doesn't bind
+state.stet itself, so it's only tested that a taster's command never reveals the coffees.
 
 **Checked as it runs:** no table has the same label twice, and a new remark has as many labels as
 its words have blanks. The store also tests each tasting and wording against its type's claims when
 it loads one.
 
-**Only tested:** that a connection is sent just its own feed and replies, the figures in the report
-and the summary, `POUR`'s listing, and that what was confirmed survives a crash. The tests:
+**Also only tested:** all that the report and the summary say, and that the results are sent once the
+coffees are revealed.
+
+**The tests:**
 - compare all that the tasters and the host are sent with a plain model, which has a duplicate, late
   seats, replaced keys, names in any case, swaps, power cuts, the reveal, the report and the summary,
   with a form and without one. It has three cups and whole points. Deleting, replacing a form, the
