@@ -79,3 +79,80 @@ Each was tried. These aren't counted as bugs, but could hurt a user.
 In a scratch copy, `stet prove` still passed with each of these slips, so README.md now says where its
 proofs stop: labels dealt as `K47`, which no remark would be held for; `SHEET` naming the wrong coffee;
 `CUPS` showing the wrong label; and a taster's swap revealing the coffees from inside state.stet.
+
+## 2027-01-09, of f2b0f57
+
+A second look at the same code, where the first didn't go. Two small bugs, both from unusual typing.
+The two above are still open. Labels are dealt at random, so take it that Oslo has 3A6 and 1E2, and
+that Ann and Cy are seated there and have scored nothing.
+
+### Bugs, worst first
+
+**1. Some look-alikes of a label reach a taster who hasn't scored the cup.** Ann sends each of these:
+
+    SAY 3🅰️6 is sour      (the emoji, U+1F170 U+FE0F)
+    SAY 3ᴀ6 is sour       (a small capital, U+1D00)
+    SAY ❸A❻ is sour       (U+2778 and U+277B)
+    SAY ፫A፮ is sour       (the Ethiopic digits 3 and 6)
+    SAY ЗA6 is sour       (a Cyrillic Ze for the 3)
+    SAY 3Aб is sour       (a Cyrillic be for the 6)
+
+Each should get `ERR lookalike`, as `③A⑥` and `٣A٦` do. NOTES.md says that what would be a label but
+for styled characters, another script's digits or a Cyrillic letter is refused. (README.md's exception
+for `OE5` might be stretched to the last two, but not to the first four.)
+
+Each is `OK`, and Cy gets it at once, untranslated, so he reads that 3A6 is sour before he scores it.
+
+**2. Some labels are taken as scores.** Ann sends `SAY 3A6 is sour`, which waits. Cy means to swap two
+cups, and types the wrong command:
+
+    SCORE 3A6 1E2
+
+That should get `ERR score`, as it does with 1,571 of the 1,600 labels. `1E2` is one of his cups, and
+README.md gives a score as 0 to 100 with up to two decimals, and no exponent.
+
+It's `OK`, and 3A6 is scored 100.00. He's sent Ann's remark, and then both `SCORE 3A6 85` and
+`SWAP 3A6 1E2` get `ERR locked`. The other 28 labels do the same: `0E5` scores 0, and `8E1` 80. `MARK`
+and `FORM` take them too.
+
+### For the owner to decide
+
+Each was tried. These aren't counted as bugs, but could hurt a user.
+
+- **A namesake takes over a seat.** With two Josés at Neiva, the second `SEAT s Neiva José` gets the
+  same `OK key` as a new seat. The first José is cut off. The second gets his scores, locked ones too,
+  and remarks about cups that he hasn't tasted. Nothing tells the host that it was a replacement.
+- **Arabic next to a label splits it on the screen.** Laid out by Unicode's rules (with FriBidi),
+  `REMARK 1 علي: 5N1 is sour` shows the `5` beside the remark's number, and `N1` on the far side of the
+  name. Any label that follows an Arabic word is split too. It's whole if the speaker types U+200E first.
+- **A label typed with the keyboard left in another script goes to everyone at once,** unless that's
+  Cyrillic or Greek. For 3A6, that's `3あ6`, `3ㅁ6`, `3ش6` or `3ש6`.
+- **More pairs of names make two tasters:** `Νίκος` and `ΝΙΚΟΣ`, since Greek capitals drop their
+  accents, `Bo` and `Ｂｏ`, and `علي` with an Arabic or a Persian last letter. Whoever mends the first
+  review's bugs should decide these too.
+- **Changing a host's name in `HOST_TOKENS`, even from `hana` to `Hana`, hides their tastings.** The
+  tasters' keys go on working, but nobody can reveal or delete those tastings until it's changed back.
+- **One taster's key can fill every connection,** and then the others and the host get `ERR busy`. A
+  host who's already connected can end that by replacing the key.
+- **A build from before names kept their spelling opens data in which this one has only seated people.**
+  There, seating `Bo` again makes a second `bo`, who stays after upgrading. In the other direction, a
+  taster whom the first build seated under a name that's now refused, such as `3в1`, can't get a new key.
+- **With 100 tastings at every limit, a restart takes 39 s,** after a clean stop too. They need 400 MB of
+  memory, and the data folder reached 1.3 GB. README.md gives none of those figures.
+- **A line of only no-break or full-width spaces gets `ERR unknown`,** where a blank one gets no reply.
+
+### What was tried, with no bug found
+
+- 100 tastings at every limit (200,000 remarks), and then a kill. In each, a drawn taster's feed was
+  whole and rightly translated. Revealing, summarizing and deleting one each took under 50 ms.
+- 1,600 tasters connected and talking at once, and 1,584 rejoining full tastings without reading. Hosts
+  and tastings whose names begin alike stayed apart, through a deletion too.
+- Stores written by four earlier builds, after a kill and after a clean stop, and going back to each.
+- 20 stops and kills during pipelined remarks, resuming with `JOIN key n`. No confirmed remark was lost,
+  repeated or out of order.
+- The real clock: signed-in connections were still open after 210 silent seconds, and half-typed lines
+  and strangers were dropped after 60, with or without talk arriving.
+- Every code point in a remark, CRLF, half-closed connections, lines that resemble HTTP, odd tokens, 60
+  wrong tokens before a right one, and 400 silent strangers on a relay that had room for fewer.
+- A 32 MB memory limit, filled. Remarks got `ERR down`, while a score, the reveal, a deletion and a
+  restart still worked.
