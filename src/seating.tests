@@ -1,0 +1,59 @@
+// These tests seat namesakes and replace keys on the real main.
+import server/scenarios { close, power_loss, start }
+import ./clients { Cupper, hana_token, invite, pour, receive, rejection, send, with_server }
+
+with scenarios
+
+fn with_jose(scenario: fn(Cupper)) {
+  with_server(() => {
+    pour("spring", ["Huila", "Guji"])
+    scenario(Cupper("Neiva", "José"))
+  })
+}
+
+test "a namesake is refused, and only the word again replaces a key" {
+  with_jose(jose => {
+    expect send("José", "SCORE {jose.labels[0]} 88") == "OK"
+    expect rejection("hana", "SEAT spring Neiva José") == "taken"
+    expect rejection("hana", "SEAT spring NEIVA JOSÉ") == "taken"
+    expect send("José", "WHO") == "OK 1\nTASTER José Neiva 1/2"
+
+    power_loss()
+    start([])
+    for connection in ["hana", "José"] { close(connection) }
+    _ = send("hana", "HOST {hana_token}")
+    expect send("José", "JOIN {jose.key}") == "OK taster José Neiva"
+    _ = invite("Neiva", "José-Luis")
+    expect send("hana", "WHO spring") == "OK 2\nTASTER José Neiva 1/2\nTASTER José-Luis Neiva 0/2"
+
+    key = send("hana", "SEAT spring neiva josé AGAIN").trim_prefix("OK ")
+    expect send("phone", "JOIN {key}\nCUPS").contains("CUP {jose.labels[0]} 88.00")
+    expect receive("José").starts_with("ERR denied")
+    expect rejection("tablet", "JOIN {jose.key}") == "denied"
+  })
+}
+
+test "the word again seats nobody and moves nobody, and still works after the reveal" {
+  with_jose(jose => {
+    for (line, reason) in [
+      ("SEAT spring Neiva Jose again", "missing"),
+      ("SEAT spring Lima Bo again", "missing"),
+      ("SEAT spring Lima José", "seated"),
+      ("SEAT spring Lima José again", "seated"),
+      ("SEAT spring Neiva José please", "usage"),
+      ("SEAT spring Neiva José again again", "usage"),
+      ("SHEET spring Lima", "missing"),
+    ] {
+      expect rejection("hana", line) == reason
+    }
+
+    expect send("phone", "JOIN {jose.key}\nWHO")
+      == "OK taster José Neiva\nOK 1\nTASTER José Neiva 0/2"
+
+    expect send("hana", "REVEAL spring anyway") == "OK"
+    expect rejection("hana", "SEAT spring Neiva José") == "taken"
+    expect rejection("hana", "SEAT spring Neiva Bo again") == "missing"
+    key = send("hana", "SEAT spring Neiva José again").trim_prefix("OK ")
+    expect send("tablet", "JOIN {key}").starts_with("OK taster José Neiva\nREVEALED 2\n")
+  })
+}
