@@ -48,6 +48,9 @@ pub fn invite(table_name: Str, name: Str) -> Text {
   send("hana", "SEAT spring {table_name} {name}").strip_prefix("OK ") else panic("there's no key")
 }
 
+// Has hana replace the key of a taster in "spring", and returns the new one.
+pub fn invite_again(table_name: Str, name: Str) -> Text { invite(table_name, "{name} again") }
+
 // Returns the labels of a table's cups of one coffee.
 pub fn labels_of(table_name: Str, coffee: Str) -> List<Text> {
   lines = send("hana", "SHEET spring {table_name}").lines().filter(line => line.ends_with(coffee))

@@ -1,7 +1,9 @@
 // Compares the whole relay with a plain model of SPEC.md, with a form and without one.
 import unicode
 import server/scenarios { close, power_loss, start, write_bytes }
-import ./clients { dealt_labels, hana_token, invite, receive, rejection, send, with_server }
+import ./clients {
+  dealt_labels, hana_token, invite, invite_again, receive, rejection, send, with_server,
+}
 import ./protocol { refusal }
 
 with scenarios
@@ -14,6 +16,8 @@ table Person | spelling: Str | table_name: Str {
   di         | "Di"          | "Addis"
   eli        | "Éli"         | "Köln"
 }
+
+const all_tables = Set.of(Person.all.map(person => Text(person.table_name)))
 
 // How the host types a name.
 type Style = proper | upper | lower | decomposed
@@ -59,6 +63,7 @@ type Action =
   | reply(Pick, Recency, Pours)
   | space_out(Pick, owner: Pick, Pour)
   | seat(Person, Style)
+  | seat_again(Person, Style)
   | look
   | power_cut
 
@@ -274,6 +279,7 @@ fn Model.act(edit self, action: Action) {
       }
     }
     :seat(person, style) => @seat(person, style)
+    :seat_again(person, style) => @seat_again(person, style)
     :look => @look()
     :power_cut => {
       power_loss()
@@ -382,18 +388,15 @@ fn Model.speak(edit self, at: Size, command: Str, text: Str, pours: Pours, quest
   }
 }
 
-// Seats a newcomer, or replaces the key of someone who has a seat.
+// Seats a newcomer. A namesake is refused at any table.
 fn Model.seat(edit self, person: Person, style: Style) {
   name = style.of(person.spelling)
   typed_table = style.of(person.table_name)
-  if @listeners.find_where(each => each.person == person) is some(at) {
-    old_key = replace(edit @listeners[at].key, invite(typed_table, name))
-    farewell = write_bytes(person.name, "", 1s)
-    expect farewell.bytes().utf8_lossy() == "{refusal(:denied)}\n" and farewell.is_closed()
-    close(person.name)
-    expect rejection(person.name, "JOIN {old_key}") == "denied"
-    close(person.name)
-    @join(at)
+  if @listeners.any(each => each.person == person) {
+    for table_name in all_tables {
+      expect rejection("hana", "SEAT spring {style.of(table_name)} {name}")
+        == if table_name == person.table_name { "taken" } else { "seated" }
+    }
   } else if @is_revealed {
     expect rejection("hana", "SEAT spring {typed_table} {name}") == "revealed"
   } else {
@@ -404,6 +407,26 @@ fn Model.seat(edit self, person: Person, style: Style) {
     @listeners.push(Listener { person, name, table_name, key, labels, waiting: @said })
     @join(@listeners.size - 1)
   }
+}
+
+// Replaces the key of someone who has a seat, which only works at their own table.
+fn Model.seat_again(edit self, person: Person, style: Style) {
+  name = style.of(person.spelling)
+  seat = @listeners.find_where(each => each.person == person)
+  for table_name in all_tables {
+    if seat is not none and table_name == person.table_name { continue }
+    expect rejection("hana", "SEAT spring {style.of(table_name)} {name} again")
+      == if seat is none { "missing" } else { "seated" }
+  }
+
+  at = seat else return
+  old_key = replace(edit @listeners[at].key, invite_again(style.of(person.table_name), name))
+  farewell = write_bytes(person.name, "", 1s)
+  expect farewell.bytes().utf8_lossy() == "{refusal(:denied)}\n" and farewell.is_closed()
+  close(person.name)
+  expect rejection(person.name, "JOIN {old_key}") == "denied"
+  close(person.name)
+  @join(at)
 }
 
 fn Model.join(edit self, at: Size) {

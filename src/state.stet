@@ -180,6 +180,13 @@ pub type Pass { tasting: TastingId, pub readonly seat: Seat, hash: KeyHash }
 
 // Any earlier key to the seat stops working.
 pub fn State.seat(edit self, id: TastingId, table_name: TypedName, taster: TypedName, key: Str) {
+  // Nobody is cut off from their seat.
+  claim if (old self).has_no_stray_keys() {
+    every each: SeatId {
+      (old self).keys.row(each) is none or @keys.row(each) == (old self).keys.row(each)
+    }
+  }
+
   seat = @edit_tasting(id, it => it.seat(table_name, taster))
   @keys.put((id.0, id.1, seat), sha256.sha256(key))
 }
