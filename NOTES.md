@@ -1,7 +1,8 @@
 # Notes
 
 ## Open questions
-None.
+- Should the name `again` be refused? `SEAT s José again`, with the table left out, has no fourth word,
+  so it seats a taster called `again` at a table called José, and that seat can't be removed.
 
 ## What must always hold
 1. Nobody receives a remark naming a cup that they haven't yet scored.
@@ -25,6 +26,8 @@ None.
 15. A swap moves all of both cups' entries or none, even through a crash, and never loses or invents a
     score or a mark.
 16. A swap changes no other cup's entries, and nobody else's, even at the same table.
+17. No key is replaced unless the host says `again` after the taster's name, and saying it there never
+    adds a taster or a table.
 
 ## Other rules
 - A remark waits only for the cup that it names, and not for that cup's hidden twin.
@@ -44,6 +47,8 @@ None.
   score or the same marks again is always accepted.
 - A taster who is seated late gets all the earlier remarks, by the same rules. Nobody new can be
   seated after the reveal, and nobody can change tables or be unseated.
+- A `SEAT` of a name that's in use gets `ERR taken` or `ERR seated` even when the tasting is full or
+  revealed. With `again`, the names are only looked up, so they needn't meet the rules for new ones.
 - No label is on two tables of a tasting. Labels are dealt at random, and cups are listed in the
   order of their labels.
 - Names are the same if they differ only in case, or in whether an accent is a character of its own.

@@ -119,6 +119,18 @@ reveal, unless it would change nothing.
 send it again: use `CUPS`, and with a form `MARKS` too. Wait a little first, since a swap that got no
 reply may still be on its way to the disk.
 
+## Namesakes and lost keys
+
+No two tasters in a tasting have the same name. Seating one that's in use changes nothing, and gets
+`ERR taken` if it's at that table, or `ERR seated` if it's at another. So give a second José another
+name, such as `José-Luis`. To replace the first one's key, send `SEAT spring Neiva José again`. That
+never seats anyone: it gets `ERR missing` if nobody has the name, and `ERR seated` at the wrong table.
+
+**If `SEAT` gets no reply,** or `ERR unsure`, wait a little and send the same line. If that gets
+`ERR taken`, either the first one was saved or the name was already someone else's. Add `again` only if
+you haven't given anyone a key under that name, since the new key opens their seat and cuts them off.
+A line that already had `again` can simply be repeated, and only the last key works.
+
 ## The protocol
 
 The first line signs in, and the connection is closed if it doesn't. Each command gets `OK …`, or
@@ -132,7 +144,8 @@ host first typed it.
 | `POUR tasting coffee \| coffee \| …` | start a tasting, and list `COFFEE cups name` for each different coffee, in the order first given |
 | `FORM tasting attribute low high \| …` | set the form, or replace it until someone is seated |
 | `FORM tasting` | list `ATTRIBUTE name low high` for each attribute, if there's a form |
-| `SEAT tasting table taster` | get a taster's key. Seating them again replaces it |
+| `SEAT tasting table taster` | seat a new taster, and get their key |
+| `SEAT tasting table taster again` | get a new key for someone who's seated, even after the reveal. Their old one stops working |
 | `SHEET tasting table` | list which coffee goes in each of a table's cups |
 | `WHO tasting` | list the tasters, and how many cups each has scored |
 | `REVEAL tasting [anyway]` | end the scoring and reveal. With `anyway`, cups may be unscored |
@@ -171,7 +184,7 @@ look-alike goes to everyone at once, as "the second cup is sour" does.
 
 `OK` means that a change is on disk, and `ERR down` that it wasn't saved. After `ERR unsure` or no
 reply, it's safe to send the command again, except that a remark might then be said twice, and a swap
-undone.
+undone. For `SEAT`, see above.
 
 A host can keep 100 tastings, each with 32 cups a table, 16 tasters and 2,000 remarks. A remark can
 have 1,000 bytes and 64 labels. At all of those limits, saving a remark takes about 25 ms.
@@ -218,6 +231,12 @@ The proved rules rely on these, which are only tested:
 - It's refused only for a label that isn't the taster's, or because it would change what's final.
   Refusing the same label twice is only tested.
 
+**Proved, of seats and keys** (tasting.stet, state.stet, host.stet):
+- `SEAT` without `again` adds a new seat or none, and leaves every key that worked as it was.
+- With `again`, it changes no tasting, so it adds no taster or table, and it replaces only the key of
+  a taster with that name at that table. No other command of a host's asks for a key to be replaced.
+- Which refusal each gets, and that a good one is accepted, are only tested.
+
 **Proved, of the lines that a taster reads** (wording.stet, feed.stet):
 - Every label is taken out of a remark, and nothing else is. It's refused there only if it's too
   long, has too many labels, has one inside a word, or has a look-alike. Spotting look-alikes, and
@@ -255,8 +274,8 @@ Nothing covers how long a reply takes, or what people choose to say.
 **The host is trusted with the keys:** one who signs in as a taster sees all that the taster would.
 
 **Enforced by the compiler** (package.stet): only a taster's feed can ask state.stet for a remark's
-words, and only a host's commands can ask it to reveal, delete, seat or set the form. That doesn't bind
-state.stet itself, so it's only tested that a taster's command never reveals the coffees.
+words, and only a host's commands can ask it to reveal, delete, seat, replace a key or set the form.
+That doesn't bind state.stet itself, so it's only tested that a taster's command never reveals the coffees.
 
 **Checked as it runs:** no table has the same label twice, and a new remark has as many labels as
 its words have blanks. The store also tests each tasting and wording against its type's claims when
@@ -267,7 +286,7 @@ coffees are revealed.
 
 **The tests:**
 - compare all that the tasters and the host are sent with a plain model, which has a duplicate, late
-  seats, replaced keys, names in any case, swaps, power cuts, the reveal, the report and the summary,
+  seats, namesakes, replaced keys, names in any case, swaps, power cuts, the reveal, the report and the summary,
   with a form and without one. It has three cups and whole points. Deleting, replacing a form, the
   limits and malformed commands have examples instead.
 - check a lean's rounding against exact arithmetic, for up to 16 tasters and 32 cups.
@@ -276,7 +295,7 @@ coffees are revealed.
 - put each direction mark everywhere in a command, and each control character in a remark.
 - spread labels out with drawn spaces, hyphens and neighbors, and check which remarks are refused.
 - race tasters against each other and the reveal, and fail the disk, the network and the power during
-  a score, a cup's last marks, a swap, a remark, a new key, the reveal and a deletion.
+  a score, a cup's last marks, a swap, a remark, a new seat or key, the reveal and a deletion.
 
 ## The source
 
@@ -291,5 +310,5 @@ coffees are revealed.
 | host.stet, taster.stet, feed.stet | each side's commands, and what tasters are sent unasked |
 | talk.stet, main.stet | one connection, and starting up |
 | secrecy.stet | proofs that no reply depends on a secret |
-| main.tests, host.tests, form.tests, marking.tests, swapping.tests, summary.tests, spacing.tests, model.tests, secrecy.tests | tests of the whole relay, which use clients.tests |
+| main.tests, host.tests, seating.tests, form.tests, marking.tests, swapping.tests, summary.tests, spacing.tests, model.tests, secrecy.tests | tests of the whole relay, which use clients.tests |
 | state.tests | opens the stores in test/folded-names/ and test/no-form/, which earlier builds saved |

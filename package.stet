@@ -12,3 +12,4 @@ limits src/main.stet
   // No command of a taster's can reveal a tasting, delete it, hand out a key or set the form.
   only src/host may use src/state.State.reveal_coffees, src/state.State.remove_tasting
   only src/host may use src/state.State.seat, src/state.State.set_form
+  only src/host may use src/state.State.replace_key

@@ -5,12 +5,15 @@ import ./names { key_of }
 import ./protocol { HostCommand, HostQuery, listing }
 import ./rejection { Rejection }
 import ./report
-import ./state { database }
+import ./state { State, database }
 import ./summary
 import ./tasting { Tasting }
 
 // Returns the reply, once any change is on disk.
 pub fn run(host: Str, command: HostCommand) -> Text {
+  claim before State.replace_key() { command is :replace_key(_, _, _) }
+  claim before State.seat() { command is :seat(_, _, _) }
+
   match command {
     :pour(name, coffees) => {
       tasting = Tasting(coffees)
@@ -25,9 +28,17 @@ pub fn run(host: Str, command: HostCommand) -> Text {
       "OK"
     }
     :seat(name, table_name, taster) => {
-      key = codec.hex(Random.bytes(16))
+      key = new_key()
       database.change(rules.no_caller(), (state, _) => {
         state.seat((host, name), table_name, taster, key)
+      })
+
+      "OK {key}"
+    }
+    :replace_key(name, table_name, taster) => {
+      key = new_key()
+      database.change(rules.no_caller(), (state, _) => {
+        state.replace_key((host, name), table_name, taster, key)
       })
 
       "OK {key}"
@@ -46,6 +57,8 @@ pub fn run(host: Str, command: HostCommand) -> Text {
     }
   }
 }
+
+fn new_key() -> Text { codec.hex(Random.bytes(16)) }
 
 pub fn answer(tasting: Tasting, query: HostQuery) -> Text {
   match query {

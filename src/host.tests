@@ -110,10 +110,11 @@ test "a spelling that couldn't be shown still stands for a name that's in use" {
     (typed, shown) = (unfit.typed, unfit.folded)
     pour(shown, ["Huila"])
     expect rejection("hana", "POUR {typed} Huila") == "exists"
-    for names in ["{shown} {shown}", "{typed} {typed}", "{typed} bo"] {
+    for names in ["{shown} {shown}", "{typed} {typed} again", "{typed} bo"] {
       expect send("hana", "SEAT {typed} {names}").starts_with("OK ")
     }
 
+    expect rejection("hana", "SEAT {typed} {typed} {typed}") == "taken"
     expect send("hana", "WHO {typed}") == "OK 2\nTASTER {shown} {shown} 0/1\nTASTER bo {shown} 0/1"
   })
 }

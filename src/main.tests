@@ -6,7 +6,8 @@ import server/scenarios {
 }
 import ./characters { widened }
 import ./clients {
-  hana_token, invite, ivo_token, labels_of, pour, receive, rejection, send, with_server,
+  hana_token, invite, invite_again, ivo_token, labels_of, pour, receive, rejection, send,
+  with_server,
 }
 import ./protocol
 
@@ -128,14 +129,17 @@ test "no table is served the coffees in the host's order, or in another table's"
 test "a host can't reach another's tasting" {
   with_tasting((_, _) => {
     expect send("ivo", "HOST {ivo_token}") == "OK host ivo"
-    expect rejection("ivo", each("SHEET spring oslo", "SEAT spring oslo ivo")) == "missing"
+    expect rejection(
+      "ivo",
+      each("SHEET spring oslo", "SEAT spring oslo ivo", "SEAT spring oslo ann again"),
+    ) == "missing"
   })
 }
 
 test "seating a taster again replaces their key, but can't move them" {
   with_tasting((ann, _) => {
-    expect rejection("hana", "SEAT spring neiva ann") == "seated"
-    expect send("phone", "JOIN {invite("Oslo", "Ann")}") == "OK taster ann oslo"
+    expect rejection("hana", "SEAT spring neiva ann{each("", " again")}") == "seated"
+    expect send("phone", "JOIN {invite_again("Oslo", "Ann")}") == "OK taster ann oslo"
     farewell = write_bytes("ann", "", 1s)
     expect farewell.bytes().starts_with("ERR denied") and farewell.is_closed()
     expect rejection("thief", "JOIN {ann.key}") == "denied"
@@ -148,7 +152,7 @@ test "names are shown as the host first typed them, also after a restart" {
     pour("Spring", ["Huila"])
     first_key = invite("Köln", "Groß")
     nikos_key = send("hana", "SEAT SPRING KÖLN Νίκος").trim_prefix("OK ")
-    gross_key = invite("köln", "GROSS")
+    gross_key = invite_again("köln", "GROSS")
     expect rejection("thief", "JOIN {first_key}") == "denied"
 
     lists = "OK 1\nTASTING Spring\nOK 2\nTASTER Groß Köln 0/1\nTASTER Νίκος Köln 0/1"
@@ -436,7 +440,7 @@ test "an early reveal ends the scoring and releases nothing, but the talk goes o
     expect send("bo", "SAY Sorry!") == "OK\nREMARK 1 bo: Sorry!"
     expect send("bo", "SAY So {bo.guji} was Guji")
       == "OK you won't hear it, since you never scored {bo.guji}"
-    expect send("phone", "JOIN {invite("neiva", "bo")}")
+    expect send("phone", "JOIN {invite_again("neiva", "bo")}")
       .starts_with("OK taster bo neiva\nREMARK 1 bo: Sorry!\nREVEALED 5\n")
   })
 }
@@ -609,7 +613,7 @@ test "whatever fails, once anyone has seen the reveal, scoring is over" {
 
 test "whatever fails, a key that was handed out works, and the one that it replaced doesn't" {
   with_tasting((_, bo) => {
-    reply = simulate(() => send("hana", "SEAT spring neiva bo"))
+    reply = simulate(() => send("hana", "SEAT spring neiva bo again"))
 
     host_again()
     if reply.strip_prefix("OK ") is some(key) {

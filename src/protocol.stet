@@ -16,6 +16,7 @@ pub type HostCommand =
   | list
   | set_form(tasting: Name, attributes: List<TypedAttribute>)
   | seat(tasting: Name, table_name: TypedName, taster: TypedName)
+  | replace_key(tasting: Name, table_name: Name, taster: Name)
   | ask(tasting: Name, query: HostQuery)
   | reveal_coffees(tasting: Name, even_if_unfinished: Bool)
   | delete(tasting: Name)
@@ -66,6 +67,8 @@ pub fn Request.as_host_command(self) -> HostCommand {
     ("FORM", [tasting, _, ..]) => :set_form(read_name(tasting), read_form(first_word(@rest).1))
     ("SEAT", [tasting, table_name, taster]) =>
       :seat(read_name(tasting), read_new_name(table_name), read_new_name(taster))
+    ("SEAT", [tasting, table_name, taster, word]) if word.equals_no_case_ascii("again") =>
+      :replace_key(read_name(tasting), read_name(table_name), read_name(taster))
     ("SHEET", [tasting, table_name]) => :ask(read_name(tasting), :sheet(read_name(table_name)))
     ("WHO", [tasting]) => :ask(read_name(tasting), :who)
     ("REVEAL", [tasting]) => :reveal_coffees(read_name(tasting), false)

@@ -8,8 +8,9 @@ pub table Rejection | advice: Str {
   coffees           | "list 1 to 32 coffees of up to 100 bytes each, with | between them"
   exists            | "you already have a tasting with that name"
   full              | "there's no room for another"
-  missing           | "you have no tasting or table with that name"
+  missing           | "you have no tasting, table or taster with that name"
   denied            | "that key doesn't open a seat"
+  taken             | "that name is in use, so give another, or add the word again to replace its key"
   seated            | "a taster with that name is at another table"
   label             | "that isn't a label on your table, and CUPS lists those that are"
   score             | "a score is from 0 to 100, with at most two decimals"

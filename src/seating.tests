@@ -1,6 +1,10 @@
 // These tests seat namesakes and replace keys on the real main.
-import server/scenarios { close, power_loss, start }
-import ./clients { Cupper, hana_token, invite, pour, receive, rejection, send, with_server }
+import tasks
+import server/scenarios { close, power_loss, start, wait }
+import ./clients {
+  Cupper, hana_token, invite, invite_again, pour, receive, rejection, send, with_server,
+}
+import ./protocol { refusal }
 
 with scenarios
 
@@ -55,5 +59,39 @@ test "the word again seats nobody and moves nobody, and still works after the re
     expect rejection("hana", "SEAT spring Neiva Bo again") == "missing"
     key = send("hana", "SEAT spring Neiva José again").trim_prefix("OK ")
     expect send("tablet", "JOIN {key}").starts_with("OK taster José Neiva\nREVEALED 2\n")
+  })
+}
+
+// ## Races and failures
+
+test "of two namesakes who are seated at once, one gets a key that works and the other is refused" {
+  with_jose(_ => {
+    _ = send("laptop", "HOST {hana_token}")
+    replies = simulate(only: [], () => tasks.map(["hana", "laptop"], connection => {
+      send(connection, "SEAT spring Lima Bo")
+    })).sorted()
+
+    expect replies[0] == refusal(:taken)
+    expect send("Bo", "JOIN {replies[1].trim_prefix("OK ")}") == "OK taster Bo Lima"
+  })
+}
+
+test "whatever fails, a host who follows README.md ends with one new seat and a key to it" {
+  with_jose(jose => {
+    var reply = simulate(() => send("hana", "SEAT spring Lima Bo"))
+
+    wait(10s)  // A change that got no reply may still be on its way to a slow disk.
+    close("hana")
+    _ = send("hana", "HOST {hana_token}")
+    if not reply.starts_with("OK ") { reply = send("hana", "SEAT spring Lima Bo") }
+    key = if reply == refusal(:taken) {
+      invite_again("Lima", "Bo")
+    } else {
+      reply.trim_prefix("OK ")
+    }
+
+    expect send("Bo", "JOIN {key}\nWHO")
+      == "OK taster Bo Lima\nOK 2\nTASTER José Neiva 0/2\nTASTER Bo Lima 0/2"
+    expect send("phone", "JOIN {jose.key}") == "OK taster José Neiva"
   })
 }

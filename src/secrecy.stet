@@ -5,7 +5,7 @@ import ./feed { Feed, expected_lines }
 import ./form { TypedAttribute, TypedMark }
 import ./host
 import ./labels { Label }
-import ./names { Coffee, TypedName }
+import ./names { Coffee, Name, TypedName }
 import ./protocol { HostQuery, TasterChange, TasterQuery }
 import ./rejection { Rejection }
 import ./state { Pass, State }
@@ -266,6 +266,17 @@ pub fn seating_tells_the_host_nothing(
   claim if look_alike_to_host(old a, old b) { result }
 
   outcome(() => a.seat(table_name, name)) == outcome(() => b.seat(table_name, name))
+}
+
+pub fn replacing_a_key_tells_the_host_nothing(
+  a: Tasting,
+  b: Tasting,
+  table_name: Name,
+  name: Name,
+) -> Bool fails nothing {
+  claim if look_alike_to_host(a, b) { result }
+
+  outcome(() => a.seat_of(table_name, name)) == outcome(() => b.seat_of(table_name, name))
 }
 
 pub fn forms_tell_the_host_nothing(

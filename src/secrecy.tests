@@ -2,7 +2,7 @@
 // compares every byte that someone is sent. This covers the code around what secrecy.stet proves.
 import clock { FakeRandom }
 import server/scenarios { close }
-import ./clients { invite, pour, receive, send, with_server }
+import ./clients { invite, invite_again, pour, receive, send, with_server }
 
 with scenarios
 
@@ -114,6 +114,10 @@ fn Transcript.follow(edit self, step: Step, guests: [Guest], world: World) {
   @ann.add(receive("ann"))
   cards = guests[Int(Person.ann)].labels.map(label => "MARKS {label}")
   _ = @tell(:ann, "FORM\nCUPS\n{cards.join("\n")}\nWHO\nREPORT\nSUMMARY")
+  @host.add(send("hana", "SEAT spring oslo ann\nSEAT spring oslo bo again"))
+
+  // A key is random, and by now a silent world has drawn fewer random numbers.
+  @host.add("a key of {invite_again("addis", "di").size} bytes")
   @host.add(
     send(
       "hana",

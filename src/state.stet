@@ -178,7 +178,6 @@ pub fn State.tasting_names(self, host: Str) -> List<Name> {
 // What a taster's connection holds. Its key may be replaced while it's open, so each use checks it.
 pub type Pass { tasting: TastingId, pub readonly seat: Seat, hash: KeyHash }
 
-// Any earlier key to the seat stops working.
 pub fn State.seat(edit self, id: TastingId, table_name: TypedName, taster: TypedName, key: Str) {
   // Nobody is cut off from their seat.
   claim if (old self).has_no_stray_keys() {
@@ -189,6 +188,20 @@ pub fn State.seat(edit self, id: TastingId, table_name: TypedName, taster: Typed
 
   seat = @edit_tasting(id, it => it.seat(table_name, taster))
   @keys.put((id.0, id.1, seat), sha256.sha256(key))
+}
+
+// The seat's earlier key stops working.
+pub fn State.replace_key(edit self, id: TastingId, table_name: Name, taster: Name, key: Str) {
+  // It adds no taster or table, and leaves everyone else's key alone.
+  claim identical(@tastings, old @tastings)
+  claim every each: SeatId {
+    @keys.row(each) == (old self).keys.row(each)
+      or (succeeds
+        and (each.0, each.1) == id
+        and each.2 == @tasting(id).seat_of(table_name, taster))
+  }
+
+  @keys.put((id.0, id.1, @tasting(id).seat_of(table_name, taster)), sha256.sha256(key))
 }
 
 pub fn State.pass_for(self, key: Str) -> Pass {

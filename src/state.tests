@@ -1,6 +1,6 @@
 // Opens stores that earlier builds saved.
 import server/scenarios { close, power_loss, start }
-import ./clients { hana_token, invite, receive, rejection, send, usual_form, with_server }
+import ./clients { hana_token, invite_again, receive, rejection, send, usual_form, with_server }
 
 with scenarios
 
@@ -36,8 +36,8 @@ test "a tasting that an earlier build saved opens with its keys, scores and rema
 test "names that were saved in lower case stay so, however they're typed again" {
   with_old_store(folded_names, () => {
     expect rejection("hana", "POUR Spring Nyeri") == "exists"
-    expect send("ann", "JOIN {invite("Oslo", "Ann")} 2") == "OK taster ann oslo"
-    _ = invite("Köln", "Groß")
+    expect send("ann", "JOIN {invite_again("Oslo", "Ann")} 2") == "OK taster ann oslo"
+    _ = invite_again("Köln", "Groß")
 
     power_loss()
     start([])

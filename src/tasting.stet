@@ -267,10 +267,25 @@ pub fn Tasting.sheet_of(self, seat: Seat) -> read Sheet {
   @sheets[@tasters[seat].sheet]
 }
 
-// Seats a taster, or finds their seat if they have one. A table's first taster gets it its labels.
-pub fn Tasting.seat(edit self, table_name: TypedName, name: TypedName) -> Seat {
+// Finds a taster by the keys of their table's name and their own.
+pub fn Tasting.seat_of(self, table_name: Name, name: Name) -> Seat {
   claim if succeeds {
     result < @tasters.size
+      and key_of(@tasters[result].name) == name
+      and key_of(@sheet_of(result).table_name) == table_name
+  }
+
+  seat = @tasters.find_where(taster => key_of(taster.name) == name) else fail Rejection.missing
+  if key_of(@sheet_of(seat).table_name) != table_name { fail Rejection.seated }
+  seat
+}
+
+// Seats a new taster. A table's first taster gets it its labels.
+pub fn Tasting.seat(edit self, table_name: TypedName, name: TypedName) -> Seat {
+  claim if fails { identical(self, old self) }
+  claim if succeeds {
+    result == old @tasters.size
+      and result < @tasters.size
       and key_of(@tasters[result].name) == name.key
       and key_of(@sheet_of(result).table_name) == table_name.key
   }
@@ -287,7 +302,7 @@ pub fn Tasting.seat(edit self, table_name: TypedName, name: TypedName) -> Seat {
 
   if @tasters.find_where(taster => key_of(taster.name) == name.key) is some(seat) {
     if key_of(@sheet_of(seat).table_name) != table_name.key { fail Rejection.seated }
-    return seat
+    fail Rejection.taken
   }
 
   if @is_revealed { fail Rejection.revealed }
