@@ -65,3 +65,86 @@ test "a tasting that was saved before there were forms has none, and is scored a
     expect send("ann", "SUMMARY") == "OK 1\nRANK 1 86.00 (Oslo 86.00) Guji"
   })
 }
+
+// This was saved when i and ı, accents on Greek letters and joiners made names differ, and when
+// small capitals and ❸ didn't make a look-alike. The commands were:
+//
+//     hana:   POUR Kış Huila | Guji
+//     hana:   POUR KIŞ Nyeri | Sidama
+//     hana:   SEAT Kış İzmir Yıldız        (her Guji is 5B2)
+//     hana:   SEAT Kış İzmir YILDIZ
+//     Yıldız: SCORE 5B2 88
+//     Yıldız: SAY 5B2 is jasmine, unlike ❸A❻
+//     hana:   POUR Yaz Yıkanmış | YIKANMIŞ
+//     hana:   FORM Yaz Tatlılık 0 10 | TATLILIK 0 20
+//     hana:   SEAT Yaz …                   (for each of `yaz_seats`)
+//     Νίκος:  MARK 0N9 Tatlılık 7 TATLILIK 15
+const twin_names = embed "../test/twin-names/"
+const yildiz_key = "e3a003303ee9ed83e9181637891db577"
+const capitals_key = "d2ffeea2bbf65d7a7acf88c65a64af9c"
+
+const yaz_seats = [
+  ("İzmir", "Νίκος", "1080e94bd114d2e070e16df3d5b3e634"),
+  ("İZMİR", "ΝΙΚΟΣ", "b6fa18dc73dfe26305b1b3ecd207b831"),
+  ("3ᴀ6", "محمد\u{200c}رضا", "32ea6298d3f2a850c0fd161682d018e7"),
+  ("3ᴀ6", "محمدرضا", "7d83eedec91c775c317985619b9e4e92"),
+  ("3ᴀ6", "4ᴋ7", "88a4d22f47e2b1d5a93619cca014e1ac"),
+]
+
+test "two saved tastings or tasters of one name both stay, and each has its own spelling" {
+  with_old_store(twin_names, () => {
+    who = "OK 2\nTASTER Yıldız İzmir 1/2\nTASTER YILDIZ İzmir 0/2"
+    expect send("hana", "LIST") == "OK 3\nTASTING KIŞ\nTASTING Kış\nTASTING Yaz"
+    expect send("hana", "WHO Kış\nWHO KIŞ") == "{who}\nOK 0"
+    expect send("first", "JOIN {yildiz_key}")
+      == "OK taster Yıldız İzmir\nREMARK 1 Yıldız: 5B2 is jasmine, unlike ❸A❻"
+    expect send("second", "JOIN {capitals_key}") == "OK taster YILDIZ İzmir"
+
+    key = send("hana", "SEAT Kış İzmir YILDIZ again").trim_prefix("OK ")
+    expect receive("second").starts_with("ERR denied")
+    expect send("phone", "JOIN {key}") == "OK taster YILDIZ İzmir"
+
+    expect send("hana", "DELETE KIŞ\nLIST\nWHO Kış") == "OK\nOK 2\nTASTING Kış\nTASTING Yaz\n{who}"
+    expect send("first", "CUPS") == "OK 2\nCUP 5B2 88.00\nCUP 6P9 unscored"
+  })
+}
+
+test "each saved taster gets a new key by their own spelling, and nobody else loses theirs" {
+  with_old_store(twin_names, () => {
+    for (table_name, name, key) in yaz_seats {
+      expect send(name, "JOIN {key}") == "OK taster {name} {table_name}"
+    }
+
+    (table_name, name, _) = each(yaz_seats)
+    expect rejection("hana", "SEAT Yaz {table_name} {name}") == "taken"
+    key = send("hana", "SEAT Yaz {table_name} {name} again").trim_prefix("OK ")
+    expect send("phone", "JOIN {key}") == "OK taster {name} {table_name}"
+    for (_, other, _) in yaz_seats {
+      expect receive(other).starts_with("ERR denied") == (other == name)
+    }
+  })
+}
+
+test "each saved table is listed, and takes a latecomer, by its own spelling" {
+  with_old_store(twin_names, () => {
+    (table_name, sheet) = each(
+      ("İzmir", "POUR 0N9 YIKANMIŞ\nPOUR 2Q8 Yıkanmış"),
+      ("İZMİR", "POUR 1J5 Yıkanmış\nPOUR 5J7 YIKANMIŞ"),
+      ("3ᴀ6", "POUR 1U2 YIKANMIŞ\nPOUR 1U3 Yıkanmış"),
+    )
+    expect send("hana", "SHEET Yaz {table_name}") == "OK 2\n{sheet}"
+    key = send("hana", "SEAT Yaz {table_name} Can").trim_prefix("OK ")
+    expect send("can", "JOIN {key}") == "OK taster Can {table_name}"
+    expect rejection("hana", "SEAT Yaz İzmir ΝΙΚΟΣ again") == "seated"
+  })
+}
+
+test "each saved attribute keeps its mark, and is marked by its own spelling" {
+  with_old_store(twin_names, () => {
+    _ = send("nikos", "JOIN {yaz_seats[0].2}")
+    expect send("nikos", "MARKS 0N9") == "OK 2\nMARK Tatlılık 7.00\nMARK TATLILIK 15.00"
+    expect send("nikos", "MARK 0N9 TATLILIK 19\nMARK 2Q8 TATLILIK 12 tatlılık 3\nCUPS")
+      == "OK\nOK\nOK 2\nCUP 0N9 26.00\nCUP 2Q8 15.00"
+    expect send("hana", "FORM Yaz Tatlılık 0 10 | TATLILIK 0 20") == "OK"
+  })
+}

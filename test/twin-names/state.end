@@ -1,0 +1,2 @@
+
+1866306038 4779 18 2 1914
