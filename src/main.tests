@@ -278,6 +278,21 @@ test "a label that isn't typed in plain characters doesn't slip past the wait" {
   })
 }
 
+test "a label in boxed letters, small capitals or other digits doesn't slip past the wait" {
+  with_tasting((_, _) => {
+    _ = arrive("oslo", "cy")
+    for typed in ["3\u{1f170}\u{fe0f}6", "3ᴀ6", "❸A❻", "፫A፮"] {
+      reply = send("ann", "SAY {typed} is sour")
+      expect receive("cy") == "" and reply.starts_with("ERR lookalike ")
+    }
+
+    for at, talk in ["❶ aroma ❷ body", "2分30秒", "3あ6", "ЗA6"] {
+      remark = "REMARK {at + 1} ann: {talk}"
+      expect send("ann", "SAY {talk}") == "OK\n{remark}" and receive("cy") == remark
+    }
+  })
+}
+
 test "a remark with direction marks waits like any other, and arrives with them" {
   with_tasting((ann, bo) => {
     _ = send("ann", "SCORE {ann.guji} 88")
