@@ -1,5 +1,5 @@
 import unicode
-import ./characters { chars_with }
+import ./characters { chars_with, other_digits, styled_letters }
 
 // Translates to a table whose labels are this one's, backward.
 fn translate(text: Str) -> Text {
@@ -76,6 +76,37 @@ test "no style of a digit or a letter, such as bold or circled, hides a label" {
     expect slips_through("{char}K7") == slips_through("{plain}K7")
     expect slips_through("4{char}7") == slips_through("4{plain}7")
   }
+}
+
+test "whatever Unicode counts as a digit stands for one" {
+  for digit in other_digits.chars {
+    for label in ["{digit}K7", "4K{digit}", "{digit}\u{fe0f}ᴋ{digit}"] {
+      expect split(label) fails Rejection.lookalike
+    }
+  }
+}
+
+test "a circled, boxed or small-capital letter stands for that letter" {
+  for at, plain in "ABCDEFGHIJKLMNOPQRSTUVWXYZ".char_list() {
+    for char in styled_letters[at].chars {
+      expect slips_through("4{char}{each("", "\u{fe0f}")}7") == slips_through("4{plain}7")
+    }
+  }
+}
+
+test "no other number, symbol or letter is guessed at" {
+  listed = Set.of("{other_digits}{styled_letters.join("")}".char_list())
+  kind = each("Other_Number", "Letter_Number", "Other_Symbol", "Latin", "Hiragana", "Hebrew")
+  for char in chars_with(kind) {
+    is_covered_above = listed.has(char)
+      or unicode.nfkc("{char}") != "{char}"
+      or unicode.script(char) is :cyrillic | :greek
+      or unicode.category(char) is :nonspacing_mark
+      or Int(char) < 128
+    expect is_covered_above or slips_through("{char}K7, 4{char}7, 4K{char}")
+  }
+
+  expect slips_through(each("ЗA6", "3Aб", "三A六", "3⒜6", "3ش6", "3ㅁ6"))
 }
 
 // These are the letters that look or sound like one in a label.
