@@ -56,7 +56,7 @@
   `LIST` is in the order of the lower-case names.
 - A new name can't have an invisible character, or anything that looks like a label. The rules for
   one apply both as it's typed and in lower case. A later spelling is never shown, so only its
-  lower-case form has to meet them.
+  lower-case form has to meet them, and it may be a look-alike.
 - Coffees are the same if they differ only in case, in invisible characters or in how much space is
   between their words. They keep their first spelling. So `SL28` and `SL 28` differ, as do `Paraíso`
   and `Paraiso`, which the reply to `POUR` shows.
@@ -67,6 +67,11 @@
 - A look-alike is refused, and never guessed at. It's what would be a label but for invisible or
   styled characters, another script's digits, or a Cyrillic or Greek letter. So the Russian `3в1`
   has to be written `3 в 1`. The letters in times and sizes (м, с, ч, х, μ, χ) don't count.
+- In a look-alike, whatever Unicode classes or names as a digit from 0 to 9 stands for that digit, so
+  `⑶` does and `三` and `❿` don't. A circled, boxed or small-capital Latin letter stands for that
+  letter, and the letters that make up flags count as boxed. Nothing further is guessed at: a letter
+  in a digit's place (`ЗA6`), or one from another script than Cyrillic or Greek (`3あ6`), goes to
+  everyone. Remarks and names that were saved before they counted as look-alikes stay in use.
 - The three direction marks (U+200E, U+200F and U+061C) are invisible characters like any other, and
   are passed on in a remark. Direction overrides, embeddings and isolates, and all other control
   characters but a tab, get `ERR text`.

@@ -179,8 +179,12 @@ with a Cyrillic letter, Arabic digits or an invisible character. It gets `ERR sp
 of the speaker's own labels with spaces or hyphens inside, as in `4 K 7` or `4K-7`, unless an ASCII
 letter or digit touches either end. So `2 a 3` is ordinary talk, except at a table that has 2A3.
 
-The relay guesses at no other slips. `OE5` for `0E5`, `4.K.7`, or a label that's both spaced and a
-look-alike goes to everyone at once, as "the second cup is sour" does.
+In a look-alike, whatever Unicode counts as a digit stands for that digit, as in `❸A❻` or `፫A፮`. A
+circled, boxed or small-capital Latin letter stands for that letter, as in `3ᴀ6`.
+
+The relay guesses at no other slips. These go to everyone at once, as "the second cup is sour" does:
+a letter in a digit's place (`OE5` for `0E5`, or `ЗA6`), a letter from a script other than Cyrillic or
+Greek (`3あ6`), `4.K.7`, and a label that's both spaced and a look-alike.
 
 `OK` means that a change is on disk, and `ERR down` that it wasn't saved. After `ERR unsure` or no
 reply, it's safe to send the command again, except that a remark might then be said twice, and a swap
@@ -291,7 +295,7 @@ coffees are revealed.
   limits and malformed commands have examples instead.
 - check a lean's rounding against exact arithmetic, for up to 16 tasters and 32 cups.
 - play one script twice with different secrets, and compare every byte that a taster or the host gets.
-- put each invisible character, each script's digits and each styled character into a label.
+- put each invisible character, each of Unicode's digits and each styled character into a label.
 - put each direction mark everywhere in a command, and each control character in a remark.
 - spread labels out with drawn spaces, hyphens and neighbors, and check which remarks are refused.
 - race tasters against each other and the reveal, and fail the disk, the network and the power during

@@ -18,25 +18,19 @@ pub fn widened(byte: u8) -> Text { "{Char.of(u32(byte) + 0xfee0) else panic("it'
 
 // The library has no tables for the next two, so they were listed from UnicodeData.txt.
 
-// Besides the decimal digits, each character that has a digit's value there, or that's a number from
-// 0 to 9 with DIGIT in its name.
+// Besides the decimal digits, each character that has a digit's value there, or that's a number
+// from 0 to 9 with DIGIT in its name.
 pub const other_digits = [
-  "²³¹፩፪፫፬፭፮፯፰፱᧚⁰⁴⁵⁶⁷⁸⁹₀₁₂₃₄₅₆₇₈₉①②",
-  "③④⑤⑥⑦⑧⑨⑴⑵⑶⑷⑸⑹⑺⑻⑼⒈⒉⒊⒋⒌⒍⒎⒏⒐⓪⓵⓶⓷⓸⓹⓺",
-  "⓻⓼⓽⓿❶❷❸❹❺❻❼❽❾➀➁➂➃➄➅➆➇➈➊➋➌➍➎➏➐➑➒𐋡",
-  "𐋢𐋣𐋤𐋥𐋦𐋧𐋨𐋩𐩀𐩁𐩂𐩃𐹠𐹡𐹢𐹣𐹤𐹥𐹦𐹧𐹨𑁒𑁓𑁔𑁕𑁖𑁗𑁘𑁙𑁚𑇡𑇢",
-  "𑇣𑇤𑇥𑇦𑇧𑇨𑇩𖺀𖺁𖺂𖺃𖺄𖺅𖺆𖺇𖺈𖺉𖺔𖺕𖺖𝍠𝍡𝍢𝍣𝍤𝍥𝍦𝍧𝍨𞣇𞣈𞣉",
-  "𞣊𞣋𞣌𞣍𞣎𞣏🄀🄁🄂🄃🄄🄅🄆🄇🄈🄉🄊🄋🄌",
+  "²³¹፩፪፫፬፭፮፯፰፱᧚⁰⁴⁵⁶⁷⁸⁹₀₁₂₃₄₅₆₇₈₉①②", "③④⑤⑥⑦⑧⑨⑴⑵⑶⑷⑸⑹⑺⑻⑼⒈⒉⒊⒋⒌⒍⒎⒏⒐⓪⓵⓶⓷⓸⓹⓺",
+  "⓻⓼⓽⓿❶❷❸❹❺❻❼❽❾➀➁➂➃➄➅➆➇➈➊➋➌➍➎➏➐➑➒𐋡", "𐋢𐋣𐋤𐋥𐋦𐋧𐋨𐋩𐩀𐩁𐩂𐩃𐹠𐹡𐹢𐹣𐹤𐹥𐹦𐹧𐹨𑁒𑁓𑁔𑁕𑁖𑁗𑁘𑁙𑁚𑇡𑇢",
+  "𑇣𑇤𑇥𑇦𑇧𑇨𑇩𖺀𖺁𖺂𖺃𖺄𖺅𖺆𖺇𖺈𖺉𖺔𖺕𖺖𝍠𝍡𝍢𝍣𝍤𝍥𝍦𝍧𝍨𞣇𞣈𞣉", "𞣊𞣋𞣌𞣍𞣎𞣏🄀🄁🄂🄃🄄🄅🄆🄇🄈🄉🄊🄋🄌",
 ].join("")
 
 // For each of A to Z, the characters whose names make them that letter circled, squared, a regional
 // indicator or a small capital.
 pub const styled_letters = [
-  "ᴀⒶⓐ🄰🅐🅰🇦", "ʙⒷⓑ𐞄🄱🅑🅱🇧", "ᴄⒸⓒ🄫🄲🅒🅲🇨", "ᴅⒹⓓ🄳🅓🅳🆥🇩",
-  "ᴇⒺⓔ🄴🅔🅴🇪", "Ⓕⓕꜰ🄵🅕🅵🇫", "ɢⒼⓖ𐞒🄶🅖🅶🇬", "ʜⒽⓗ𐞖🄷🅗🅷🇭",
-  "ɪᶦⒾⓘ🄸🅘🅸🇮", "ᴊⒿⓙ🄹🅙🅹🇯", "ᴋⓀⓚ🄺🅚🅺🇰", "ʟᶫⓁⓛ🄻🅛🅻🇱",
-  "ᴍⓂⓜ🄼🅜🅼🇲", "ɴᶰⓃⓝ🄽🅝🅽🇳", "ᴏⓄⓞ🄾🅞🅾🇴", "ᴘⓅⓟ🄿🅟🅿🆊🇵",
-  "Ⓠⓠꞯ🅀🅠🆀🇶", "ʀⓇⓡ𐞪🄬🅁🅡🆁🇷", "Ⓢⓢꜱ🅂🅢🆂🇸", "ᴛⓉⓣ🅃🅣🆃🇹",
-  "ᴜᶸⓊⓤ🅄🅤🆄🇺", "ᴠⓋⓥ🅅🅥🆅🇻", "ᴡⓌⓦ🅆🅦🆆🇼", "Ⓧⓧ🅇🅧🆇🇽",
+  "ᴀⒶⓐ🄰🅐🅰🇦", "ʙⒷⓑ𐞄🄱🅑🅱🇧", "ᴄⒸⓒ🄫🄲🅒🅲🇨", "ᴅⒹⓓ🄳🅓🅳🆥🇩", "ᴇⒺⓔ🄴🅔🅴🇪", "Ⓕⓕꜰ🄵🅕🅵🇫", "ɢⒼⓖ𐞒🄶🅖🅶🇬", "ʜⒽⓗ𐞖🄷🅗🅷🇭",
+  "ɪᶦⒾⓘ🄸🅘🅸🇮", "ᴊⒿⓙ🄹🅙🅹🇯", "ᴋⓀⓚ🄺🅚🅺🇰", "ʟᶫⓁⓛ🄻🅛🅻🇱", "ᴍⓂⓜ🄼🅜🅼🇲", "ɴᶰⓃⓝ🄽🅝🅽🇳", "ᴏⓄⓞ🄾🅞🅾🇴", "ᴘⓅⓟ🄿🅟🅿🆊🇵",
+  "Ⓠⓠꞯ🅀🅠🆀🇶", "ʀⓇⓡ𐞪🄬🅁🅡🆁🇷", "Ⓢⓢꜱ🅂🅢🆂🇸", "ᴛⓉⓣ🅃🅣🆃🇹", "ᴜᶸⓊⓤ🅄🅤🆄🇺", "ᴠⓋⓥ🅅🅥🆅🇻", "ᴡⓌⓦ🅆🅦🆆🇼", "Ⓧⓧ🅇🅧🆇🇽",
   "ʏⓎⓨ𐞲🅈🅨🆈🇾", "ᴢⓏⓩ🅉🅩🆉🇿",
 ]

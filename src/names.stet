@@ -30,7 +30,11 @@ pub fn read_new_name(word: Str) -> TypedName {
 pub fn TypedName.spelling(self) -> Name {
   claim if succeeds { result == @typed and not labels.has_label(result) }
 
-  fit_to_give(@typed)
+  name = fit_to_give(@typed)
+
+  // This waits until now because a saved name may be a look-alike that its build didn't know.
+  if labels.has_lookalike(name) or labels.has_lookalike(@key) { fail Rejection.unclear }
+  name
 }
 
 fn well_formed(text: Str) -> Name {
@@ -47,7 +51,7 @@ fn fit_to_give(text: Str) -> Name {
   if not account.is_visible_name(name) { fail Rejection.name }
 
   // A speaker's name is shown beside their remarks, where it mustn't seem to name a cup.
-  if labels.has_label(name) or labels.has_lookalike(name) { fail Rejection.unclear }
+  if labels.has_label(name) { fail Rejection.unclear }
   name
 }
 
@@ -74,7 +78,11 @@ fn visible(text: Str) -> Text {
 
 expect read_name("José") == "josé"
 expect read_name("table_2-b") == "table_2-b"
-expect read_new_name(each("ann-4K7", "ann-４Ｋ７", "ann-4\u{41a}7")) fails Rejection.unclear
+expect read_new_name("ann-4K7") fails Rejection.unclear
+
+expect read_new_name(each("ann-４Ｋ７", "ann-4\u{41a}7", "ann-4ᴋ7"))
+  .spelling() fails Rejection.unclear
+
 expect read_name("ann:") fails Rejection.name
 expect read_name("a".repeat(41)) fails Rejection.name
 expect read_coffees("El Paraíso|Guji | el  PARAÍSO ") == ["El Paraíso", "Guji", "El Paraíso"]

@@ -87,9 +87,10 @@ test "whatever Unicode counts as a digit stands for one" {
 }
 
 test "a circled, boxed or small-capital letter stands for that letter" {
+  as_emoji = each("", "\u{fe0f}")
   for at, plain in "ABCDEFGHIJKLMNOPQRSTUVWXYZ".char_list() {
     for char in styled_letters[at].chars {
-      expect slips_through("4{char}{each("", "\u{fe0f}")}7") == slips_through("4{plain}7")
+      expect slips_through("4{char}{as_emoji}7") == slips_through("4{plain}7")
     }
   }
 }
