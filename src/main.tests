@@ -226,6 +226,19 @@ test "a score can be typed in full-width characters, with its point and the spac
   })
 }
 
+test "a label or an exponent in a score's place scores nothing, and so unlocks nothing" {
+  with_tasting((ann, _) => {
+    _ = arrive("oslo", "cy")
+    _ = send("ann", "SAY {ann.guji} is sour")
+    for typed in ["1E2", "8e1", "0E5", "８Ｅ１", "8.5e1", "850e-1"] {
+      expect send("cy", "SCORE {ann.guji} {typed}") == protocol.refusal(:score)
+    }
+
+    expect send("cy", "CUPS").contains("CUP {ann.guji} unscored")
+    expect send("cy", "SCORE {ann.guji} 85,5") == "OK\nREMARK 1 ann: {ann.guji} is sour"
+  })
+}
+
 // ## Remarks
 
 test "a remark waits for the listener's score, arrives in their labels, and locks the score" {

@@ -69,6 +69,18 @@ test "a MARK that's refused sets none of its marks" {
   })
 }
 
+test "a label isn't taken as a bound or a mark" {
+  with_server(() => {
+    pour("spring", ["Huila", "Guji"])
+    expect rejection("hana", "FORM spring Aroma 0 1e2") == "form"
+    expect send("hana", "FORM spring Aroma 0 50 | Tatlılık 0 50") == "OK"
+
+    cup = Cupper("Oslo", "Ann").labels[0]
+    expect rejection("Ann", "MARK {cup} aroma 4E1 tatlılık 40") == "score"
+    expect send("Ann", "MARKS {cup}") == "OK 2\nMARK Aroma unmarked\nMARK Tatlılık unmarked"
+  })
+}
+
 test "a mark may be at either bound, and typed in full width" {
   with_usual_form((ann, _) => {
     cup = ann.labels[guji]
