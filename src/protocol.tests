@@ -41,7 +41,7 @@ const direction_marks = ['\u{200e}', '\u{200f}', '\u{61c}']
 // What a line is read as, in a form that can be compared.
 fn meaning(line: Str) -> Text {
   request = read_request(line) catch reason { return reason.name }
-  if request.verb is "POUR" | "SEAT" {
+  if request.verb is "POUR" | "SEAT" | "FORM" {
     return match request.as_host_command() catch reason { return reason.name } {
       :pour(_, coffees) => coffees.join("|")
       else => "accepted"
@@ -77,5 +77,44 @@ test "of the control and format characters, only those that could disguise a lin
     could_disguise = unicode.category(char) is not :format and char != '\t'
       or char is '\u{202a}'..='\u{202e}' | '\u{2066}'..='\u{2069}'
     expect (meaning("SAY a{char}b") == "text") == could_disguise
+  }
+}
+
+// ## Numbers
+
+// What a word is read as in each place that takes points: a score, a mark and the two bounds.
+fn readings(word: Str) -> List<Text> {
+  ["SCORE 4K7 {word}", "MARK 4K7 a {word}", "FORM s a {word} 100", "FORM s a 0 {word}"].map(
+    line => meaning(line)
+  )
+}
+
+const all_refused: List<Text> = ["score", "mark", "form", "form"]
+
+test "no label is read as a score, a mark or a bound, in any case or width" {
+  is_wide = each([false; 12], [true; 12])
+  for letter in "ABCDEFGHIJKLMNOPQRSTUVWXYZabcdefghijklmnopqrstuvwxyz".chars {
+    for number in 0..100 {
+      expect readings(widened("{number / 10}{letter}{number % 10}", is_wide)) == all_refused
+    }
+  }
+}
+
+test "a number is a sign, digits and a decimal point, and has no exponent" {
+  for (sign, factor) in [("", 1), ("+", 1), ("-", -1)] {
+    for (digits, points) in [
+      ("0", "0"),
+      ("08", "8"),
+      ("8.", "8"),
+      (".5", "0.5"),
+      ("8,25", "8.25"),
+      ("8.500", "8.5"),
+    ] {
+      number = "{sign}{digits}"
+      expect read_signed_points(number) == Points.read(points).map(each => each * factor)
+      for exponent in ["e0", "E1", "e+1", "E-1", "e－1", "e001", "ｅ１", "Ｅ0"] {
+        expect readings("{number}{exponent}") == all_refused
+      }
+    }
   }
 }
