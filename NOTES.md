@@ -28,6 +28,7 @@
 16. A swap changes no other cup's entries, and nobody else's, even at the same table.
 17. No key is replaced unless the host says `again` after the taster's name, and saying it there never
     adds a taster or a table.
+18. No label is ever accepted as a score, a mark or a bound.
 
 ## Other rules
 - A remark waits only for the cup that it names, and not for that cup's hidden twin.
@@ -82,7 +83,7 @@
 - Once someone is seated, the present form is one with the same names and bounds in the same order,
   and it keeps its spellings. Any other gets `ERR started`, even if it breaks the rules for a form.
 - A command that can't be read is refused before the tasting is looked at. That's `ERR form` for a
-  bound that isn't a number with at most two decimals, and `ERR score` for such a mark.
+  bound that isn't a number with at most two decimals and no exponent, and `ERR score` for such a mark.
 - A `MARK` with several faults gets the first of `method`, `label`, `attribute`, `score`, `revealed`
   and `locked`. A word that couldn't be a name is just an unknown attribute.
 - Rules 4, 6 and 12 hold for a swap too. It gets `ERR locked` if either cup has unlocked a remark for

@@ -166,7 +166,8 @@ host first typed it.
 
 A form has 1 to 12 attributes, which are named as tasters are. Bounds and marks are written as scores
 are, but may be negative. Each bound is from -100 to 100, the lows total at least 0, and the highs at
-most 100. Whenever a score is final, so is each of its marks.
+most 100. Whenever a score is final, so is each of its marks. No number may have an exponent, so a
+label such as `1E2` is never taken for one.
 
 Between replies a taster is sent `REMARK n name: text` or `REMARK n name re m: text`, their own
 remarks included, and `REVEALED n` with n lines. Each taster's remarks are numbered as they arrive,
@@ -296,6 +297,7 @@ coffees are revealed.
 - check a lean's rounding against exact arithmetic, for up to 16 tasters and 32 cups.
 - play one script twice with different secrets, and compare every byte that a taster or the host gets.
 - put each invisible character, each of Unicode's digits and each styled character into a label.
+- put every label in the place of a score, a mark and a bound.
 - put each direction mark everywhere in a command, and each control character in a remark.
 - spread labels out with drawn spaces, hyphens and neighbors, and check which remarks are refused.
 - race tasters against each other and the reveal, and fail the disk, the network and the power during

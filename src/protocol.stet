@@ -156,6 +156,8 @@ fn read_points(word: Str) -> Points? {
   var number = labels.with_ascii_width(word)
   for mark in [",", "，", "．"] { number = number.replace(mark, ".") }
 
+  // `read` takes an exponent, and so would take the label 1E2 for 100.
+  if number.has('e') or number.has('E') { return none }
   Points.read(number)
 }
 
