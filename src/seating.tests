@@ -62,6 +62,24 @@ test "the word again seats nobody and moves nobody, and still works after the re
   })
 }
 
+test "a Turkish or Greek name in capitals is the same taster, table, tasting or coffee" {
+  with_server(() => {
+    pour("spring", ["Huila", "Guji"])
+    _ = invite("İzmir", "Yıldız")
+    _ = invite("İZMİR", "Νίκος")
+    expect rejection("hana", "SEAT spring İzmir YILDIZ") == "taken"
+    expect rejection("hana", "SEAT spring izmir ΝΙΚΟΣ") == "taken"
+    expect send("first", "JOIN {invite_again("İzmir", "YILDIZ")}") == "OK taster Yıldız İzmir"
+    expect send("second", "JOIN {invite_again("izmir", "ΝΙΚΟΣ")}") == "OK taster Νίκος İzmir"
+    expect send("hana", "WHO spring") == "OK 2\nTASTER Yıldız İzmir 0/2\nTASTER Νίκος İzmir 0/2"
+    expect send("hana", "SHEET spring izmir") == send("hana", "SHEET spring İzmir")
+
+    expect send("hana", "POUR Kış Yıkanmış | YIKANMIŞ | Paraíso | Paraiso")
+      == "OK 3\nCOFFEE 2 Yıkanmış\nCOFFEE 1 Paraíso\nCOFFEE 1 Paraiso"
+    expect rejection("hana", "POUR KIŞ Huila") == "exists"
+  })
+}
+
 // ## Races and failures
 
 test "of two namesakes who are seated at once, one gets a key that works and the other is refused" {
