@@ -57,6 +57,7 @@ table Spelling | typed: Str    | rank: Int {
   decomposed   | "jose\u{301}" | 3
   greek        | "Νίκος"       | 4
   greek_upper  | "ΝΊΚΟΣ"       | 4
+  greek_plain  | "ΝΙΚΟΣ"       | 4
 }
 
 type Spellings = List<Spelling> where 1 <= it.size <= 8
@@ -83,6 +84,81 @@ test "a tasting keeps its first spelling until it's deleted, and no other makes 
       _ = send("hana", "DELETE {deleted.typed}")
       kept.retain(each => each.rank != deleted.rank)
     }
+  })
+}
+
+// Two spellings of one name.
+const same_names = [
+  ("Groß", "GROSS"),
+  ("Yıldız", "YILDIZ"),
+  ("İzmir", "IZMIR"),
+  ("izmir", "I\u{307}ZMI\u{307}R"),
+  ("Νίκος", "ΝΙΚΟΣ"),
+  ("Μάιος", "ΜΑΪΟΣ"),
+  ("Ἑλένη", "ΕΛΕΝΗ"),
+]
+
+const different_names = [
+  ("José", "Jose"),
+  ("Bo", "Ｂｏ"),
+  ("Kış", "Kis"),
+  ("Inés", "Ínés"),
+  ("Żak", "Zak"),
+  ("Андрей", "Андреи"),
+  ("Ana", "Аna"),
+  ("علي", "علی"),
+]
+
+// Starts a tasting in which the coffee, the attribute, the table and the taster all have its name.
+fn name_everything(name: Str) {
+  pour(name, [name])
+  expect send("hana", "FORM {name} {name} 0 9") == "OK"
+  key = send("hana", "SEAT {name} {name} {name}").trim_prefix("OK ")
+  expect send("taster", "JOIN {key}") == "OK taster {name} {name}"
+}
+
+fn expect_one_name(first: Str, later: Str) {
+  name_everything(first)
+  expect rejection("hana", "POUR {later} Huila") == "exists"
+  expect rejection("hana", "SEAT {later} {later} {later}") == "taken"
+  expect rejection("hana", "SEAT {later} oslo {later}") == "seated"
+  expect send("hana", "FORM {later} {later} 0 9\nFORM {later}")
+    == "OK\nOK 1\nATTRIBUTE {first} 0.00 9.00"
+
+  cup = send("hana", "SHEET {later} {later}").words().list()[3]
+  expect rejection("taster", "MARK {cup} {first} 5 {later} 5") == "attribute"
+  expect send("taster", "MARK {cup} {later} 5\nMARKS {cup}") == "OK\nOK 1\nMARK {first} 5.00"
+
+  key = send("hana", "SEAT {later} {later} {later} again").trim_prefix("OK ")
+  expect send("phone", "JOIN {key}") == "OK taster {first} {first}"
+  expect send("hana", "SEAT {later} {later} cy").starts_with("OK ")
+  expect send("hana", "WHO {later}") == "OK 2\nTASTER {first} {first} 1/1\nTASTER cy {first} 0/1"
+  expect send("hana", "REVEAL {later} anyway\nREPORT {later}").starts_with("OK\nOK 1\nCUP {cup} ")
+  expect send("hana", "DELETE {later}\nLIST") == "OK\nOK 0"
+
+  expect send("hana", "POUR spring {first} | {later}") == "OK 1\nCOFFEE 2 {first}"
+  expect rejection("hana", "FORM spring {first} 0 9 | {later} 0 9") == "form"
+}
+
+test "every command takes another spelling of a name for the one that was typed first" {
+  (one, other) = each(same_names)
+  (first, later) = each((one, other), (other, one))
+  with_server(() => expect_one_name(first, later))
+}
+
+test "a later spelling stands for a name in use even if it's over 40 bytes" {
+  with_server(() => expect_one_name("i".repeat(40), each("İ", "ı").repeat(40)))
+}
+
+test "other accents, widths and similar letters make a different name everywhere" {
+  (one, other) = each(different_names)
+  with_server(() => {
+    name_everything(one)
+    expect rejection("hana", "SEAT {one} {one} {other} again") == "missing"
+    expect rejection("hana", "SHEET {one} {other}") == "missing"
+    expect send("hana", "SEAT {one} {other} {other}").starts_with("OK ")
+    pour(other, [one, other])
+    expect send("hana", "FORM {other} {one} 0 9 | {other} 0 9") == "OK"
   })
 }
 

@@ -13,19 +13,20 @@ table Person | spelling: Str | table_name: Str {
   ann        | "Ann"         | "Oslo"
   gross      | "Groß"        | "Köln"
   nikos      | "Νίκος"       | "Oslo"
-  di         | "Di"          | "Addis"
+  yildiz     | "Yıldız"      | "İzmir"
   eli        | "Éli"         | "Köln"
 }
 
 const all_tables = Set.of(Person.all.map(person => Text(person.table_name)))
 
 // How the host types a name.
-type Style = proper | upper | lower | decomposed
+type Style = proper | upper | local_upper | lower | decomposed
 
 fn Style.of(self, name: Str) -> Text {
   match self {
     :proper => name
     :upper => unicode.upper(name)
+    :local_upper => unicode.upper(name.replace("i", "İ").replace("ί", "ι"))
     :lower => unicode.lower(name)
     :decomposed => unicode.nfd(name)
   }

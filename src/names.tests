@@ -39,3 +39,53 @@ test "a key is its own key" {
     }
   }
 }
+
+// ## Which spellings are the same name
+
+const accents = [
+  "",
+  "\u{300}",
+  "\u{301}",
+  "\u{304}",
+  "\u{307}",
+  "\u{308}",
+  "\u{313}\u{342}",
+  "\u{323}",
+]
+
+test "every letter is the same in either case, with any accent" {
+  for char in chars_with("Cased") {
+    for accent in accents {
+      letter = "{char}{accent}"
+      expect key_of(unicode.upper(letter)) == key_of(letter)
+      expect key_of(unicode.lower(letter)) == key_of(letter)
+    }
+  }
+}
+
+test "i, I, ı and İ are one letter, with any accent" {
+  letter = each("I", "ı", "İ", "I\u{307}")
+  for accent in accents { expect key_of("k{letter}{accent}s") == key_of("ki{accent}s") }
+}
+
+test "an accent makes a different letter, except on a Greek one, and the dot on an i" {
+  for char in chars_with("Letter") {
+    if unicode.nfd("{char}") != "{char}" { continue }
+    for accent in accents[1..] {
+      is_ignored =
+        unicode.script(char) is :greek or (char is 'i' | 'I' | 'ı' and accent == "\u{307}")
+      expect (key_of("{char}{accent}") == key_of("{char}")) == is_ignored
+    }
+  }
+}
+
+test "no other two letters become one" {
+  var seen = Map<Text, Text>()
+  for char in chars_with("Letter") {
+    if unicode.script(char) is :greek or char is 'ı' | 'İ' { continue }
+    folded = unicode.name_key("{char}")
+    expect seen.get_or_insert(key_of("{char}"), folded) == folded
+  }
+
+  expect key_of("ΑΒΓΔΕΖΗΘΙΚΛΜΝΞΟΠΡΣΤΥΦΧΨΩ") == "αβγδεζηθικλμνξοπρστυφχψω"
+}
