@@ -16,7 +16,8 @@
 8. A new remark with a spaced label reaches nobody. That's one of the speaker's own table's labels
    with only spaces or hyphens between its characters, and no ASCII letter or digit touching an end.
 9. Spelling a name in another case never makes a second taster, table, tasting or attribute.
-10. A tasting that an earlier build saved still opens, with its keys, scores and remarks.
+10. A tasting that an earlier build saved still opens, with its keys, scores and remarks. If two saved
+    names now count as the same, both stay, and each is still reached by its own spelling.
 11. With a form, a score is always the sum of a full set of marks within their bounds. A cup that's
     only partly marked is unscored for every purpose, so its taster receives no remark about it.
 12. No mark changes once its cup has unlocked a remark for that taster, or after the reveal.
@@ -52,13 +53,16 @@
   revealed. With `again`, the names are only looked up, so they needn't meet the rules for new ones.
 - No label is on two tables of a tasting. Labels are dealt at random, and cups are listed in the
   order of their labels.
-- Names are the same if they differ only in case, or in whether an accent is a character of its own.
+- Names are the same if they differ only in case, in whether an accent is a character of its own, in
+  i, I, ı and İ, or in any accent, breathing or diaeresis on a Greek letter.
   Each is shown as the host first typed it, but one that an earlier build saved stays in lower case.
   `LIST` is in the order of the lower-case names.
+- Of two saved names that now count as the same, a spelling reaches the one that it reached before.
+  Any other reaches the first in `LIST`, `WHO` or `FORM`. Coffees that were poured as different stay so.
 - A new name can't have an invisible character, or anything that looks like a label. The rules for
   one apply both as it's typed and in lower case. A later spelling is never shown, so only its
-  lower-case form has to meet them, and it may be a look-alike.
-- Coffees are the same if they differ only in case, in invisible characters or in how much space is
+  lower-case form has to meet them, and it may be a look-alike, or over 40 bytes.
+- Coffees are the same if they differ only as names may, in invisible characters or in how much space is
   between their words. They keep their first spelling. So `SL28` and `SL 28` differ, as do `Paraíso`
   and `Paraiso`, which the reply to `POUR` shows.
 - Labels and numbers may be typed in full-width characters, and a score, a bound or a mark with a

@@ -138,6 +138,14 @@ The first line signs in, and the connection is closed if it doesn't. Each comman
 Commands, labels and names may be in either case, and blank lines are ignored. A name is shown as the
 host first typed it.
 
+Wherever names or coffees are compared, i, I, ı and İ are one letter, and accents on Greek letters are
+ignored. So `Yıldız` is `YILDIZ`, and `Νίκος` is `ΝΙΚΟΣ`. Other accents, widths and similar letters
+still count, so `José` and `Jose` are two names, and so are `Bo` and `Ｂｏ`.
+
+If an earlier build saved two names that now count as the same, both stay, and each is reached by its
+own spelling. Once one of two such tastings is deleted, its spelling means the other, so if that
+`DELETE` gets no reply, check `LIST` before you send it again.
+
 | A host sends | To |
 |-|-|
 | `HOST token` | sign in |
@@ -189,7 +197,7 @@ Greek (`3あ6`), `4.K.7`, and a label that's both spaced and a look-alike.
 
 `OK` means that a change is on disk, and `ERR down` that it wasn't saved. After `ERR unsure` or no
 reply, it's safe to send the command again, except that a remark might then be said twice, and a swap
-undone. For `SEAT`, see above.
+undone. For `SEAT` and `DELETE`, see above.
 
 A host can keep 100 tastings, each with 32 cups a table, 16 tasters and 2,000 remarks. A remark can
 have 1,000 bytes and 64 labels. At all of those limits, saving a remark takes about 25 ms.
@@ -206,7 +214,8 @@ The proved rules rely on these, which are only tested:
 - That `SHEET` gives the right coffee for each label, and that `CUPS`, `MARKS`, `WHO`, `FORM` and
   `POUR` list the right things.
 - That a score, mark, swap or remark that the rules accept isn't refused on its way to being saved.
-- Which spellings count as the same name or the same coffee.
+- Which spellings count as the same name or the same coffee, and which of two saved names that now
+  count as the same is the one that a command reaches.
 - That what was confirmed survives a crash, and that a crash leaves no change half done.
 
 **Proved, of each taster's inbox,** which holds the remarks released to them (tasting.stet):
@@ -226,8 +235,8 @@ The proved rules rely on these, which are only tested:
 - Marks that are within bounds, each for a different attribute on the form, are accepted until the
   cup is final, and after that if they change nothing. A cup is *final* for a taster once a remark
   about it is in their inbox, or after the reveal.
-- A form has no name twice, and any full set of marks on it adds up to between 0 and 100. That a good
-  form is accepted is only tested.
+- A new form has no name twice, and any full set of marks on a form adds up to between 0 and 100. That
+  a good form is accepted is only tested.
 
 **Proved, of swaps** (tasting.stet):
 - A swap exchanges the two cups' scores and marks, missing ones included, or changes nothing. The
@@ -297,6 +306,7 @@ coffees are revealed.
 - check a lean's rounding against exact arithmetic, for up to 16 tasters and 32 cups.
 - play one script twice with different secrets, and compare every byte that a taster or the host gets.
 - put each invisible character, each of Unicode's digits and each styled character into a label.
+- compare every letter with its capital, and send pairs of spellings through each command.
 - put every label in the place of a score, a mark and a bound.
 - put each direction mark everywhere in a command, and each control character in a remark.
 - spread labels out with drawn spaces, hyphens and neighbors, and check which remarks are refused.

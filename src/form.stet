@@ -17,8 +17,8 @@ pub data TypedAttribute { name: TypedName, low: Points, high: Points }
 // One taster's marks on one cup, in the form's order.
 pub type Card = List<Mark?>
 
-// A mark as a taster sent it, with the key of its attribute's name.
-pub data TypedMark { attribute: Text, points: Points }
+// A mark as a taster sent it.
+pub data TypedMark { attribute: TypedName, points: Points }
 
 pub type Form { pub readonly attributes: List<Attribute> }
   where 1 <= attributes.size <= max_attributes
@@ -29,7 +29,7 @@ pub type Form { pub readonly attributes: List<Attribute> }
 pub Form is store.Row, Equal
 
 pub fn Form.new(typed: [TypedAttribute]) -> Form {
-  claim if succeeds { result.is_same_as(typed) }
+  claim if succeeds and result.is_same_as(typed) returns is_same { is_same }
   claim if succeeds {
     every at, each in result.attributes {
       every earlier in result.attributes[..at] { key_of(earlier.name) != key_of(each.name) }
@@ -63,6 +63,17 @@ pub fn Form.is_same_as(self, typed: [TypedAttribute]) -> Bool {
 
 // ## Marks
 
+// The position of the attribute that a mark is for.
+pub fn Form.place_of(self, mark: TypedMark) -> Size? {
+  // The code and the other claims both call this, so only this claim would notice a slip in it.
+  claim match result {
+    some(at) => at < @attributes.size and key_of(@attributes[at].name) == mark.attribute.key
+    none => every each in @attributes { key_of(each.name) != mark.attribute.key }
+  }
+
+  mark.attribute.find_in(@attributes.map(each => each.name))
+}
+
 // The card has a place for each attribute, and each mark on it is within its bounds.
 pub spec fn Form.fits(self, card: [Mark?]) -> Bool {
   card.size == @attributes.size and every at, each in @attributes {
@@ -83,33 +94,25 @@ pub spec fn adds_up_to(card: [Mark?], score: Score?) -> Bool {
 pub spec fn Form.records(self, typed: [TypedMark], before: [Mark?], after: [Mark?]) -> Bool {
   before.size == @attributes.size
     and after.size == @attributes.size
-    and (every mark in typed {
-      any at, each in @attributes {
-        key_of(each.name) == mark.attribute and after[at] == mark.points
-      }
-    })
-    and every at, each in @attributes {
-      after[at] == before[at] or any mark in typed { mark.attribute == key_of(each.name) }
+    and (every mark in typed { @place_of(mark) is some(at) and after[at] == mark.points })
+    and every at in 0..@attributes.size {
+      after[at] == before[at] or any mark in typed { @place_of(mark) == at }
     }
 }
 
 // Each mark is for a different attribute on the form, and is within its bounds.
 pub spec fn Form.allows(self, typed: [TypedMark]) -> Bool {
   every index, mark in typed {
-    (every earlier in typed[..index] { earlier.attribute != mark.attribute })
-      and (any each in @attributes { key_of(each.name) == mark.attribute })
-      and every each in @attributes {
-        if key_of(each.name) == mark.attribute { each.low <= mark.points <= each.high }
-      }
+    (every earlier in typed[..index] { @place_of(earlier) != @place_of(mark) })
+      and @place_of(mark) is some(at)
+      and @attributes[at].low <= mark.points <= @attributes[at].high
   }
 }
 
 // The card already has each of these marks.
 pub spec fn Form.repeats(self, typed: [TypedMark], card: [Mark?]) -> Bool {
   card.size == @attributes.size and every mark in typed {
-    every at, each in @attributes {
-      if key_of(each.name) == mark.attribute { card[at] == mark.points }
-    }
+    if @place_of(mark) is some(at) { card[at] == mark.points }
   }
 }
 
@@ -132,13 +135,10 @@ pub fn Form.marked(self, take card: Card, typed: [TypedMark]) -> Card {
   var positions = List<Size>()
   for index, mark in typed {
     invariant positions.size == index and every done, at in positions {
-      at < @attributes.size
-        and key_of(@attributes[at].name) == typed[done].attribute
-        and not positions[..done].has(at)
+      at < @attributes.size and @place_of(typed[done]) == at and not positions[..done].has(at)
     }
 
-    at = @attributes.find_where(each => key_of(each.name) == mark.attribute)
-      else fail Rejection.attribute
+    at = @place_of(mark) else fail Rejection.attribute
     if positions.has(at) { fail Rejection.attribute }
     positions.push(at)
   }

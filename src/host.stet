@@ -1,7 +1,6 @@
 // What a host can do. A host knows the coffees, and so neither scores nor talks.
 import codec
 import server/rules
-import ./names { key_of }
 import ./protocol { HostCommand, HostQuery, listing }
 import ./rejection { Rejection }
 import ./report
@@ -24,13 +23,16 @@ pub fn run(host: Str, command: HostCommand) -> Text {
     }
     :list => listing(database.state().tasting_names(host).map(name => "TASTING {name}"))
     :set_form(name, attributes) => {
-      database.change(rules.no_caller(), (state, _) => state.set_form((host, name), attributes))
+      database.change(
+        rules.no_caller(),
+        (state, _) => state.set_form(state.id_of(host, name), attributes),
+      )
       "OK"
     }
     :seat(name, table_name, taster) => {
       key = new_key()
       database.change(rules.no_caller(), (state, _) => {
-        state.seat((host, name), table_name, taster, key)
+        state.seat(state.id_of(host, name), table_name, taster, key)
       })
 
       "OK {key}"
@@ -38,21 +40,27 @@ pub fn run(host: Str, command: HostCommand) -> Text {
     :replace_key(name, table_name, taster) => {
       key = new_key()
       database.change(rules.no_caller(), (state, _) => {
-        state.replace_key((host, name), table_name, taster, key)
+        state.replace_key(state.id_of(host, name), table_name, taster, key)
       })
 
       "OK {key}"
     }
-    :ask(name, query) => answer(database.state().tasting((host, name)), query)
+    :ask(name, query) => {
+      state = database.state()
+      answer(state.tasting(state.id_of(host, name)), query)
+    }
     :reveal_coffees(name, even_if_unfinished) => {
       database.change(rules.no_caller(), (state, _) => {
-        state.reveal_coffees((host, name), even_if_unfinished)
+        state.reveal_coffees(state.id_of(host, name), even_if_unfinished)
       })
 
       "OK"
     }
     :delete(name) => {
-      database.change(rules.no_caller(), (state, _) => state.remove_tasting((host, name)))
+      database.change(
+        rules.no_caller(),
+        (state, _) => state.remove_tasting(state.id_of(host, name)),
+      )
       "OK"
     }
   }
@@ -64,8 +72,7 @@ pub fn answer(tasting: Tasting, query: HostQuery) -> Text {
   match query {
     :form => listing(report.attributes(tasting))
     :sheet(table_name) => {
-      sheet = tasting.sheets.first_where(each => key_of(each.table_name) == table_name)
-        else fail Rejection.missing
+      sheet = tasting.sheets[tasting.find_table(table_name) else fail Rejection.missing]
       listing(
         sheet.serving_order().map(sample => "POUR {sheet.labels[sample]} {tasting.coffees[sample]}")
       )

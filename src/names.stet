@@ -4,55 +4,103 @@ import server/account
 import ./labels
 import ./rejection { Rejection }
 
-// The name of a tasting, a table or a taster, or the key of one.
+// The name of a tasting, a table, a taster or an attribute.
 pub type Name = Text where 1 <= it.size <= 40
 
 pub type Coffee = Text where 1 <= it.size <= 100
 
-// A name in a command that may give it to something. It may also be another spelling of one in use.
-pub type TypedName { pub readonly key: Name, typed: Text }
-  claim @key == key_of(@typed)
+// A name in a command. It may be new, or any spelling of one that's in use.
+pub type TypedName { pub readonly key: Text, pub readonly folded: Text, typed: Text }
+  claim @key == key_of(@typed) and @folded == fold(@typed)
 
 pub TypedName is Equal
 
+pub fn TypedName.new(word: Str) -> TypedName {
+  TypedName { key: key_of(word), folded: fold(word), typed: word }
+}
+
+// A name in lower case. Tastings are saved under this, and earlier builds compared names by it.
+pub fn fold(name: Str) -> Text { unicode.name_key(name) }
+
 // Names are compared by their keys, so that "Oslo" and "oslo" can't become two tables.
-pub fn key_of(name: Str) -> Text { unicode.name_key(name) }
+pub fn key_of(name: Str) -> Text { without_local_case(fold(name)) }
 
-// Reads the key of a name that's being looked up. That asks less than giving a name does, so that a
-// stricter rule for new ones doesn't put a saved tasting out of reach.
-pub fn read_name(word: Str) -> Name { well_formed(key_of(word)) }
+// The store's rules may only call code that's proved to return, which `key_of` isn't, since it
+// could run out of memory.
+pub spec fn have_different_keys(one: Str, other: Str) -> Bool {
+  if key_of(one) returns first and key_of(other) returns second { first != second }
+}
 
+// Turkish pairs i with İ and ı with I, and Greek leaves the accents off its capitals.
+fn without_local_case(folded: Str) -> Text {
+  var plain = "", base = ' '
+  for char in unicode.nfd(folded).chars {
+    if unicode.category(char) is not :nonspacing_mark {
+      base = if char == 'ı' { 'i' } else { char }
+      plain.push_char(base)
+    } else if unicode.script(base) is not :greek and (base, char) != ('i', '\u{307}') {
+      plain.push_char(char)
+    }
+  }
+
+  unicode.nfc(plain)
+}
+
+// The position of the name that this is a spelling of. An earlier build may have saved two that now
+// have one key, and then each is found by its own spelling.
+pub fn TypedName.find_in(self, names: [Name]) -> Size? {
+  claim match result {
+    some(at) => at < names.size and key_of(names[at]) == @key
+    none => every name in names { key_of(name) != @key }
+  }
+
+  claim if any name in names { fold(name) == @folded } {
+    result is some(at) and fold(names[at]) == @folded
+  }
+
+  names.find_where(name => fold(name) == @folded)
+    else names.find_where(name => key_of(name) == @key)
+}
+
+// Reads a name that's being looked up. That asks less than giving a name does, so that a stricter
+// rule for new ones doesn't put a saved tasting out of reach.
+pub fn read_name(word: Str) -> TypedName {
+  name = TypedName(word)
+  for char in name.folded.chars {
+    is_separator = char.is_space() or unicode.is_punctuation_or_symbol(char)
+    if is_separator and char is not '-' | '_' { fail Rejection.name }
+  }
+
+  if Name.of(name.folded) is none and Name.of(name.key) is none { fail Rejection.name }
+  name
+}
+
+// Reads a name that a command may give to something.
 pub fn read_new_name(word: Str) -> TypedName {
-  TypedName { key: fit_to_give(key_of(word)), typed: word }
+  name = read_name(word)
+  check_plain(name.folded)
+  name
 }
 
 // What to show, if the name does turn out to be new. Only then does its spelling matter.
 pub fn TypedName.spelling(self) -> Name {
   claim if succeeds { result == @typed and not labels.has_label(result) }
+  claim if succeeds { key_of(result) == @key and fold(result) == @folded }
+  claim if succeeds { Name.of(@folded) is not none }
 
-  name = fit_to_give(@typed)
+  if Name.of(@typed) is none or Name.of(@folded) is none { fail Rejection.name }
+  check_plain(@typed)
 
   // This waits until now because a saved name may be a look-alike that its build didn't know.
-  if labels.has_lookalike(name) or labels.has_lookalike(@key) { fail Rejection.unclear }
-  name
+  if labels.has_lookalike(@typed) or labels.has_lookalike(@folded) { fail Rejection.unclear }
+  @typed
 }
 
-fn well_formed(text: Str) -> Name {
-  for char in text.chars {
-    is_separator = char.is_space() or unicode.is_punctuation_or_symbol(char)
-    if is_separator and char is not '-' | '_' { fail Rejection.name }
-  }
-
-  Name.of(text) else fail Rejection.name
-}
-
-fn fit_to_give(text: Str) -> Name {
-  name = well_formed(text)
+fn check_plain(name: Str) {
   if not account.is_visible_name(name) { fail Rejection.name }
 
   // A speaker's name is shown beside their remarks, where it mustn't seem to name a cup.
   if labels.has_label(name) { fail Rejection.unclear }
-  name
 }
 
 // Reads a list such as "Huila | Sidama | huila". A coffee that's repeated keeps its first spelling,
@@ -61,7 +109,7 @@ pub fn read_coffees(list: Str) -> List<Coffee> {
   var spellings = Map<Text, Coffee>(), coffees = List<Coffee>()
   for item in list.split('|') {
     coffee = Coffee.of(single_spaced(item)) else fail Rejection.coffees
-    key = unicode.name_key(single_spaced(visible(coffee)))
+    key = key_of(single_spaced(visible(coffee)))
     if key.is_empty() { fail Rejection.coffees }
     coffees.push(spellings.get_or_insert(key, coffee))
   }
@@ -76,8 +124,8 @@ fn visible(text: Str) -> Text {
   unicode.split_where(text, char => unicode.is_default_ignorable(char)).join("")
 }
 
-expect read_name("José") == "josé"
-expect read_name("table_2-b") == "table_2-b"
+expect read_name("José").key == "josé"
+expect read_name("table_2-b").key == "table_2-b"
 expect read_new_name("ann-4K7") fails Rejection.unclear
 
 expect read_new_name(each("ann-４Ｋ７", "ann-4\u{41a}7", "ann-4ᴋ7"))

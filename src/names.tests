@@ -30,12 +30,13 @@ test "names and coffees in other scripts keep their spelling" {
 // A saved tasting may have a name that a new one couldn't.
 expect read_name(each("spring\u{200b}", "3\u{432}1")) succeeds
 
-// Earlier builds saved a name's key in its place, so that has to find the same name again.
-test "a key is its own key" {
+// A name may be saved in lower case, so that has to find the same name again.
+test "a key is its own key, and a name in lower case is the same name" {
   for char in chars_with("Changes_When_NFKC_Casefolded") {
     for mark in ["", "\u{301}", "\u{307}", "\u{345}"] {
       key = key_of("{char}{mark}")
-      expect key_of(key) == key
+      folded = fold("{char}{mark}")
+      expect key_of(key) == key and fold(folded) == folded and key_of(folded) == key
     }
   }
 }
@@ -54,7 +55,7 @@ const accents = [
 ]
 
 test "every letter is the same in either case, with any accent" {
-  for char in chars_with("Cased") {
+  for char in chars_with("Cased").filter(char => unicode.is_letter(char)) {
     for accent in accents {
       letter = "{char}{accent}"
       expect key_of(unicode.upper(letter)) == key_of(letter)
@@ -71,9 +72,11 @@ test "i, I, ı and İ are one letter, with any accent" {
 test "an accent makes a different letter, except on a Greek one, and the dot on an i" {
   for char in chars_with("Letter") {
     if unicode.nfd("{char}") != "{char}" { continue }
+
+    // In lower case, the micro sign is Greek, and ﬁ ends with an i.
+    base = unicode.fold_full("{char}").char_list().reversed()[0]
     for accent in accents[1..] {
-      is_ignored =
-        unicode.script(char) is :greek or (char is 'i' | 'I' | 'ı' and accent == "\u{307}")
+      is_ignored = unicode.script(base) is :greek or (base is 'i' | 'ı' and accent == "\u{307}")
       expect (key_of("{char}{accent}") == key_of("{char}")) == is_ignored
     }
   }

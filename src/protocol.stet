@@ -2,7 +2,7 @@
 import unicode
 import ./form { TypedAttribute, TypedMark }
 import ./labels { Label }
-import ./names { Coffee, Name, TypedName, key_of, read_coffees, read_name, read_new_name }
+import ./names { Coffee, TypedName, read_coffees, read_name, read_new_name }
 import ./rejection { Rejection }
 import ./tasting { Points, Score }
 import ./wording { Wording }
@@ -10,18 +10,17 @@ import ./wording { Wording }
 // A taster who comes back can say how many remarks they already have.
 pub type SignIn = host(token: Text) | join(key: Text, received: Size)
 
-// Each Name here is a key.
 pub type HostCommand =
   | pour(tasting: TypedName, coffees: List<Coffee>)
   | list
-  | set_form(tasting: Name, attributes: List<TypedAttribute>)
-  | seat(tasting: Name, table_name: TypedName, taster: TypedName)
-  | replace_key(tasting: Name, table_name: Name, taster: Name)
-  | ask(tasting: Name, query: HostQuery)
-  | reveal_coffees(tasting: Name, even_if_unfinished: Bool)
-  | delete(tasting: Name)
+  | set_form(tasting: TypedName, attributes: List<TypedAttribute>)
+  | seat(tasting: TypedName, table_name: TypedName, taster: TypedName)
+  | replace_key(tasting: TypedName, table_name: TypedName, taster: TypedName)
+  | ask(tasting: TypedName, query: HostQuery)
+  | reveal_coffees(tasting: TypedName, even_if_unfinished: Bool)
+  | delete(tasting: TypedName)
 
-pub type HostQuery = form | sheet(table_name: Name) | who | report | summary
+pub type HostQuery = form | sheet(table_name: TypedName) | who | report | summary
 
 pub type TasterCommand = ask(TasterQuery) | change(TasterChange)
 pub type TasterQuery = form | cups | marks(label: Text) | who | report | summary
@@ -139,7 +138,7 @@ fn read_marks(list: Str) -> List<TypedMark> {
   words = unicode.words(list)
   if words.size % 2 != 0 { fail Rejection.usage }
   words.chunks(2).map(pair => TypedMark {
-    attribute: key_of(pair[0]),
+    attribute: TypedName(pair[0]),
     points: read_signed_points(pair[1]) else fail Rejection.mark,
   })
 }

@@ -51,7 +51,7 @@ fn meaning(line: Str) -> Text {
   match request.as_taster_command() catch reason { return reason.name } {
     :change(:say(words, mentions, _)) => "{words.fill(mentions)} about {mentions}"
     :change(:score(label, score)) => "{label} {score}"
-    :change(:mark(label, marks)) => "{label} {marks}"
+    :change(:mark(label, marks)) => "{label} {marks.map(mark => (mark.attribute.key, mark.points))}"
     :change(:swap(first, second)) => "{first} {second}"
     :ask(query) => "{query}"
   }

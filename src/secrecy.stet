@@ -5,7 +5,7 @@ import ./feed { Feed, expected_lines }
 import ./form { TypedAttribute, TypedMark }
 import ./host
 import ./labels { Label }
-import ./names { Coffee, Name, TypedName }
+import ./names { Coffee, TypedName }
 import ./protocol { HostQuery, TasterChange, TasterQuery }
 import ./rejection { Rejection }
 import ./state { Pass, State }
@@ -271,8 +271,8 @@ pub fn seating_tells_the_host_nothing(
 pub fn replacing_a_key_tells_the_host_nothing(
   a: Tasting,
   b: Tasting,
-  table_name: Name,
-  name: Name,
+  table_name: TypedName,
+  name: TypedName,
 ) -> Bool fails nothing {
   claim if look_alike_to_host(a, b) { result }
 

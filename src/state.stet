@@ -4,7 +4,7 @@ import server/saved_state
 import server/store
 import ./form { TypedAttribute, TypedMark }
 import ./labels { Label }
-import ./names { Name, TypedName, key_of }
+import ./names { Name, TypedName, fold, have_different_keys }
 import ./rejection { Rejection }
 import ./tasting {
   Delivery, RemarkId, Score, Seat, Tasting, adds_only_new_names, has_marked, has_swapped,
@@ -14,7 +14,7 @@ import ./wording { Wording, has_only_labels }
 
 const max_tastings_per_host = 100
 
-// A host and the key of their name for the tasting, so no host can name another's.
+// A host and their name for the tasting in lower case, so no host can name another's.
 pub type TastingId = (Text, Name)
 
 type SeatId = (Text, Name, Seat)
@@ -34,7 +34,7 @@ pub type State {
   wordings: store.Table<WordingId, Wording> = store.Table(),
   keys: store.Table<SeatId, KeyHash, store.InMemory, KeyIndexes> = store.Table(),
 
-  // Each tasting's name as it was first typed. One that an earlier build saved has only its key.
+  // Each tasting's name as it was first typed. One that an earlier build saved may have none.
   spellings: store.Table<TastingId, Name> = store.Table(),
 }
 
@@ -68,14 +68,18 @@ spec fn keeps_tastings(before: State, after: State) -> Bool {
   }
 }
 
-// A new tasting is saved under its name's key, so no other spelling can make a second. It keeps the
-// spelling that it began with.
+// A new tasting's name isn't another spelling of one that its host has. It keeps the spelling that
+// it began with.
 spec fn keeps_tasting_names(before: State, after: State) -> Bool {
   every id: TastingId {
     if after.tastings.row(id) is none {
       before.tastings.row(id) is none or after.spellings.row(id) is none
     } else if before.tastings.row(id) is none {
-      after.spellings.row(id) is some(name) and key_of(name) == id.1
+      after.spellings.row(id) is some(name) and fold(name) == id.1 and every other: TastingId {
+        if other.0 == id.0 and other != id and after.tastings.row(other) is not none {
+          have_different_keys(other.1, name)
+        }
+      }
     } else {
       after.spellings.row(id) == before.spellings.row(id)
     }
@@ -129,6 +133,24 @@ pub proof fn new_state_is_sound() {
 
 // ## Tastings
 
+// The host's tasting of this name, in any spelling.
+pub fn State.id_of(self, host: Str, name: TypedName) -> TastingId {
+  if Name.of(name.folded) is some(folded) and @tastings.has((host, folded)) {
+    return (host, folded)
+  }
+
+  saved = @saved_names(host)
+  (host, saved[name.find_in(saved) else fail Rejection.missing])
+}
+
+fn State.saved_names(self, host: Str) -> List<Name> {
+  claim every id: TastingId {
+    if id.0 == host and @tastings.row(id) is not none { result.has(id.1) }
+  }
+
+  @tastings.all().under(host).keys().map(id => id.1)
+}
+
 pub fn State.tasting(self, id: TastingId) -> Frozen<Tasting> {
   @tastings.get(id) else fail Rejection.missing
 }
@@ -146,10 +168,11 @@ fn State.edit_tasting<R: Owned>(
 }
 
 pub fn State.add_tasting(edit self, host: Str, name: TypedName, take tasting: Tasting) {
-  id: TastingId = (host, name.key)
-  if @tastings.has(id) { fail Rejection.exists }
+  if name.find_in(@saved_names(host)) is not none { fail Rejection.exists }
   if @tastings.count_under(host) >= max_tastings_per_host { fail Rejection.full }
-  @spellings.put(id, name.spelling())
+  spelling = name.spelling()
+  id: TastingId = (host, name.folded)
+  @spellings.put(id, spelling)
   @tastings.insert(id, Frozen.of(tasting))
 }
 
@@ -191,7 +214,13 @@ pub fn State.seat(edit self, id: TastingId, table_name: TypedName, taster: Typed
 }
 
 // The seat's earlier key stops working.
-pub fn State.replace_key(edit self, id: TastingId, table_name: Name, taster: Name, key: Str) {
+pub fn State.replace_key(
+  edit self,
+  id: TastingId,
+  table_name: TypedName,
+  taster: TypedName,
+  key: Str,
+) {
   // It adds no taster or table, and leaves everyone else's key alone.
   claim identical(@tastings, old @tastings)
   claim every each: SeatId {

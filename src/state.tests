@@ -148,3 +148,16 @@ test "each saved attribute keeps its mark, and is marked by its own spelling" {
     expect send("hana", "FORM Yaz Tatlılık 0 10 | TATLILIK 0 20") == "OK"
   })
 }
+
+test "no spelling adds a third to two saved names, and another spelling finds the first" {
+  with_old_store(twin_names, () => {
+    expect rejection("hana", "POUR KİŞ Huila") == "exists"
+    expect rejection("hana", "SEAT Kış izmir Yildız") == "taken"
+    expect send("hana", "SHEET Yaz izmir") == send("hana", "SHEET Yaz İzmir")
+    expect send("hana", "WHO KİŞ") == send("hana", "WHO KIŞ")
+
+    // Once one is deleted, its spelling is just another of the one that's left.
+    expect send("hana", "DELETE KIŞ") == "OK" and rejection("hana", "POUR KIŞ Huila") == "exists"
+    expect send("hana", "WHO KIŞ") == send("hana", "WHO Kış")
+  })
+}

@@ -2,7 +2,7 @@
 import server/store
 import ./form { Card, Form, TypedAttribute, TypedMark, adds_up_to }
 import ./labels { Label, Sample, Sheet, max_samples }
-import ./names { Coffee, Name, TypedName, key_of }
+import ./names { Coffee, Name, TypedName, have_different_keys, key_of }
 import ./rejection { Rejection }
 
 const max_tasters = 16
@@ -157,11 +157,11 @@ pub spec fn keeps_final_scores(before: Tasting, after: Tasting) -> Bool {
 // A new taster's or table's name isn't another spelling of an earlier one's.
 pub spec fn adds_only_new_names(before: Tasting, after: Tasting) -> Bool {
   (every at in before.tasters.size..after.tasters.size {
-    every other in after.tasters[..at] { key_of(other.name) != key_of(after.tasters[at].name) }
+    every other in after.tasters[..at] { have_different_keys(other.name, after.tasters[at].name) }
   })
     and every at in before.sheets.size..after.sheets.size {
       every other in after.sheets[..at] {
-        key_of(other.table_name) != key_of(after.sheets[at].table_name)
+        have_different_keys(other.table_name, after.sheets[at].table_name)
       }
     }
 }
@@ -267,16 +267,24 @@ pub fn Tasting.sheet_of(self, seat: Seat) -> read Sheet {
   @sheets[@tasters[seat].sheet]
 }
 
-// Finds a taster by the keys of their table's name and their own.
-pub fn Tasting.seat_of(self, table_name: Name, name: Name) -> Seat {
+// The position of the table's sheet.
+pub fn Tasting.find_table(self, name: TypedName) -> Size? {
+  name.find_in(@sheets.map(sheet => sheet.table_name))
+}
+
+fn Tasting.find_taster(self, name: TypedName) -> Seat? {
+  name.find_in(@tasters.map(taster => taster.name))
+}
+
+pub fn Tasting.seat_of(self, table_name: TypedName, name: TypedName) -> Seat {
   claim if succeeds {
     result < @tasters.size
-      and key_of(@tasters[result].name) == name
-      and key_of(@sheet_of(result).table_name) == table_name
+      and key_of(@tasters[result].name) == name.key
+      and key_of(@sheet_of(result).table_name) == table_name.key
   }
 
-  seat = @tasters.find_where(taster => key_of(taster.name) == name) else fail Rejection.missing
-  if key_of(@sheet_of(seat).table_name) != table_name { fail Rejection.seated }
+  seat = @find_taster(name) else fail Rejection.missing
+  if @find_table(table_name) != @tasters[seat].sheet { fail Rejection.seated }
   seat
 }
 
@@ -300,14 +308,14 @@ pub fn Tasting.seat(edit self, table_name: TypedName, name: TypedName) -> Seat {
     }
   }
 
-  if @tasters.find_where(taster => key_of(taster.name) == name.key) is some(seat) {
-    if key_of(@sheet_of(seat).table_name) != table_name.key { fail Rejection.seated }
+  sheet = @find_table(table_name) else @sheets.size
+  if @find_taster(name) is some(seat) {
+    if @tasters[seat].sheet != sheet { fail Rejection.seated }
     fail Rejection.taken
   }
 
   if @is_revealed { fail Rejection.revealed }
   if @tasters.size >= max_tasters { fail Rejection.full }
-  sheet = @sheets.find_where(each => key_of(each.table_name) == table_name.key) else @sheets.size
   var taster = Taster { name: name.spelling(), sheet }
   if sheet == @sheets.size {
     @sheets.push(Sheet.deal(table_name.spelling(), @coffees.size, @sheets))
