@@ -80,6 +80,22 @@ test "a Turkish or Greek name in capitals is the same taster, table, tasting or 
   })
 }
 
+test "an invisible joiner doesn't make a second taster" {
+  with_server(() => {
+    pour("spring", ["Huila", "Guji"])
+    _ = invite("Tehran", "محمد\u{200c}رضا")
+    expect rejection("hana", "SEAT spring Tehran محمدرضا") == "taken"
+    expect send("phone", "JOIN {invite_again("Tehran", "محمدرضا")}")
+      == "OK taster محمد\u{200c}رضا Tehran"
+
+    _ = invite("Tehran", "अनिल")
+    expect rejection("hana", "SEAT spring Tehran अ\u{200d}निल") == "taken"
+    expect send("hana", "WHO spring")
+      == "OK 2\nTASTER محمد\u{200c}رضا Tehran 0/2\nTASTER अनिल Tehran 0/2"
+    expect rejection("hana", "SEAT spring Tehran Bo\u{200b}") == "name"
+  })
+}
+
 // ## Races and failures
 
 test "of two namesakes who are seated at once, one gets a key that works and the other is refused" {
