@@ -96,6 +96,9 @@ const same_names = [
   ("Νίκος", "ΝΙΚΟΣ"),
   ("Μάιος", "ΜΑΪΟΣ"),
   ("Ἑλένη", "ΕΛΕΝΗ"),
+  ("محمد\u{200c}رضا", "محمدرضا"),
+  ("अनिल", "अ\u{200d}निल"),
+  ("क्\u{200c}षमा", "क्\u{200d}षमा"),
 ]
 
 const different_names = [
@@ -147,7 +150,12 @@ test "every command takes another spelling of a name for the one that was typed 
 }
 
 test "a later spelling stands for a name in use even if it's over 40 bytes" {
-  with_server(() => expect_one_name("i".repeat(40), each("İ", "ı").repeat(40)))
+  (first, later) = each(
+    ("i".repeat(40), "İ".repeat(40)),
+    ("i".repeat(40), "ı".repeat(40)),
+    ("क".repeat(13), "क\u{200d}{"क".repeat(12)}"),
+  )
+  with_server(() => expect_one_name(first, later))
 }
 
 test "other accents, widths and similar letters make a different name everywhere" {

@@ -4,7 +4,9 @@ import ./characters { chars_with }
 fn with_invisible(text: Str) -> List<Text> {
   var spellings = List<Text>()
   for char in chars_with("Default_Ignorable_Code_Point") {
-    for at in 0..=text.size { spellings.push("{text[..at]}{char}{text[at..]}") }
+    for at in unicode.char_indices(text).map(((at, _)) => at) + [text.size] {
+      spellings.push("{text[..at]}{char}{text[at..]}")
+    }
   }
 
   spellings
@@ -12,6 +14,12 @@ fn with_invisible(text: Str) -> List<Text> {
 
 test "nothing invisible makes a new name that looks like another" {
   for typed in with_invisible("bo") { expect read_new_name(typed) fails Rejection.name }
+}
+
+// Each has places where an invisible character would come between a letter and its mark.
+test "nothing invisible makes a different name, in any script" {
+  name = each("محمّدرضا", "अनिल", "ශ්රී", "কো", "Nguye\u{302}\u{303}n", "I\u{307}z", "Νι\u{301}κος")
+  for typed in with_invisible(name) { expect read_name(typed).find_in(["bo", name]) == 1 }
 }
 
 test "nothing invisible makes a coffee differ from its duplicate" {
