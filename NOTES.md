@@ -15,7 +15,8 @@
 7. What the relay has confirmed or delivered survives a crash.
 8. A new remark with a spaced label reaches nobody. That's one of the speaker's own table's labels
    with only spaces or hyphens between its characters, and no ASCII letter or digit touching an end.
-9. Spelling a name in another case never makes a second taster, table, tasting or attribute.
+9. Spelling a name in another case, or with other invisible characters, never makes a second taster,
+   table, tasting or attribute.
 10. A tasting that an earlier build saved still opens, with its keys, scores and remarks. If two saved
     names now count as the same, both stay, and each is still reached by its own spelling.
 11. With a form, a score is always the sum of a full set of marks within their bounds. A cup that's
@@ -53,18 +54,20 @@
   revealed. With `again`, the names are only looked up, so they needn't meet the rules for new ones.
 - No label is on two tables of a tasting. Labels are dealt at random, and cups are listed in the
   order of their labels.
-- Names are the same if they differ only in case, in whether an accent is a character of its own, in
-  i, I, ı and İ, or in any accent, breathing or diaeresis on a Greek letter.
-  Each is shown as the host first typed it, but one that an earlier build saved stays in lower case.
-  `LIST` is in the order of the lower-case names.
+- Names are the same if they differ only in case, in invisible characters, in whether an accent is a
+  character of its own, in i, I, ı and İ, or in any accent, breathing or diaeresis on a Greek letter.
+  Each is shown as the host first typed it, but one that an earlier build saved in lower case stays
+  so. `LIST` is in the order of the lower-case names.
 - Of two saved names that now count as the same, a spelling reaches the one that it reached before.
   Any other reaches the first in `LIST`, `WHO` or `FORM`. Coffees that were poured as different stay so.
-- A new name can't have an invisible character, or anything that looks like a label. The rules for
-  one apply both as it's typed and in lower case. A later spelling is never shown, so only its
-  lower-case form has to meet them, and it may be a look-alike, or over 40 bytes.
-- Coffees are the same if they differ only as names may, in invisible characters or in how much space is
-  between their words. They keep their first spelling. So `SL28` and `SL 28` differ, as do `Paraíso`
-  and `Paraiso`, which the reply to `POUR` shows.
+- A new name can't have an invisible character other than a joiner that its script uses, or anything
+  that looks like a label. The rules for one apply both as it's typed and in lower case. A later
+  spelling is never shown, so only its lower-case form has to meet them, and it may be a look-alike,
+  or over 40 bytes. So `POUR`, `FORM` and a plain `SEAT` answer a zero-width space in a name that
+  they could give with `ERR name`, even if that name is in use, while a lookup ignores it.
+- Coffees are the same if they differ only as names may, or in how much space is between their words.
+  They keep their first spelling. So `SL28` and `SL 28` differ, as do `Paraíso` and `Paraiso`, which
+  the reply to `POUR` shows.
 - Labels and numbers may be typed in full-width characters, and a score, a bound or a mark with a
   decimal comma. A minus sign is a hyphen of either width, and not a dash. Any kind of space
   separates a command's words. In a remark, full-width letters and digits are passed on as ordinary

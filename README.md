@@ -138,9 +138,11 @@ The first line signs in, and the connection is closed if it doesn't. Each comman
 Commands, labels and names may be in either case, and blank lines are ignored. A name is shown as the
 host first typed it.
 
-Wherever names or coffees are compared, i, I, ı and İ are one letter, and accents on Greek letters are
-ignored. So `Yıldız` is `YILDIZ`, and `Νίκος` is `ΝΙΚΟΣ`. Other accents, widths and similar letters
-still count, so `José` and `Jose` are two names, and so are `Bo` and `Ｂｏ`.
+Wherever names or coffees are compared, i, I, ı and İ are one letter, and invisible characters and
+accents on Greek letters are ignored. So `Yıldız` is `YILDIZ`, and `Νίκος` is `ΝΙΚΟΣ`. Other accents,
+widths and similar letters still count, so `José` and `Jose` are two names, and so are `Bo` and `Ｂｏ`.
+The only invisible characters that a new name may have are joiners, inside a word in a script that
+uses them, such as Persian or Devanagari.
 
 If an earlier build saved two names that now count as the same, both stay, and each is reached by its
 own spelling. Once one of two such tastings is deleted, its spelling means the other, so if that
@@ -305,7 +307,8 @@ coffees are revealed.
   limits and malformed commands have examples instead.
 - check a lean's rounding against exact arithmetic, for up to 16 tasters and 32 cups.
 - play one script twice with different secrets, and compare every byte that a taster or the host gets.
-- put each invisible character, each of Unicode's digits and each styled character into a label.
+- put each invisible character, each of Unicode's digits and each styled character into a label, and
+  each invisible character into a name.
 - compare every letter with its capital, and send pairs of spellings through each command.
 - put every label in the place of a score, a mark and a bound.
 - put each direction mark everywhere in a command, and each control character in a remark.

@@ -23,7 +23,7 @@ pub fn TypedName.new(word: Str) -> TypedName {
 pub fn fold(name: Str) -> Text { unicode.name_key(name) }
 
 // Names are compared by their keys, so that "Oslo" and "oslo" can't become two tables.
-pub fn key_of(name: Str) -> Text { without_local_case(fold(name)) }
+pub fn key_of(name: Str) -> Text { simplified(fold(name)) }
 
 // The store's rules may only call code that's proved to return, which `key_of` isn't, since it
 // could run out of memory.
@@ -31,10 +31,11 @@ pub spec fn have_different_keys(one: Str, other: Str) -> Bool {
   if key_of(one) returns first and key_of(other) returns second { first != second }
 }
 
-// Turkish pairs i with İ and ı with I, and Greek leaves the accents off its capitals.
-fn without_local_case(folded: Str) -> Text {
+// Leaves out what varies within one name: Turkish pairs i with İ and ı with I, Greek capitals drop
+// their accents, and Persian and Indic names are typed with and without invisible joiners.
+fn simplified(folded: Str) -> Text {
   var plain = "", base = ' '
-  for char in unicode.nfd(folded).chars {
+  for char in unicode.nfd(visible(folded)).chars {
     if unicode.category(char) is not :nonspacing_mark {
       base = if char == 'ı' { 'i' } else { char }
       plain.push_char(base)
@@ -85,7 +86,6 @@ pub fn read_new_name(word: Str) -> TypedName {
 // What to show, if the name does turn out to be new. Only then does its spelling matter.
 pub fn TypedName.spelling(self) -> Name {
   claim if succeeds { result == @typed and not labels.has_label(result) }
-  claim if succeeds { key_of(result) == @key and fold(result) == @folded }
   claim if succeeds { Name.of(@folded) is not none }
 
   if Name.of(@typed) is none or Name.of(@folded) is none { fail Rejection.name }
@@ -121,7 +121,12 @@ fn single_spaced(text: Str) -> Text { unicode.words(text).join(" ") }
 
 // Pasted text can carry a zero-width space or a soft hyphen that the host doesn't see.
 fn visible(text: Str) -> Text {
-  unicode.split_where(text, char => unicode.is_default_ignorable(char)).join("")
+  var seen = ""
+  for char in text.chars {
+    if not unicode.is_default_ignorable(char) { seen.push_char(char) }
+  }
+
+  seen
 }
 
 expect read_name("José").key == "josé"

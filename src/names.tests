@@ -94,6 +94,7 @@ test "no other two letters become one" {
   var seen = Map<Text, Text>()
   for char in chars_with("Letter") {
     if unicode.script(char) is :greek or char is 'ı' | 'İ' { continue }
+    if unicode.is_default_ignorable(char) { continue }  // the Hangul fillers
     folded = unicode.name_key("{char}")
     expect seen.get_or_insert(key_of("{char}"), folded) == folded
   }
