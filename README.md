@@ -248,10 +248,11 @@ The proved rules rely on these, which are only tested:
   Refusing the same label twice is only tested.
 
 **Proved, of seats and keys** (tasting.stet, state.stet, host.stet):
-- `SEAT` without `again` adds a new seat or none, and leaves every key that worked as it was.
+- `SEAT` without `again` adds a new seat or none, and leaves every key that worked as it was. That's
+  proved from an empty store on.
 - With `again`, it changes no tasting, so it adds no taster or table, and it replaces only the key of
   a taster with that name at that table. No other command of a host's asks for a key to be replaced.
-- Which refusal each gets, and that a good one is accepted, are only tested.
+- Which refusal each gets, and that a good one is accepted, are only tested. So is finding the tasting.
 
 **Proved, of the lines that a taster reads** (wording.stet, feed.stet):
 - Every label is taken out of a remark, and nothing else is. It's refused there only if it's too
