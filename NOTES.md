@@ -63,8 +63,8 @@
 - A new name can't have an invisible character other than a joiner that its script uses, or anything
   that looks like a label. The rules for one apply both as it's typed and in lower case. A later
   spelling is never shown, so only its lower-case form has to meet them, and it may be a look-alike,
-  or over 40 bytes. So `POUR`, `FORM` and a plain `SEAT` answer a zero-width space in a name that
-  they could give with `ERR name`, even if that name is in use, while a lookup ignores it.
+  or over 40 bytes. So where a name could be new, a zero-width space in it gets `ERR name` even if the
+  name is in use. Where a name is only looked up, as with `again`, the space is ignored.
 - Coffees are the same if they differ only as names may, or in how much space is between their words.
   They keep their first spelling. So `SL28` and `SL 28` differ, as do `Paraíso` and `Paraiso`, which
   the reply to `POUR` shows.

@@ -292,7 +292,8 @@ Nothing covers how long a reply takes, or what people choose to say.
 
 **Enforced by the compiler** (package.stet): only a taster's feed can ask state.stet for a remark's
 words, and only a host's commands can ask it to reveal, delete, seat, replace a key or set the form.
-That doesn't bind state.stet itself, so it's only tested that a taster's command never reveals the coffees.
+That doesn't bind state.stet itself, so it's only tested that a taster's command never reveals the
+coffees.
 
 **Checked as it runs:** no table has the same label twice, and a new remark has as many labels as
 its words have blanks. The store also tests each tasting and wording against its type's claims when
@@ -303,9 +304,9 @@ coffees are revealed.
 
 **The tests:**
 - compare all that the tasters and the host are sent with a plain model, which has a duplicate, late
-  seats, namesakes, replaced keys, names in any case, swaps, power cuts, the reveal, the report and the summary,
-  with a form and without one. It has three cups and whole points. Deleting, replacing a form, the
-  limits and malformed commands have examples instead.
+  seats, namesakes, replaced keys, names in any case, swaps, power cuts, the reveal, the report and
+  the summary, with a form and without one. It has three cups and whole points. Deleting, replacing a
+  form, the limits and malformed commands have examples instead.
 - check a lean's rounding against exact arithmetic, for up to 16 tasters and 32 cups.
 - play one script twice with different secrets, and compare every byte that a taster or the host gets.
 - put each invisible character, each of Unicode's digits and each styled character into a label, and
