@@ -332,4 +332,4 @@ coffees are revealed.
 | talk.stet, main.stet | one connection, and starting up |
 | secrecy.stet | proofs that no reply depends on a secret |
 | main.tests, host.tests, seating.tests, form.tests, marking.tests, swapping.tests, summary.tests, spacing.tests, model.tests, secrecy.tests | tests of the whole relay, which use clients.tests |
-| state.tests | opens the stores in test/folded-names/, test/no-form/ and test/twin-names/, which earlier builds saved |
+| state.tests | opens the stores in test/folded-names/, test/named-again/, test/no-form/ and test/twin-names/, which earlier builds saved |

@@ -161,3 +161,49 @@ test "no spelling adds a third to two saved names, and another spelling finds th
     expect send("hana", "WHO KIŞ") == send("hana", "WHO Kış")
   })
 }
+
+// This was saved when a taster or a table could be called "again". The commands were:
+//
+//     hana:  POUR s Huila | Guji
+//     hana:  SEAT s Neiva José
+//     José:  SCORE 5Q2 84
+//     José:  SCORE 5U5 88
+//     hana:  SEAT s José again
+//     hana:  SEAT s again Bo
+//     hana:  POUR t Nyeri
+//     hana:  SEAT t AGAIN Again
+//     Again: SCORE 2Y6 86
+const named_again = embed "../test/named-again/"
+
+const again_seats = [
+  ("s", "Neiva", "José", "c4e47da3f8ea8f765ccede0f4503fbc5", "2\nCUP 5Q2 84.00\nCUP 5U5 88.00"),
+  (
+    "s",
+    "José",
+    "again",
+    "5a94dea5efa5f6cea2f54ac87f188f62",
+    "2\nCUP 1J2 unscored\nCUP 5N0 unscored",
+  ),
+  ("s", "again", "Bo", "5912a825e624829c33aee0eb5b0e8f1f", "2\nCUP 1R1 unscored\nCUP 4U0 unscored"),
+  ("t", "AGAIN", "Again", "a43360863b9454cc9c12b390869e0484", "1\nCUP 2Y6 86.00"),
+]
+
+test "a taster or a table that was saved as again keeps its keys, scores and sheet" {
+  with_old_store(named_again, () => {
+    for (_, table_name, name, key, cups) in again_seats {
+      expect send(name, "JOIN {key}\nCUPS") == "OK taster {name} {table_name}\nOK {cups}"
+    }
+
+    expect send("hana", "WHO s")
+      == "OK 3\nTASTER José Neiva 2/2\nTASTER again José 0/2\nTASTER Bo again 0/2"
+    expect send("hana", "SHEET s again") == "OK 2\nPOUR 1R1 Huila\nPOUR 4U0 Guji"
+
+    // Each can get a new key, and nobody else loses theirs.
+    (tasting, table_name, name, _, cups) = each(again_seats)
+    key = send("hana", "SEAT {tasting} {table_name} {name} again").trim_prefix("OK ")
+    expect send("phone", "JOIN {key}\nCUPS") == "OK taster {name} {table_name}\nOK {cups}"
+    for (_, _, other, _, _) in again_seats {
+      expect receive(other).starts_with("ERR denied") == (other == name)
+    }
+  })
+}

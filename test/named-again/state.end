@@ -1,0 +1,2 @@
+
+3679341552 3209 13 2 1916
