@@ -96,6 +96,77 @@ test "an invisible joiner doesn't make a second taster" {
   })
 }
 
+// ## A table or a taster that's left out
+
+fn with_finished_jose(scenario: fn(Cupper)) {
+  with_jose(jose => {
+    for label in jose.labels { expect send("José", "SCORE {label} 88") == "OK" }
+
+    scenario(jose)
+  })
+}
+
+test "asking for a new key without the table changes nothing" {
+  with_finished_jose(jose => {
+    expect send("hana", "SEAT spring José again")
+      == "ERR usage give both the table and the taster before the word again"
+
+    who = "OK 1\nTASTER José Neiva 2/2"
+    expect send("José", "WHO") == who and send("hana", "WHO spring") == who
+    expect send("phone", "JOIN {jose.key}") == "OK taster José Neiva"
+    expect rejection("hana", "SHEET spring José") == "missing"
+    expect send("hana", "REVEAL spring") == "OK"
+  })
+}
+
+test "no new taster or table is called again, in any spelling" {
+  with_finished_jose(jose => {
+    for names in [
+      "Neiva again",
+      "Neiva AGAIN",
+      "Lima Again",
+      "Neiva AGAİN",
+      "again Bo",
+      "again José",
+      "again again",
+    ] {
+      expect rejection("hana", "SEAT spring {names}") == "usage"
+    }
+
+    expect send("hana", "WHO spring") == "OK 1\nTASTER José Neiva 2/2"
+    expect rejection("hana", "SHEET spring again") == "missing"
+    expect send("phone", "JOIN {invite_again("Neiva", "José")}") == "OK taster José Neiva"
+    expect rejection("tablet", "JOIN {jose.key}") == "denied"
+  })
+}
+
+test "a word that's left out gets the same refusal if the tasting is missing, full or revealed" {
+  with_finished_jose(_ => {
+    expect rejection("hana", "SEAT nowhere José again") == "usage"
+    for number in 0..15 { _ = invite("Lima", "taster-{number}") }
+
+    expect rejection("hana", "SEAT spring Lima Bo") == "full"
+    expect rejection("hana", "SEAT spring José again") == "usage"
+    expect send("hana", "REVEAL spring anyway") == "OK"
+    expect rejection("hana", "SEAT spring José again") == "usage"
+  })
+}
+
+test "a longer name may have again in it, and a tasting, a coffee or an attribute may be called it" {
+  with_finished_jose(_ => {
+    _ = Cupper("Neiva", "Againe")
+    _ = Cupper("again-2", "Bo")
+
+    expect send("hana", "POUR again again") == "OK 1\nCOFFEE 1 again"
+    expect send("hana", "FORM again again 0 100") == "OK"
+    first = send("hana", "SEAT again Oslo Ann").trim_prefix("OK ")
+    expect send("Ann", "JOIN {first}") == "OK taster Ann Oslo"
+    second = send("hana", "SEAT again Oslo Ann again").trim_prefix("OK ")
+    expect send("phone", "JOIN {second}") == "OK taster Ann Oslo"
+    expect rejection("tablet", "JOIN {first}") == "denied"
+  })
+}
+
 // ## Races and failures
 
 test "of two namesakes who are seated at once, one gets a key that works and the other is refused" {

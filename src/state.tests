@@ -207,3 +207,14 @@ test "a taster or a table that was saved as again keeps its keys, scores and she
     }
   })
 }
+
+test "a table that was saved as again takes no latecomer, and a saved name isn't guessed at" {
+  with_old_store(named_again, () => {
+    who = send("hana", "WHO s")
+    expect rejection("hana", "SEAT s {each("José again", "again Cy", "again Bo")}") == "usage"
+    expect send("hana", "WHO s") == who
+    for (_, table_name, name, key, _) in again_seats {
+      expect send(name, "JOIN {key}") == "OK taster {name} {table_name}"
+    }
+  })
+}
