@@ -13,6 +13,18 @@ pub fn chars_with(property: Str) -> List<Char> {
   chars
 }
 
+// The text with an invisible character in it, for each such character and each place.
+pub fn with_invisible(text: Str) -> List<Text> {
+  var spellings = List<Text>()
+  for char in chars_with("Default_Ignorable_Code_Point") {
+    for at in unicode.char_indices(text).map(((at, _)) => at) + [text.size] {
+      spellings.push("{text[..at]}{char}{text[at..]}")
+    }
+  }
+
+  spellings
+}
+
 // An ASCII character other than a space, as a full-width keyboard types it.
 pub fn widened(byte: u8) -> Text { "{Char.of(u32(byte) + 0xfee0) else panic("it's ASCII")}" }
 

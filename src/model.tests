@@ -65,6 +65,7 @@ type Action =
   | space_out(Pick, owner: Pick, Pour)
   | seat(Person, Style)
   | seat_again(Person, Style)
+  | leave_out_a_word(Person, Style)
   | look
   | power_cut
 
@@ -281,6 +282,7 @@ fn Model.act(edit self, action: Action) {
     }
     :seat(person, style) => @seat(person, style)
     :seat_again(person, style) => @seat_again(person, style)
+    :leave_out_a_word(person, style) => leave_out_a_word(person, style)
     :look => @look()
     :power_cut => {
       power_loss()
@@ -428,6 +430,15 @@ fn Model.seat_again(edit self, person: Person, style: Style) {
   expect rejection(person.name, "JOIN {old_key}") == "denied"
   close(person.name)
   @join(at)
+}
+
+// Asks for a key with only the table or only the taster, which changes nothing.
+fn leave_out_a_word(person: Person, style: Style) {
+  for name in [person.table_name, person.spelling] {
+    for words in ["{name} again", "again {name}"] {
+      expect rejection("hana", "SEAT spring {style.of(words)}") == "usage"
+    }
+  }
 }
 
 fn Model.join(edit self, at: Size) {

@@ -31,6 +31,10 @@ pub spec fn have_different_keys(one: Str, other: Str) -> Bool {
   if key_of(one) returns first and key_of(other) returns second { first != second }
 }
 
+pub spec fn differs_from_again(name: Str) -> Bool {
+  if key_of(name) returns key { key != "again" }
+}
+
 // Leaves out what varies within one name: Turkish pairs i with İ and ı with I, Greek capitals drop
 // their accents, and Persian and Indic names are typed with and without invisible joiners.
 fn simplified(folded: Str) -> Text {

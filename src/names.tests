@@ -1,16 +1,4 @@
-import ./characters { chars_with }
-
-// The text with an invisible character in it, for each such character and each place.
-fn with_invisible(text: Str) -> List<Text> {
-  var spellings = List<Text>()
-  for char in chars_with("Default_Ignorable_Code_Point") {
-    for at in unicode.char_indices(text).map(((at, _)) => at) + [text.size] {
-      spellings.push("{text[..at]}{char}{text[at..]}")
-    }
-  }
-
-  spellings
-}
+import ./characters { chars_with, with_invisible }
 
 test "nothing invisible makes a new name that looks like another" {
   for typed in with_invisible("bo") { expect read_new_name(typed) fails Rejection.name }

@@ -2,7 +2,7 @@
 import unicode
 import ./form { TypedAttribute, TypedMark }
 import ./labels { Label }
-import ./names { Coffee, TypedName, read_coffees, read_name, read_new_name }
+import ./names { Coffee, TypedName, key_of, read_coffees, read_name, read_new_name }
 import ./rejection { Rejection }
 import ./tasting { Points, Score }
 import ./wording { Wording }
@@ -59,6 +59,21 @@ pub fn Request.as_sign_in(self) -> SignIn {
 }
 
 pub fn Request.as_host_command(self) -> HostCommand {
+  // A line that has "again" anywhere after the tasting's name never asks for a new seat.
+  spec words = unicode.words(@rest)
+  claim if succeeds and result is :seat(_, _, _) {
+    every at in 1..words.size { key_of(words[at]) != "again" }
+  }
+
+  // A key is only asked for by its table, its taster and then "again", so neither is guessed.
+  claim if succeeds and result is :replace_key(_, table_name, taster) {
+    @verb == "SEAT"
+      and words.size == 4
+      and table_name.key == key_of(words[1])
+      and taster.key == key_of(words[2])
+      and words[3].equals_no_case_ascii("again")
+  }
+
   match (@verb, unicode.words(@rest)) {
     ("POUR", [tasting, _, ..]) => :pour(read_new_name(tasting), read_coffees(first_word(@rest).1))
     ("LIST", []) => :list

@@ -1,4 +1,4 @@
-import ./characters { chars_with }
+import ./characters { chars_with, with_invisible }
 
 fn read(line: Str) -> TasterCommand { read_request(line).as_taster_command() }
 
@@ -79,6 +79,34 @@ test "of the control and format characters, only those that could disguise a lin
     expect (meaning("SAY a{char}b") == "text") == could_disguise
   }
 }
+
+// ## The word again
+
+// Each mix of cases and of the four forms of i.
+fn spellings_of_again() -> List<Text> {
+  var spellings: List<Text> = [""]
+  for letters in ["aA", "gG", "aA", "iIıİ", "nN"] {
+    spellings = spellings.flat_map(start => letters.char_list().map(letter => "{start}{letter}"))
+  }
+
+  spellings
+}
+
+fn reply_to_seat(rest: Str) -> Text {
+  _ = Request { verb: "SEAT", rest }.as_host_command() catch reason { return refusal(reason) }
+  "accepted"
+}
+
+test "no spelling of again is read as a new table or taster, whatever else is wrong with the line" {
+  (tasting, other) = each(("s", "Bo"), ("s:", "Bo"), ("s", "Bo:"), ("s", "4K7"))
+  for word in spellings_of_again() + with_invisible("again") {
+    for names in ["{other} {word}", "{word} {other}"] {
+      expect reply_to_seat("{tasting} {names}").starts_with("ERR usage give both ")
+    }
+  }
+}
+
+expect reply_to_seat("s {each("agáin", "ａｇａｉｎ", "\u{430}gain", "again_")} Bo") == "accepted"
 
 // ## Numbers
 

@@ -7,8 +7,8 @@ import ./labels { Label }
 import ./names { Name, TypedName, fold, have_different_keys }
 import ./rejection { Rejection }
 import ./tasting {
-  Delivery, RemarkId, Score, Seat, Tasting, adds_only_new_names, has_marked, has_swapped,
-  keeps_final_scores, keeps_history, means, refers_to,
+  Delivery, RemarkId, Score, Seat, Tasting, adds_nothing_called_again, adds_only_new_names,
+  has_marked, has_swapped, keeps_final_scores, keeps_history, means, refers_to,
 }
 import ./wording { Wording, has_only_labels }
 
@@ -57,13 +57,14 @@ pub State is saved_state.Stored {
 // ## What always holds
 
 // Short of deleting a tasting, nothing takes back its history or its final scores, or gives
-// it a second taster or table of one name.
+// it a second taster or table of one name, or a new one called "again".
 spec fn keeps_tastings(before: State, after: State) -> Bool {
   every id: TastingId {
     if before.tastings.row(id) is some(was) and after.tastings.row(id) is some(now) {
       keeps_history(was.value, now.value)
         and keeps_final_scores(was.value, now.value)
         and adds_only_new_names(was.value, now.value)
+        and adds_nothing_called_again(was.value, now.value)
     }
   }
 }

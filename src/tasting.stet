@@ -2,7 +2,7 @@
 import server/store
 import ./form { Card, Form, TypedAttribute, TypedMark, adds_up_to }
 import ./labels { Label, Sample, Sheet, max_samples }
-import ./names { Coffee, Name, TypedName, have_different_keys, key_of }
+import ./names { Coffee, Name, TypedName, differs_from_again, have_different_keys, key_of }
 import ./rejection { Rejection }
 
 const max_tasters = 16
@@ -59,6 +59,7 @@ pub type Tasting {
     keeps_history(old self, self) and keeps_final_scores(old self, self)
   }
   claim every pub method { adds_only_new_names(old self, self) }
+  claim every pub method { adds_nothing_called_again(old self, self) }
   claim every pub method except [score, mark, swap_cups] { gives_no_scores(old self, self) }
   claim every pub method except [set_form] { identical(@form, old @form) }
   claim every pub method except [reveal_coffees] { @is_revealed == old @is_revealed }
@@ -163,6 +164,17 @@ pub spec fn adds_only_new_names(before: Tasting, after: Tasting) -> Bool {
       every other in after.sheets[..at] {
         have_different_keys(other.table_name, after.sheets[at].table_name)
       }
+    }
+}
+
+// A host who says "again" wants a new key, so the word never becomes a taster's or a table's name.
+// This is only about new ones, since an earlier build may have saved some.
+pub spec fn adds_nothing_called_again(before: Tasting, after: Tasting) -> Bool {
+  (every at in before.tasters.size..after.tasters.size {
+    differs_from_again(after.tasters[at].name)
+  })
+    and every at in before.sheets.size..after.sheets.size {
+      differs_from_again(after.sheets[at].table_name)
     }
 }
 
