@@ -1,8 +1,7 @@
 # Notes
 
 ## Open questions
-- Should the name `again` be refused? `SEAT s José again`, with the table left out, has no fourth word,
-  so it seats a taster called `again` at a table called José, and that seat can't be removed.
+None.
 
 ## What must always hold
 1. Nobody receives a remark naming a cup that they haven't yet scored.
@@ -28,9 +27,11 @@
 15. A swap moves all of both cups' entries or none, even through a crash, and never loses or invents a
     score or a mark.
 16. A swap changes no other cup's entries, and nobody else's, even at the same table.
-17. No key is replaced unless the host says `again` after the taster's name, and saying it there never
-    adds a taster or a table.
+17. No key is replaced unless the host gives the table, the taster and then `again`. A `SEAT` that has
+    `again` anywhere after the tasting's name never adds a taster or a table.
 18. No label is ever accepted as a score, a mark or a bound.
+19. A taster or a table that's already saved as `again` keeps its keys, scores and sheet, and those
+    keys can still be replaced.
 
 ## Other rules
 - A remark waits only for the cup that it names, and not for that cup's hidden twin.
@@ -52,6 +53,9 @@
   seated after the reveal, and nobody can change tables or be unseated.
 - A `SEAT` of a name that's in use gets `ERR taken` or `ERR seated` even when the tasting is full or
   revealed. With `again`, the names are only looked up, so they needn't meet the rules for new ones.
+- A three-word `SEAT` whose table or taster is `again` gets `ERR usage` ahead of those refusals, and of
+  any for a name or a missing tasting. That's so for every spelling that counts as the same name, even
+  one with a zero-width space. As the fourth word, `again` has to be plain ASCII, in any case.
 - No label is on two tables of a tasting. Labels are dealt at random, and cups are listed in the
   order of their labels.
 - Names are the same if they differ only in case, in invisible characters, in whether an accent is a

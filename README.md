@@ -126,6 +126,11 @@ No two tasters in a tasting have the same name. Seating one that's in use change
 name, such as `José-Luis`. To replace the first one's key, send `SEAT spring Neiva José again`. That
 never seats anyone: it gets `ERR missing` if nobody has the name, and `ERR seated` at the wrong table.
 
+No new taster or table can be called `again`, in any spelling, though a tasting, an attribute or a
+coffee can. So `SEAT spring José again`, which leaves out the table, gets `ERR usage` and changes
+nothing. A taster or a table that an earlier build saved as `again` stays, and its keys can be replaced,
+as in `SEAT spring José again again`. Nobody new can be seated at such a table.
+
 **If `SEAT` gets no reply,** or `ERR unsure`, wait a little and send the same line. If that gets
 `ERR taken`, either the first one was saved or the name was already someone else's. Add `again` only if
 you haven't given anyone a key under that name, since the new key opens their seat and cuts them off.
@@ -247,7 +252,9 @@ The proved rules rely on these, which are only tested:
 - It's refused only for a label that isn't the taster's, or because it would change what's final.
   Refusing the same label twice is only tested.
 
-**Proved, of seats and keys** (tasting.stet, state.stet, host.stet):
+**Proved, of seats and keys** (protocol.stet, tasting.stet, state.stet, host.stet):
+- A line with `again` anywhere after the tasting's name is never read as a new seat. One is read as a
+  new key only if it's a `SEAT` with the tasting, the table, the taster and then `again`.
 - `SEAT` without `again` adds a new seat or none, and leaves every key that worked as it was. That's
   proved from an empty store on.
 - With `again`, it changes no tasting, so it adds no taster or table, and it replaces only the key of
@@ -296,22 +303,24 @@ That doesn't bind state.stet itself, so it's only tested that a taster's command
 coffees.
 
 **Checked as it runs:** no table has the same label twice, and a new remark has as many labels as
-its words have blanks. The store also tests each tasting and wording against its type's claims when
-it loads one.
+its words have blanks. Every seating also checks that neither name is `again`, and given that check,
+it's proved that no change to a saved tasting adds a taster or a table of that name. The store also
+tests each tasting and wording against its type's claims when it loads one.
 
 **Also only tested:** all that the report and the summary say, and that the results are sent once the
 coffees are revealed.
 
 **The tests:**
 - compare all that the tasters and the host are sent with a plain model, which has a duplicate, late
-  seats, namesakes, replaced keys, names in any case, swaps, power cuts, the reveal, the report and
-  the summary, with a form and without one. It has three cups and whole points. Deleting, replacing a
-  form, the limits and malformed commands have examples instead.
+  seats, namesakes, replaced keys, a `SEAT` with a word left out, names in any case, swaps, power cuts,
+  the reveal, the report and the summary, with a form and without one. It has three cups and whole
+  points. Deleting, replacing a form, the limits and other malformed commands have examples instead.
 - check a lean's rounding against exact arithmetic, for up to 16 tasters and 32 cups.
 - play one script twice with different secrets, and compare every byte that a taster or the host gets.
 - put each invisible character, each of Unicode's digits and each styled character into a label, and
   each invisible character into a name.
 - compare every letter with its capital, and send pairs of spellings through each command.
+- give `again` as a table and as a taster, in every mix of cases and with each invisible character.
 - put every label in the place of a score, a mark and a bound.
 - put each direction mark everywhere in a command, and each control character in a remark.
 - spread labels out with drawn spaces, hyphens and neighbors, and check which remarks are refused.

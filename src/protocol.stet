@@ -79,8 +79,11 @@ pub fn Request.as_host_command(self) -> HostCommand {
     ("LIST", []) => :list
     ("FORM", [tasting]) => :ask(read_name(tasting), :form)
     ("FORM", [tasting, _, ..]) => :set_form(read_name(tasting), read_form(first_word(@rest).1))
-    ("SEAT", [tasting, table_name, taster]) =>
+    ("SEAT", [tasting, table_name, taster]) => {
+      // The host wanted a new key, and left out a word. That comes before any fault in a name.
+      if key_of(table_name) == "again" or key_of(taster) == "again" { fail Rejection.again }
       :seat(read_name(tasting), read_new_name(table_name), read_new_name(taster))
+    }
     ("SEAT", [tasting, table_name, taster, word]) if word.equals_no_case_ascii("again") =>
       :replace_key(read_name(tasting), read_name(table_name), read_name(taster))
     ("SHEET", [tasting, table_name]) => :ask(read_name(tasting), :sheet(read_name(table_name)))

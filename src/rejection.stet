@@ -2,6 +2,7 @@
 pub table Rejection | advice: Str {
   unknown           | "that isn't one of your commands"
   usage             | "that command takes other arguments"
+  again             | "give both the table and the taster before the word again"
   text              | "send UTF-8 without control characters"
   long              | "that's too long"
   name              | "a name is up to 40 bytes of letters, digits, - and _"
@@ -30,7 +31,12 @@ pub table Rejection | advice: Str {
   revealed          | "the coffees have been revealed, so it's too late"
 }
 
-// To a client, a bad mark is a bad score. Only the advice differs.
+// To a client, a bad mark is a bad score, and a misplaced "again" is bad usage. Only the advice
+// differs.
 pub fn Rejection.word(self) -> Str {
-  if self is :mark { "score" } else { @name }
+  match self {
+    :mark => "score"
+    :again => "usage"
+    else => @name
+  }
 }

@@ -302,6 +302,7 @@ pub fn Tasting.seat_of(self, table_name: TypedName, name: TypedName) -> Seat {
 
 // Seats a new taster. A table's first taster gets it its labels.
 pub fn Tasting.seat(edit self, table_name: TypedName, name: TypedName) -> Seat {
+  require table_name.key != "again" and name.key != "again"
   claim if fails { identical(self, old self) }
   claim if succeeds {
     result == old @tasters.size
