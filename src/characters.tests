@@ -25,8 +25,17 @@ pub fn with_invisible(text: Str) -> List<Text> {
   spellings
 }
 
-// An ASCII character other than a space, as a full-width keyboard types it.
-pub fn widened(byte: u8) -> Text { "{Char.of(u32(byte) + 0xfee0) else panic("it's ASCII")}" }
+// ASCII text as a full-width keyboard types it. With `is_wide`, only the characters that it picks
+// are changed.
+pub fn widened(text: Str, is_wide: [Bool] = []) -> Text {
+  var typed = ""
+  for at, byte in text.bytes {
+    wide = Char.of(if byte == ' ' { 0x3000 } else { u32(byte) + 0xfee0 }) else panic("it's ASCII")
+    typed.push_char(if is_wide.is_empty() or is_wide[at] { wide } else { Char(byte) })
+  }
+
+  typed
+}
 
 // The library has no tables for the next two, so they were listed from UnicodeData.txt.
 

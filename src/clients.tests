@@ -1,20 +1,44 @@
 // Starts the real main on a simulated network, disk and clock, and talks to it.
 import json { Json }
 import unicode
-import server/scenarios { stored_rows, write_bytes }
+import server/scenarios { close, power_loss, start, stored_rows, wait, write_bytes }
 import ./main
 
-pub const hana_token = "hana-0123456789abcdef"
-pub const ivo_token = "ivo-0123456789abcdef"
 pub const usual_form = "Aroma 30 50 | Acidity 30 50 | defects -20 0"
+
+// The hosts are hana and ivo.
+pub fn token_of(host: Str) -> Text { "{host}-0123456789abcdef" }
 
 // Starts the server, and signs in the host hana on a connection of that name.
 pub fn with_server(files: [(Str, [u8])] = [], scenario: fn()) {
-  tokens = "HOST_TOKENS=hana:{hana_token},ivo:{ivo_token}"
+  tokens = "HOST_TOKENS=hana:{token_of("hana")},ivo:{token_of("ivo")}"
   scenarios.run(main.main, settings: [tokens, "--listen", "127.0.0.1:8090"], files: files, () => {
-    expect send("hana", "HOST {hana_token}") == "OK host hana"
+    sign_in("hana")
     scenario()
   })
+}
+
+// Signs a host in on a new connection.
+pub fn sign_in(connection: Str, host: Str = "hana") {
+  expect send(connection, "HOST {token_of(host)}") == "OK host {host}"
+}
+
+// Cuts the power, starts the server again, and signs hana back in.
+pub fn restart() {
+  power_loss()
+  start([])
+  close("hana")
+  sign_in("hana")
+}
+
+// A change that got no reply may still be on its way to a slow disk.
+pub fn wait_for_disk() { wait(10s) }
+
+// Signs hana in again after a failure, once whatever is going to be saved has been.
+pub fn host_again() {
+  wait_for_disk()
+  close("hana")
+  sign_in("hana")
 }
 
 // Sends a line on the named connection, which stays open, and returns all that arrives.
@@ -43,13 +67,17 @@ pub fn pour(tasting: Str, coffees: [Str]) {
     == "OK {lines.size}\n{lines.keys().join("\n")}"
 }
 
-// Has hana seat a taster in the tasting "spring", and returns their key.
-pub fn invite(table_name: Str, name: Str) -> Text {
-  send("hana", "SEAT spring {table_name} {name}").strip_prefix("OK ") else panic("there's no key")
+// Has a host seat a taster, and returns their key.
+pub fn invite(table_name: Str, name: Str, tasting: Str = "spring", host: Str = "hana") -> Text {
+  key_in(send(host, "SEAT {tasting} {table_name} {name}"))
 }
 
-// Has hana replace the key of a taster in "spring", and returns the new one.
-pub fn invite_again(table_name: Str, name: Str) -> Text { invite(table_name, "{name} again") }
+pub fn key_in(reply: Str) -> Text { reply.strip_prefix("OK ") else panic("that isn't a key") }
+
+// Has hana replace a taster's key, and returns the new one.
+pub fn invite_again(table_name: Str, name: Str, tasting: Str = "spring") -> Text {
+  invite(table_name, "{name} again", tasting)
+}
 
 // Returns the labels of a table's cups of one coffee.
 pub fn labels_of(table_name: Str, coffee: Str) -> List<Text> {
@@ -76,6 +104,12 @@ pub fn Cupper.new(table_name: Str, name: Str) -> Cupper {
   key = invite(table_name, name)
   expect send(name, "JOIN {key}") == "OK taster {name} {table_name}"
   Cupper { name, key, labels: dealt_labels(table_name) }
+}
+
+// Drops the taster's connection, and returns all that they're sent when they join again.
+pub fn Cupper.rejoin(self) -> Text {
+  close(@name)
+  send(@name, "JOIN {@key}")
 }
 
 // Gives a cup marks such as "41 42 0" for the usual form's three attributes.

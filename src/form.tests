@@ -1,7 +1,7 @@
 // These tests set forms on the real main.
 import tasks
 import server/scenarios
-import ./clients { invite, ivo_token, pour, rejection, send, usual_form, with_server }
+import ./clients { invite, pour, rejection, send, sign_in, usual_form, with_server }
 
 with scenarios
 
@@ -98,7 +98,7 @@ test "the present form has the same names and bounds in the same order, however 
 
 test "only a tasting's own host can set its form" {
   with_poured(() => {
-    _ = send("ivo", "HOST {ivo_token}")
+    sign_in("ivo", host: "ivo")
     expect rejection("ivo", "FORM spring{each("", " a 0 5")}") == "missing"
     _ = send("ann", "JOIN {invite("Oslo", "Ann")}")
     expect rejection("ann", "FORM spring a 0 5") == "usage" and rejection("hana", "FORM") == "usage"
@@ -107,7 +107,7 @@ test "only a tasting's own host can set its form" {
 
 test "a form that races with the first seat is either set first or refused" {
   with_poured(() => {
-    _ = send("laptop", "HOST {clients.hana_token}")
+    sign_in("laptop")
     (reply, _) = simulate(
       only: [],
       () => tasks.all(

@@ -1,5 +1,5 @@
 import server/scenarios
-import ./clients { invite, pour, rejection, send, with_server }
+import ./clients { invite, invite_again, pour, rejection, send, with_server }
 
 with scenarios
 
@@ -116,7 +116,7 @@ const different_names = [
 fn name_everything(name: Str) {
   pour(name, [name])
   expect send("hana", "FORM {name} {name} 0 9") == "OK"
-  key = send("hana", "SEAT {name} {name} {name}").trim_prefix("OK ")
+  key = invite(name, name, tasting: name)
   expect send("taster", "JOIN {key}") == "OK taster {name} {name}"
 }
 
@@ -132,7 +132,7 @@ fn expect_one_name(first: Str, later: Str) {
   expect rejection("taster", "MARK {cup} {first} 5 {later} 5") == "attribute"
   expect send("taster", "MARK {cup} {later} 5\nMARKS {cup}") == "OK\nOK 1\nMARK {first} 5.00"
 
-  key = send("hana", "SEAT {later} {later} {later} again").trim_prefix("OK ")
+  key = invite_again(later, later, tasting: later)
   expect send("phone", "JOIN {key}") == "OK taster {first} {first}"
   expect send("hana", "SEAT {later} {later} cy").starts_with("OK ")
   expect send("hana", "WHO {later}") == "OK 2\nTASTER {first} {first} 1/1\nTASTER cy {first} 0/1"

@@ -1,13 +1,13 @@
 // These tests run the real main on a simulated network, disk and clock.
 import tasks
 import server/scenarios {
-  checkpoint, close, count_writes_containing, power_loss, send_sigterm, set_disk_fault, start,
-  stored_rows, wait, write_bytes,
+  checkpoint, close, count_writes_containing, send_sigterm, set_disk_fault, stored_rows, wait,
+  write_bytes,
 }
 import ./characters { widened }
 import ./clients {
-  hana_token, invite, invite_again, ivo_token, labels_of, pour, receive, rejection, send,
-  with_server,
+  host_again, invite, invite_again, labels_of, pour, receive, rejection, restart, send, sign_in,
+  token_of, with_server,
 }
 import ./protocol
 
@@ -40,10 +40,9 @@ test "each host has their own tastings, which outlast a power failure" {
     pour("spring", ["Huila", "Guji"])
     expect rejection("hana", "pour Spring Nyeri") == "exists"
 
-    power_loss()
-    start([])
-    expect send("hana again", "HOST {hana_token}\nLIST") == "OK host hana\nOK 1\nTASTING spring"
-    expect send("ivo", "HOST {ivo_token}\nLIST") == "OK host ivo\nOK 0"
+    restart()
+    expect send("hana", "LIST") == "OK 1\nTASTING spring"
+    expect send("ivo", "HOST {token_of("ivo")}\nLIST") == "OK host ivo\nOK 0"
     expect send("ivo", "POUR spring Nyeri") == "OK 1\nCOFFEE 1 Nyeri"
   })
 }
@@ -128,7 +127,7 @@ test "no table is served the coffees in the host's order, or in another table's"
 
 test "a host can't reach another's tasting" {
   with_tasting((_, _) => {
-    expect send("ivo", "HOST {ivo_token}") == "OK host ivo"
+    sign_in("ivo", host: "ivo")
     expect rejection(
       "ivo",
       each("SHEET spring oslo", "SEAT spring oslo ivo", "SEAT spring oslo ann again"),
@@ -151,7 +150,7 @@ test "names are shown as the host first typed them, also after a restart" {
   with_server(() => {
     pour("Spring", ["Huila"])
     first_key = invite("Köln", "Groß")
-    nikos_key = send("hana", "SEAT SPRING KÖLN Νίκος").trim_prefix("OK ")
+    nikos_key = invite("KÖLN", "Νίκος", tasting: "SPRING")
     gross_key = invite_again("köln", "GROSS")
     expect rejection("thief", "JOIN {first_key}") == "denied"
 
@@ -164,9 +163,7 @@ test "names are shown as the host first typed them, also after a restart" {
     cup = "CUP {labels_of("köln", "Huila")[0]} not compared (Groß unscored, Νίκος unscored) Huila"
     expect send("hana", "REVEAL spring anyway\nREPORT spring") == "OK\nOK 1\n{cup}"
 
-    power_loss()
-    start([])
-    host_again()
+    restart()
     expect send("hana", "LIST\nWHO spring\nREPORT spring") == "{lists}\nOK 1\n{cup}"
     expect send("phone", "JOIN {gross_key}") == "OK taster Groß Köln\n{remark}\nREVEALED 1\n{cup}"
   })
@@ -327,9 +324,9 @@ fn typed_as(pattern: Str, label: Str) -> Text {
       'K' => label[1..2]
       'k' => label[1..2].lower_ascii()
       '7' => label[2..]
-      '４' => widened(label[0])
-      'Ｋ' => widened(label[1])
-      '７' => widened(label[2])
+      '４' => widened(label[..1])
+      'Ｋ' => widened(label[1..2])
+      '７' => widened(label[2..])
       else => "{char}"
     })
   }
@@ -499,7 +496,7 @@ test "a tasting with nobody in it can't be revealed" {
 test "deleting a tasting sends its tasters away, and their keys don't open one of the same name" {
   with_tasting((ann, _) => {
     pour("spring-2", ["Nyeri"])
-    other_key = send("hana", "SEAT spring-2 oslo ann").trim_prefix("OK ")
+    other_key = invite("oslo", "ann", tasting: "spring-2")
     _ = send("ann", "SAY hello")
     expect send("hana", "DELETE spring") == "OK"
     expect receive("ann").starts_with("ERR denied")
@@ -564,7 +561,7 @@ test "tasters who all score and talk at once each get every remark once" {
 
 test "two spellings that are given at once make one tasting, one table and one taster" {
   with_server(() => {
-    expect send("laptop", "HOST {hana_token}") == "OK host hana"
+    sign_in("laptop")
     typists = [("hana", "Groß"), ("laptop", "GROSS")]
     _ = simulate(only: [], () => tasks.map(typists, ((connection, name)) => {
       send(connection, "POUR {name} Huila\nSEAT {name} {name} {name}")
@@ -617,13 +614,6 @@ test "whatever fails, a remark that was confirmed or delivered is kept" {
     was_seen = reply.starts_with("OK") or heard != ""
     expect remarks == ["REMARK 1 ann: hello"] or (remarks.is_empty() and not was_seen)
   })
-}
-
-// Signs the host in again, once any change that got no reply has had time to reach a slow disk.
-fn host_again() {
-  wait(10s)
-  close("hana")
-  expect send("hana", "HOST {hana_token}") == "OK host hana"
 }
 
 test "whatever fails, once anyone has seen the reveal, scoring is over" {

@@ -1,7 +1,9 @@
 // These tests mark cups on the real main.
 import tasks
-import server/scenarios { close, power_loss, start, wait }
-import ./clients { Cupper, pour, receive, rejection, send, with_server, with_usual_form }
+import server/scenarios
+import ./clients {
+  Cupper, pour, receive, rejection, restart, send, wait_for_disk, with_server, with_usual_form,
+}
 import ./protocol { refusal }
 
 with scenarios
@@ -14,11 +16,6 @@ fn card(aroma: Str, acidity: Str, defects: Str) -> Text {
   "OK 3\nMARK Aroma {aroma}\nMARK Acidity {acidity}\nMARK defects {defects}"
 }
 
-fn rejoin(cupper: Cupper) -> Text {
-  close(cupper.name)
-  send(cupper.name, "JOIN {cupper.key}")
-}
-
 test "a cup is unscored until its last mark, and a remark then locks every mark" {
   with_usual_form((ann, bo) => {
     cup = ann.labels[guji]
@@ -27,9 +24,8 @@ test "a cup is unscored until its last mark, and a remark then locks every mark"
     expect send("Ann", "CUPS").contains("CUP {cup} unscored")
     expect send("Ann", "WHO").contains("TASTER Ann Oslo 0/3")
 
-    power_loss()
-    start([])
-    expect rejoin(ann) == "OK taster Ann Oslo"
+    restart()
+    expect ann.rejoin() == "OK taster Ann Oslo"
     expect send("Ann", "MARKS {cup}") == card("43.00", "44.50", "unmarked")
     expect send("Ann", "MARK {cup} defects -2 aroma 42") == "OK\nREMARK 1 Bo: {cup} is sour"
     expect send("Ann", "CUPS").contains("CUP {cup} 84.50")
@@ -189,8 +185,8 @@ test "whatever fails, a cup's last marks are saved with its score and its remark
     _ = send("Ann", "MARK {cup} aroma 43")
     heard = simulate(() => send("Ann", "MARK {cup} acidity 44 defects -2"))
 
-    wait(10s)  // A change that got no reply may still be on its way to a slow disk.
-    if rejoin(ann) == "OK taster Ann Oslo\nREMARK 1 Bo: {cup} is sour" {
+    wait_for_disk()
+    if ann.rejoin() == "OK taster Ann Oslo\nREMARK 1 Bo: {cup} is sour" {
       expect send("Ann", "MARKS {cup}") == card("43.00", "44.00", "-2.00")
       expect send("Ann", "CUPS").contains("CUP {cup} 85.00")
       expect rejection("Ann", "MARK {cup} aroma 44") == "locked"

@@ -1,8 +1,8 @@
 // Compares the whole relay with a plain model of SPEC.md, with a form and without one.
 import unicode
-import server/scenarios { close, power_loss, start, write_bytes }
+import server/scenarios { close, write_bytes }
 import ./clients {
-  dealt_labels, hana_token, invite, invite_again, receive, rejection, send, with_server,
+  dealt_labels, invite, invite_again, receive, rejection, restart, send, with_server,
 }
 import ./protocol { refusal }
 
@@ -285,10 +285,7 @@ fn Model.act(edit self, action: Action) {
     :leave_out_a_word(person, style) => leave_out_a_word(person, style)
     :look => @look()
     :power_cut => {
-      power_loss()
-      start([])
-      close("hana")
-      expect send("hana", "HOST {hana_token}") == "OK host hana"
+      restart()
       for at in 0..@listeners.size {
         close(@listeners[at].person.name)
         @join(at)

@@ -1,18 +1,6 @@
-import ./characters { chars_with, with_invisible }
+import ./characters { chars_with, widened, with_invisible }
 
 fn read(line: Str) -> TasterCommand { read_request(line).as_taster_command() }
-
-// Types the characters that `is_wide` picks as a full-width keyboard does.
-fn widened(text: Str, is_wide: [Bool; 12]) -> Text {
-  var typed = ""
-  for at in 0..text.size {
-    byte = text[at]
-    wide = if byte == ' ' { 0x3000 } else { u32(byte) + 0xfee0 }
-    typed.push_char(if is_wide[at] { Char.of(wide) else panic("it's ASCII") } else { Char(byte) })
-  }
-
-  typed
-}
 
 type Hundredths = Int where 0 <= it <= 10_000
 

@@ -1,8 +1,9 @@
 // These tests seat namesakes and replace keys on the real main.
 import tasks
-import server/scenarios { close, power_loss, start, wait }
+import server/scenarios
 import ./clients {
-  Cupper, hana_token, invite, invite_again, pour, receive, rejection, send, with_server,
+  Cupper, host_again, invite, invite_again, key_in, pour, receive, rejection, restart, send,
+  sign_in, with_server,
 }
 import ./protocol { refusal }
 
@@ -22,15 +23,12 @@ test "a namesake is refused, and only the word again replaces a key" {
     expect rejection("hana", "SEAT spring NEIVA JOSÉ") == "taken"
     expect send("José", "WHO") == "OK 1\nTASTER José Neiva 1/2"
 
-    power_loss()
-    start([])
-    for connection in ["hana", "José"] { close(connection) }
-    _ = send("hana", "HOST {hana_token}")
-    expect send("José", "JOIN {jose.key}") == "OK taster José Neiva"
+    restart()
+    expect jose.rejoin() == "OK taster José Neiva"
     _ = invite("Neiva", "José-Luis")
     expect send("hana", "WHO spring") == "OK 2\nTASTER José Neiva 1/2\nTASTER José-Luis Neiva 0/2"
 
-    key = send("hana", "SEAT spring neiva josé AGAIN").trim_prefix("OK ")
+    key = invite("neiva", "josé AGAIN")
     expect send("phone", "JOIN {key}\nCUPS").contains("CUP {jose.labels[0]} 88.00")
     expect receive("José").starts_with("ERR denied")
     expect rejection("tablet", "JOIN {jose.key}") == "denied"
@@ -57,7 +55,7 @@ test "the word again seats nobody and moves nobody, and still works after the re
     expect send("hana", "REVEAL spring anyway") == "OK"
     expect rejection("hana", "SEAT spring Neiva José") == "taken"
     expect rejection("hana", "SEAT spring Neiva Bo again") == "missing"
-    key = send("hana", "SEAT spring Neiva José again").trim_prefix("OK ")
+    key = invite_again("Neiva", "José")
     expect send("tablet", "JOIN {key}").starts_with("OK taster José Neiva\nREVEALED 2\n")
   })
 }
@@ -159,9 +157,9 @@ test "a longer name may have again in it, and a tasting, a coffee or an attribut
 
     expect send("hana", "POUR again again") == "OK 1\nCOFFEE 1 again"
     expect send("hana", "FORM again again 0 100") == "OK"
-    first = send("hana", "SEAT again Oslo Ann").trim_prefix("OK ")
+    first = invite("Oslo", "Ann", tasting: "again")
     expect send("Ann", "JOIN {first}") == "OK taster Ann Oslo"
-    second = send("hana", "SEAT again Oslo Ann again").trim_prefix("OK ")
+    second = invite_again("Oslo", "Ann", tasting: "again")
     expect send("phone", "JOIN {second}") == "OK taster Ann Oslo"
     expect rejection("tablet", "JOIN {first}") == "denied"
   })
@@ -171,13 +169,13 @@ test "a longer name may have again in it, and a tasting, a coffee or an attribut
 
 test "of two namesakes who are seated at once, one gets a key that works and the other is refused" {
   with_jose(_ => {
-    _ = send("laptop", "HOST {hana_token}")
+    sign_in("laptop")
     replies = simulate(only: [], () => tasks.map(["hana", "laptop"], connection => {
       send(connection, "SEAT spring Lima Bo")
     })).sorted()
 
     expect replies[0] == refusal(:taken)
-    expect send("Bo", "JOIN {replies[1].trim_prefix("OK ")}") == "OK taster Bo Lima"
+    expect send("Bo", "JOIN {key_in(replies[1])}") == "OK taster Bo Lima"
   })
 }
 
@@ -185,15 +183,9 @@ test "whatever fails, a host who follows README.md ends with one new seat and a 
   with_jose(jose => {
     var reply = simulate(() => send("hana", "SEAT spring Lima Bo"))
 
-    wait(10s)  // A change that got no reply may still be on its way to a slow disk.
-    close("hana")
-    _ = send("hana", "HOST {hana_token}")
+    host_again()
     if not reply.starts_with("OK ") { reply = send("hana", "SEAT spring Lima Bo") }
-    key = if reply == refusal(:taken) {
-      invite_again("Lima", "Bo")
-    } else {
-      reply.trim_prefix("OK ")
-    }
+    key = if reply == refusal(:taken) { invite_again("Lima", "Bo") } else { key_in(reply) }
 
     expect send("Bo", "JOIN {key}\nWHO")
       == "OK taster Bo Lima\nOK 2\nTASTER José Neiva 0/2\nTASTER Bo Lima 0/2"

@@ -55,7 +55,7 @@ fn Slip.remark(self, label: Str) -> (Text, Text) {
   var typed = "so {@before.typed}", heard = "so {@before.heard}"
   for at, fillers in [@first, @second, []] {
     gap = fillers.map(filler => filler.text).join("")
-    typed.add("{if @is_wide[at] { widened(plain[at]) } else { plain[at..at + 1] }}{gap}")
+    typed.add("{widened(plain[at..at + 1], [@is_wide[at]])}{gap}")
     heard.add("{plain[at..at + 1]}{gap}")
   }
 

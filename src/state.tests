@@ -1,6 +1,8 @@
 // Opens stores that earlier builds saved.
-import server/scenarios { close, power_loss, start }
-import ./clients { hana_token, invite_again, receive, rejection, send, usual_form, with_server }
+import server/scenarios
+import ./clients {
+  invite, invite_again, receive, rejection, restart, send, usual_form, with_server,
+}
 
 with scenarios
 
@@ -39,11 +41,9 @@ test "names that were saved in lower case stay so, however they're typed again" 
     expect send("ann", "JOIN {invite_again("Oslo", "Ann")} 2") == "OK taster ann oslo"
     _ = invite_again("Köln", "Groß")
 
-    power_loss()
-    start([])
-    close("hana")
-    expect send("hana", "HOST {hana_token}\nLIST\nWHO Spring")
-      == "OK host hana\nOK 1\nTASTING spring\nOK 2\nTASTER ann oslo 1/2\nTASTER gross köln 0/2"
+    restart()
+    expect send("hana", "LIST\nWHO Spring")
+      == "OK 1\nTASTING spring\nOK 2\nTASTER ann oslo 1/2\nTASTER gross köln 0/2"
   })
 }
 
@@ -100,7 +100,7 @@ test "two saved tastings or tasters of one name both stay, and each has its own 
       == "OK taster Yıldız İzmir\nREMARK 1 Yıldız: 5B2 is jasmine, unlike ❸A❻"
     expect send("second", "JOIN {capitals_key}") == "OK taster YILDIZ İzmir"
 
-    key = send("hana", "SEAT Kış İzmir YILDIZ again").trim_prefix("OK ")
+    key = invite_again("İzmir", "YILDIZ", tasting: "Kış")
     expect receive("second").starts_with("ERR denied")
     expect send("phone", "JOIN {key}") == "OK taster YILDIZ İzmir"
 
@@ -117,7 +117,7 @@ test "each saved taster gets a new key by their own spelling, and nobody else lo
 
     (table_name, name, _) = each(yaz_seats)
     expect rejection("hana", "SEAT Yaz {table_name} {name}") == "taken"
-    key = send("hana", "SEAT Yaz {table_name} {name} again").trim_prefix("OK ")
+    key = invite_again(table_name, name, tasting: "Yaz")
     expect send("phone", "JOIN {key}") == "OK taster {name} {table_name}"
     for (_, other, _) in yaz_seats {
       expect receive(other).starts_with("ERR denied") == (other == name)
@@ -133,7 +133,7 @@ test "each saved table is listed, and takes a latecomer, by its own spelling" {
       ("3ᴀ6", "POUR 1U2 YIKANMIŞ\nPOUR 1U3 Yıkanmış"),
     )
     expect send("hana", "SHEET Yaz {table_name}") == "OK 2\n{sheet}"
-    key = send("hana", "SEAT Yaz {table_name} Can").trim_prefix("OK ")
+    key = invite(table_name, "Can", tasting: "Yaz")
     expect send("can", "JOIN {key}") == "OK taster Can {table_name}"
     expect rejection("hana", "SEAT Yaz İzmir ΝΙΚΟΣ again") == "seated"
   })
@@ -200,7 +200,7 @@ test "a taster or a table that was saved as again keeps its keys, scores and she
 
     // Each can get a new key, and nobody else loses theirs.
     (tasting, table_name, name, _, cups) = each(again_seats)
-    key = send("hana", "SEAT {tasting} {table_name} {name} again").trim_prefix("OK ")
+    key = invite_again(table_name, name, tasting: tasting)
     expect send("phone", "JOIN {key}\nCUPS") == "OK taster {name} {table_name}\nOK {cups}"
     for (_, _, other, _, _) in again_seats {
       expect receive(other).starts_with("ERR denied") == (other == name)

@@ -1,8 +1,10 @@
 // These tests swap cups on the real main.
 import tasks
-import server/scenarios { close, power_loss, start, wait }
+import server/scenarios
 import ./characters { widened }
-import ./clients { Cupper, pour, receive, rejection, send, usual_form, with_server }
+import ./clients {
+  Cupper, pour, receive, rejection, restart, send, usual_form, wait_for_disk, with_server,
+}
 import ./protocol { refusal }
 
 with scenarios
@@ -45,11 +47,6 @@ fn marks(cupper: Cupper, cup: Size) -> Text {
   "{aroma} {acidity} {defects}"
 }
 
-fn rejoin(cupper: Cupper) -> Text {
-  close(cupper.name)
-  send(cupper.name, "JOIN {cupper.key}")
-}
-
 test "a swap exchanges two scores, leaves a neighbor's alone, and outlasts a restart" {
   with_three_cups(false, (ann, _) => {
     cy = Cupper("Oslo", "Cy")
@@ -59,9 +56,8 @@ test "a swap exchanges two scores, leaves a neighbor's alone, and outlasts a res
     expect send("Ann", swap_line(ann, guji, huila).lower_ascii()) == "OK"
     expect scores(ann) == "88.00 83.00 unscored" and scores(cy) == "80.00 unscored unscored"
 
-    power_loss()
-    start([])
-    expect rejoin(ann) == "OK taster Ann Oslo" and rejoin(cy) == "OK taster Cy Oslo"
+    restart()
+    expect ann.rejoin() == "OK taster Ann Oslo" and cy.rejoin() == "OK taster Cy Oslo"
     expect scores(ann) == "88.00 83.00 unscored" and scores(cy) == "80.00 unscored unscored"
     expect send("Ann", swap_line(ann, huila, guji)) == "OK"
     expect scores(ann) == "83.00 88.00 unscored"
@@ -99,7 +95,7 @@ test "a cup that's partly marked hands over just the marks that it has" {
 test "a swap needs two different labels of the taster's own, in any case or width" {
   with_three_cups(false, (ann, bo) => {
     (cup, foreign) = (ann.labels[huila], bo.labels[guji])
-    wide = cup.bytes.map(byte => widened(byte)).join("")
+    wide = widened(cup)
     score(ann, huila, "83")
     for words in ["", cup, ann.labels.join(" "), "{cup} {cup.lower_ascii()}", "{wide} {cup}"] {
       expect rejection("Ann", "SWAP {words}") == "usage"
@@ -234,9 +230,9 @@ test "whatever fails, a swap moves both cups' marks and releases its remark, or 
     _ = send("Bo", "SAY {bo.labels[guji]} is sour")
     heard = simulate(() => send("Ann", swap_line(ann, huila, guji)))
 
-    wait(10s)  // A change that got no reply may still be on its way to a slow disk.
+    wait_for_disk()
     (full, partial) = ("41.00 42.00 -2.00", "44.00 unmarked unmarked")
-    if rejoin(ann) == "OK taster Ann Oslo\nREMARK 1 Bo: {ann.labels[guji]} is sour" {
+    if ann.rejoin() == "OK taster Ann Oslo\nREMARK 1 Bo: {ann.labels[guji]} is sour" {
       expect not heard.starts_with("ERR down")
       expect marks(ann, huila) == partial and marks(ann, guji) == full
       expect scores(ann) == "unscored 81.00 unscored"
