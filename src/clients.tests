@@ -4,7 +4,15 @@ import unicode
 import server/scenarios { close, power_loss, start, stored_rows, wait, write_bytes }
 import ./main
 
+const usual_coffees: [Str] = ["Huila", "Guji", "Huila"]
 pub const usual_form = "Aroma 30 50 | Acidity 30 50 | defects -20 0"
+
+// The places of the usual coffees in a Cupper's labels.
+pub const huila = 0
+pub const guji = 1
+pub const huila_twin = 2
+
+// ## Setting the scene
 
 // The hosts are hana and ivo.
 pub fn token_of(host: Str) -> Text { "{host}-0123456789abcdef" }
@@ -17,6 +25,26 @@ pub fn with_server(files: [(Str, [u8])] = [], scenario: fn()) {
     scenario()
   })
 }
+
+// Also has hana pour these coffees as the tasting "spring", and set its form if it has one.
+pub fn with_poured(coffees: [Str] = usual_coffees, form: Str? = none, scenario: fn()) {
+  with_server(() => {
+    pour("spring", coffees)
+    if form is some(attributes) { expect send("hana", "FORM spring {attributes}") == "OK" }
+    scenario()
+  })
+}
+
+// Also seats Ann at Oslo and Bo at Neiva, who both join.
+pub fn with_tasting(
+  coffees: [Str] = usual_coffees,
+  form: Str? = none,
+  scenario: fn(Cupper, Cupper),
+) {
+  with_poured(coffees, form, () => scenario(Cupper("Oslo", "Ann"), Cupper("Neiva", "Bo")))
+}
+
+// ## Connections
 
 // Signs a host in on a new connection.
 pub fn sign_in(connection: Str, host: Str = "hana") {
@@ -60,6 +88,8 @@ pub fn rejection(connection: Str, line: Str) -> Text {
   }
 }
 
+// ## The host
+
 // Has hana start a tasting. A coffee that's repeated has to be spelled the same each time.
 pub fn pour(tasting: Str, coffees: [Str]) {
   lines = Set.of(coffees.map(coffee => "COFFEE {coffees.count(each => each == coffee)} {coffee}"))
@@ -90,16 +120,19 @@ data SavedTasting is Json { sheets: List<SavedSheet> }
 
 // No reply says which of a duplicate's cups is which, so this reads them from the store, once.
 pub fn dealt_labels(table_name: Str) -> List<Text> {
-  sheets = json.decode<SavedTasting>(stored_rows("tastings")[0].value).sheets
+  row = stored_rows("tastings").first_where(each => each.key.contains(`"spring"`))
+  sheets = json.decode<SavedTasting>((row else panic("there's no tasting")).value).sheets
   sheet =
     sheets.first_where(each => unicode.name_key(each.table_name) == unicode.name_key(table_name))
   (sheet else panic("there's no sheet")).labels
 }
 
+// ## A taster
+
 // A taster's key, and their labels in the order that the coffees were poured.
 pub data Cupper { name: Text, key: Text, labels: List<Text> }
 
-// Seats a taster, who joins on a connection with their own name.
+// Seats a taster in "spring", who joins on a connection with their own name.
 pub fn Cupper.new(table_name: Str, name: Str) -> Cupper {
   key = invite(table_name, name)
   expect send(name, "JOIN {key}") == "OK taster {name} {table_name}"
@@ -117,13 +150,4 @@ pub fn Cupper.mark_all(self, cup: Size, marks: Str) {
   [aroma, acidity, defects] = marks.words().list() else panic("that isn't three marks")
   expect send(@name, "MARK {@labels[cup]} aroma {aroma} acidity {acidity} defects {defects}")
     == "OK"
-}
-
-// Pours Huila, Guji and Huila, sets the usual form, and seats Ann at Oslo and Bo at Neiva.
-pub fn with_usual_form(scenario: fn(Cupper, Cupper)) {
-  with_server(() => {
-    pour("spring", ["Huila", "Guji", "Huila"])
-    expect send("hana", "FORM spring {usual_form}") == "OK"
-    scenario(Cupper("Oslo", "Ann"), Cupper("Neiva", "Bo"))
-  })
 }

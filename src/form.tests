@@ -1,7 +1,7 @@
 // These tests set forms on the real main.
 import tasks
 import server/scenarios
-import ./clients { invite, pour, rejection, send, sign_in, usual_form, with_server }
+import ./clients { invite, rejection, send, sign_in, usual_form, with_poured }
 
 with scenarios
 
@@ -11,13 +11,6 @@ const usual_listing = """
   ATTRIBUTE Acidity 30.00 50.00
   ATTRIBUTE defects -20.00 0.00
   """
-
-fn with_poured(scenario: fn()) {
-  with_server(() => {
-    pour("spring", ["Huila", "Guji", "Huila"])
-    scenario()
-  })
-}
 
 fn numbered_form(size: Size) -> Text { List.filled_by(size, at => "a{at} 0 1").join("|") }
 

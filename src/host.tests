@@ -1,5 +1,5 @@
 import server/scenarios
-import ./clients { invite, invite_again, pour, rejection, send, with_server }
+import ./clients { invite, invite_again, pour, rejection, send, with_poured, with_server }
 
 with scenarios
 
@@ -178,8 +178,7 @@ table Unfit    | typed: Str            | folded: Str    | reason: Str {
 }
 
 test "a spelling that would be shown has to meet the rules for a new name" {
-  with_server(() => {
-    pour("spring", ["Huila"])
+  with_poured(["Huila"], () => {
     unfit = each(Unfit.all)
     name = unfit.typed
     command = each("POUR {name} Huila", "SEAT spring {name} ann", "SEAT spring oslo {name}")

@@ -2,14 +2,12 @@
 import tasks
 import server/scenarios
 import ./clients {
-  Cupper, pour, receive, rejection, restart, send, wait_for_disk, with_server, with_usual_form,
+  Cupper, guji, huila, receive, rejection, restart, send, usual_form, wait_for_disk, with_poured,
+  with_tasting,
 }
 import ./protocol { refusal }
 
 with scenarios
-
-const huila = 0
-const guji = 1
 
 // What MARKS answers on the usual form.
 fn card(aroma: Str, acidity: Str, defects: Str) -> Text {
@@ -17,7 +15,7 @@ fn card(aroma: Str, acidity: Str, defects: Str) -> Text {
 }
 
 test "a cup is unscored until its last mark, and a remark then locks every mark" {
-  with_usual_form((ann, bo) => {
+  with_tasting(form: usual_form, (ann, bo) => {
     cup = ann.labels[guji]
     _ = send("Bo", "SAY {bo.labels[guji]} is sour")
     expect send("Ann", "MARK {cup.lower_ascii()} aroma 43 ACIDITY 44,5") == "OK"
@@ -43,7 +41,7 @@ test "a cup is unscored until its last mark, and a remark then locks every mark"
 }
 
 test "a MARK that's refused sets none of its marks" {
-  with_usual_form((ann, bo) => {
+  with_tasting(form: usual_form, (ann, bo) => {
     (cup, other) = (ann.labels[guji], bo.labels[guji])
     expect rejection("Ann", "MARK {cup} aroma 43 acidity 50.25") == "score"
     expect rejection("Ann", "MARK {cup} defects 2") == "score"
@@ -66,8 +64,7 @@ test "a MARK that's refused sets none of its marks" {
 }
 
 test "a label isn't taken as a bound or a mark" {
-  with_server(() => {
-    pour("spring", ["Huila", "Guji"])
+  with_poured(["Huila", "Guji"], () => {
     expect rejection("hana", "FORM spring Aroma 0 1e2") == "form"
     expect send("hana", "FORM spring Aroma 0 50 | Tatlılık 0 50") == "OK"
 
@@ -78,8 +75,7 @@ test "a label isn't taken as a bound or a mark" {
 }
 
 test "a Turkish attribute in capitals is the same attribute" {
-  with_server(() => {
-    pour("spring", ["Huila", "Guji"])
+  with_poured(["Huila", "Guji"], () => {
     expect rejection("hana", "FORM spring Tatlılık 0 10 | TATLILIK 0 10") == "form"
     expect send("hana", "FORM spring Aroma 0 50 | Tatlılık 0 50") == "OK"
 
@@ -90,7 +86,7 @@ test "a Turkish attribute in capitals is the same attribute" {
 }
 
 test "a mark may be at either bound, and typed in full width" {
-  with_usual_form((ann, _) => {
+  with_tasting(form: usual_form, (ann, _) => {
     cup = ann.labels[guji]
     ann.mark_all(guji, "３０ 50，0 －２０．０")
     expect send("Ann", "MARKS {cup}") == card("30.00", "50.00", "-20.00")
@@ -98,8 +94,7 @@ test "a mark may be at either bound, and typed in full width" {
 }
 
 test "marks can add up to 0 or to 100, and a mark of 0 isn't a missing one" {
-  with_server(() => {
-    pour("spring", ["Huila"])
+  with_poured(["Huila"], () => {
     _ = send("hana", "FORM spring Süße 100 100 | faults -100 0")
     cup = Cupper("Oslo", "Ann").labels[0]
     expect send("Ann", "MARK {cup} faults 0\nCUPS") == "OK\nOK 1\nCUP {cup} unscored"
@@ -109,15 +104,14 @@ test "marks can add up to 0 or to 100, and a mark of 0 isn't a missing one" {
 }
 
 test "without a form there are no marks" {
-  with_server(() => {
-    pour("spring", ["Huila"])
+  with_poured(["Huila"], () => {
     cup = Cupper("Oslo", "Ann").labels[0]
     expect rejection("Ann", each("MARK {cup} aroma 43", "MARKS {cup}")) == "method"
   })
 }
 
 test "a partly marked cup holds up the reveal, which makes its marks final" {
-  with_usual_form((ann, bo) => {
+  with_tasting(form: usual_form, (ann, bo) => {
     cup = bo.labels[huila]
     for at in 0..3 { ann.mark_all(at, "41 42 0") }
     for at in 1..3 { bo.mark_all(at, "45 43 0") }
@@ -136,7 +130,7 @@ test "a partly marked cup holds up the reveal, which makes its marks final" {
 // ## Races and failures
 
 test "marks that one taster sends from three devices at once are all kept, and score the cup" {
-  with_usual_form((ann, bo) => {
+  with_tasting(form: usual_form, (ann, bo) => {
     cup = ann.labels[guji]
     _ = send("Bo", "SAY {bo.labels[guji]} is sour")
     devices = [("Ann", "aroma 43"), ("phone", "acidity 44"), ("tablet", "defects -2")]
@@ -156,7 +150,7 @@ test "marks that one taster sends from three devices at once are all kept, and s
 }
 
 test "marks that race with a remark or the reveal are all changed first, or all refused" {
-  with_usual_form((ann, bo) => {
+  with_tasting(form: usual_form, (ann, bo) => {
     cup = ann.labels[guji]
     ann.mark_all(guji, "41 42 0")
     (rival, line, reason) = each(
@@ -179,7 +173,7 @@ test "marks that race with a remark or the reveal are all changed first, or all 
 }
 
 test "whatever fails, a cup's last marks are saved with its score and its remark, or none is" {
-  with_usual_form((ann, bo) => {
+  with_tasting(form: usual_form, (ann, bo) => {
     cup = ann.labels[guji]
     _ = send("Bo", "SAY {bo.labels[guji]} is sour")
     _ = send("Ann", "MARK {cup} aroma 43")

@@ -2,7 +2,7 @@
 import unicode
 import server/scenarios { close, write_bytes }
 import ./clients {
-  dealt_labels, invite, invite_again, receive, rejection, restart, send, with_server,
+  dealt_labels, invite, invite_again, receive, rejection, restart, send, with_poured,
 }
 import ./protocol { refusal }
 
@@ -507,8 +507,7 @@ fn Model.reveal_coffees(edit self) {
 // ## The tests
 
 fn with_model(actions: [Action], scenario: fn(edit Model)) {
-  with_server(() => {
-    expect send("hana", "POUR spring Huila | Guji | Huila") == "OK 2\nCOFFEE 2 Huila\nCOFFEE 1 Guji"
+  with_poured(Pour.all.map(pour => pour.coffee), () => {
     var model = Model { has_form: each(false, true) }
     if model.has_form {
       form = Quality.all.map(quality => "{quality.shown} {quality.low} {quality.high}")

@@ -2,22 +2,18 @@
 import tasks
 import server/scenarios
 import ./clients {
-  Cupper, host_again, invite, invite_again, key_in, pour, receive, rejection, restart, send,
-  sign_in, with_server,
+  Cupper, host_again, invite, invite_again, key_in, receive, rejection, restart, send, sign_in,
+  with_poured,
 }
 import ./protocol { refusal }
 
 with scenarios
 
-fn with_jose(scenario: fn(Cupper)) {
-  with_server(() => {
-    pour("spring", ["Huila", "Guji"])
-    scenario(Cupper("Neiva", "José"))
-  })
-}
+const two_coffees: [Str] = ["Huila", "Guji"]
 
 test "a namesake is refused, and only the word again replaces a key" {
-  with_jose(jose => {
+  with_poured(two_coffees, () => {
+    jose = Cupper("Neiva", "José")
     expect send("José", "SCORE {jose.labels[0]} 88") == "OK"
     expect rejection("hana", "SEAT spring Neiva José") == "taken"
     expect rejection("hana", "SEAT spring NEIVA JOSÉ") == "taken"
@@ -36,7 +32,8 @@ test "a namesake is refused, and only the word again replaces a key" {
 }
 
 test "the word again seats nobody and moves nobody, and still works after the reveal" {
-  with_jose(jose => {
+  with_poured(two_coffees, () => {
+    jose = Cupper("Neiva", "José")
     for (line, reason) in [
       ("SEAT spring Neiva Jose again", "missing"),
       ("SEAT spring Lima Bo again", "missing"),
@@ -61,8 +58,7 @@ test "the word again seats nobody and moves nobody, and still works after the re
 }
 
 test "a Turkish or Greek name in capitals is the same taster, table, tasting or coffee" {
-  with_server(() => {
-    pour("spring", ["Huila", "Guji"])
+  with_poured(["Huila", "Guji"], () => {
     _ = invite("İzmir", "Yıldız")
     _ = invite("İZMİR", "Νίκος")
     expect rejection("hana", "SEAT spring İzmir YILDIZ") == "taken"
@@ -79,8 +75,7 @@ test "a Turkish or Greek name in capitals is the same taster, table, tasting or 
 }
 
 test "an invisible joiner doesn't make a second taster" {
-  with_server(() => {
-    pour("spring", ["Huila", "Guji"])
+  with_poured(["Huila", "Guji"], () => {
     _ = invite("Tehran", "محمد\u{200c}رضا")
     expect rejection("hana", "SEAT spring Tehran محمدرضا") == "taken"
     expect send("phone", "JOIN {invite_again("Tehran", "محمدرضا")}")
@@ -96,16 +91,17 @@ test "an invisible joiner doesn't make a second taster" {
 
 // ## A table or a taster that's left out
 
-fn with_finished_jose(scenario: fn(Cupper)) {
-  with_jose(jose => {
-    for label in jose.labels { expect send("José", "SCORE {label} 88") == "OK" }
+// Seats José at Neiva, who scores every cup.
+fn finished_jose() -> Cupper {
+  jose = Cupper("Neiva", "José")
+  for label in jose.labels { expect send("José", "SCORE {label} 88") == "OK" }
 
-    scenario(jose)
-  })
+  jose
 }
 
 test "asking for a new key without the table changes nothing" {
-  with_finished_jose(jose => {
+  with_poured(two_coffees, () => {
+    jose = finished_jose()
     expect send("hana", "SEAT spring José again")
       == "ERR usage give both the table and the taster before the word again"
 
@@ -118,7 +114,8 @@ test "asking for a new key without the table changes nothing" {
 }
 
 test "no new taster or table is called again, in any spelling" {
-  with_finished_jose(jose => {
+  with_poured(two_coffees, () => {
+    jose = finished_jose()
     for names in [
       "Neiva again",
       "Neiva AGAIN",
@@ -139,7 +136,8 @@ test "no new taster or table is called again, in any spelling" {
 }
 
 test "a word that's left out gets the same refusal if the tasting is missing, full or revealed" {
-  with_finished_jose(_ => {
+  with_poured(two_coffees, () => {
+    _ = finished_jose()
     expect rejection("hana", "SEAT nowhere José again") == "usage"
     for number in 0..15 { _ = invite("Lima", "taster-{number}") }
 
@@ -151,7 +149,8 @@ test "a word that's left out gets the same refusal if the tasting is missing, fu
 }
 
 test "a longer name may have again in it, and a tasting, a coffee or an attribute may be called it" {
-  with_finished_jose(_ => {
+  with_poured(two_coffees, () => {
+    _ = finished_jose()
     _ = Cupper("Neiva", "Againe")
     _ = Cupper("again-2", "Bo")
 
@@ -168,7 +167,8 @@ test "a longer name may have again in it, and a tasting, a coffee or an attribut
 // ## Races and failures
 
 test "of two namesakes who are seated at once, one gets a key that works and the other is refused" {
-  with_jose(_ => {
+  with_poured(two_coffees, () => {
+    _ = Cupper("Neiva", "José")
     sign_in("laptop")
     replies = simulate(only: [], () => tasks.map(["hana", "laptop"], connection => {
       send(connection, "SEAT spring Lima Bo")
@@ -180,7 +180,8 @@ test "of two namesakes who are seated at once, one gets a key that works and the
 }
 
 test "whatever fails, a host who follows README.md ends with one new seat and a key to it" {
-  with_jose(jose => {
+  with_poured(two_coffees, () => {
+    jose = Cupper("Neiva", "José")
     var reply = simulate(() => send("hana", "SEAT spring Lima Bo"))
 
     host_again()

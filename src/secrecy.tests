@@ -2,7 +2,7 @@
 // compares every byte that someone is sent. This covers the code around what secrecy.stet proves.
 import clock { FakeRandom }
 import server/scenarios { close }
-import ./clients { invite, invite_again, pour, receive, send, with_server }
+import ./clients { invite, invite_again, receive, send, with_poured }
 
 with scenarios
 
@@ -47,9 +47,10 @@ data World {
 // All that ann and the host are sent.
 data Transcript { ann: Text = "", host: Text = "" }
 
-data Guest { key: Text, labels: List<Text> }
+// Unlike a Cupper, this knows only what a taster is told: its labels are in the order of CUPS.
+data Player { key: Text, labels: List<Text> }
 
-fn Guest.phrase(self, cups: Cups) -> Text { "about {cups.map(cup => @labels[cup]).join(" ")}" }
+fn Player.phrase(self, cups: Cups) -> Text { "about {cups.map(cup => @labels[cup]).join(" ")}" }
 
 fn Transcript.tell(edit self, person: Person, line: Str) -> Text {
   reply = send(person.name, line)
@@ -57,19 +58,19 @@ fn Transcript.tell(edit self, person: Person, line: Str) -> Text {
   reply
 }
 
-fn Transcript.arrive(edit self, person: Person) -> Guest {
+fn Transcript.arrive(edit self, person: Person) -> Player {
   key = invite(person.table_name, person.name)
   @host.add("{key}\n")
   _ = @tell(person, "JOIN {key}")
   cups = @tell(person, "CUPS").lines().filter(line => line.starts_with("CUP "))
-  Guest { key, labels: cups.map(line => Text(line.words().list()[1])) + ["0A0"] }
+  Player { key, labels: cups.map(line => Text(line.words().list()[1])) + ["0A0"] }
 }
 
-fn Transcript.follow(edit self, step: Step, guests: [Guest], world: World) {
+fn Transcript.follow(edit self, step: Step, players: [Player], world: World) {
   match step {
     :score(person, cup, mark, other_mark) => {
       given = if world.gives_other_marks.has(person) { other_mark } else { mark }
-      label = guests[Int(person)].labels[cup]
+      label = players[Int(person)].labels[cup]
       _ = @tell(
         person,
         if world.has_form {
@@ -86,33 +87,33 @@ fn Transcript.follow(edit self, step: Step, guests: [Guest], world: World) {
         "{quality} {mark - 85}"
       }
 
-      _ = @tell(person, "MARK {guests[Int(person)].labels[cup]} {given}")
+      _ = @tell(person, "MARK {players[Int(person)].labels[cup]} {given}")
     }
     :swap(person, one, other) => {
-      labels = guests[Int(person)].labels
+      labels = players[Int(person)].labels
       _ = @tell(person, "SWAP {labels[one]} {labels[other]}")
     }
     :say(person, cups) => if not world.is_silent {
-      _ = @tell(person, "SAY {guests[Int(person)].phrase(cups)}")
+      _ = @tell(person, "SAY {players[Int(person)].phrase(cups)}")
     }
     :reply(person, number, cups) => if not world.is_silent {
-      _ = @tell(person, "REPLY {number} {guests[Int(person)].phrase(cups)}")
+      _ = @tell(person, "REPLY {number} {players[Int(person)].phrase(cups)}")
     }
     :space_out(person, cup) => if not world.is_silent {
-      label = guests[Int(person)].labels[cup]
+      label = players[Int(person)].labels[cup]
       _ = @tell(person, "SAY about {label[..2]}-{label[2..]}")
     }
     :rejoin(person, number) => {
       // The number may be refused, so the second try leaves it out.
       for ending in [" {number}", ""] {
         close(person.name)
-        _ = @tell(person, "JOIN {guests[Int(person)].key}{ending}")
+        _ = @tell(person, "JOIN {players[Int(person)].key}{ending}")
       }
     }
   }
 
   @ann.add(receive("ann"))
-  cards = guests[Int(Person.ann)].labels.map(label => "MARKS {label}")
+  cards = players[Int(Person.ann)].labels.map(label => "MARKS {label}")
   _ = @tell(:ann, "FORM\nCUPS\n{cards.join("\n")}\nWHO\nREPORT\nSUMMARY")
   @host.add(send("hana", "SEAT spring oslo ann\nSEAT spring oslo bo again"))
 
@@ -130,14 +131,13 @@ fn Transcript.follow(edit self, step: Step, guests: [Guest], world: World) {
 fn play(script: [Step], world: World, seed: u64) -> (Transcript, Transcript) {
   var blind = Transcript {}, revealed = Transcript {}
   with Random = FakeRandom { seed } {
-    with_server(() => {
-      pour("spring", world.coffees.map(lot => lot.name))
-      if world.has_form { expect send("hana", "FORM spring {narrow_form}") == "OK" }
-      guests = Person.all.map(person => blind.arrive(person))
+    form = if world.has_form { some(narrow_form) } else { none }
+    with_poured(world.coffees.map(lot => lot.name), form, () => {
+      players = Person.all.map(person => blind.arrive(person))
 
       // Di never scores, so the host's REVEAL is refused at every step.
       _ = invite("addis", "di")
-      for step in script { blind.follow(step, guests, world) }
+      for step in script { blind.follow(step, players, world) }
 
       revealed.host = send("hana", "REVEAL spring anyway\nREPORT spring")
       revealed.ann = receive("ann")

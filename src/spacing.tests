@@ -1,7 +1,7 @@
 // Tries the ways of spreading a label out, and the near misses that are ordinary talk.
 import server/scenarios
 import ./characters { chars_with, widened }
-import ./clients { invite, labels_of, pour, receive, send, with_server }
+import ./clients { guji, receive, send, with_tasting }
 
 with scenarios
 
@@ -62,32 +62,26 @@ fn Slip.remark(self, label: Str) -> (Text, Text) {
   ("{typed}{@after.typed} is flat", "{heard}{@after.heard} is flat")
 }
 
-// Ann and bo are at two tables, and have both had remark 1. This passes on a label from each.
-fn with_tables(scenario: fn(Str, Str)) {
-  with_server(() => {
-    pour("spring", ["Huila", "Guji"])
-    _ = send("ann", "JOIN {invite("oslo", "ann")}\nSAY hello")
-    _ = send("bo", "JOIN {invite("neiva", "bo")}")
-    scenario(labels_of("oslo", "Guji")[0], labels_of("neiva", "Guji")[0])
-  })
-}
-
 test "a remark is refused exactly if it spaces out one of the speaker's own labels" (slips: Slips) {
   set_time_limit(120s)
-  with_tables((own, other) => {
+  with_tasting((ann, bo) => {
+    (own, other) = (ann.labels[guji], bo.labels[guji])
+    _ = send("Ann", "SAY hello")
+    expect receive("Bo") == "REMARK 1 Ann: hello"
+
     var said = 1
     for slip in slips {
       if slip.first.is_empty() and slip.second.is_empty() { continue }
       (command, regarding) = if slip.is_reply { ("REPLY 1", " re 1") } else { ("SAY", "") }
       for label in [own, other] {
         (typed, heard) = slip.remark(label)
-        reply = send("ann", "{command} {typed}")
+        reply = send("Ann", "{command} {typed}")
         if label == own and slip.is_spaced() {
-          expect receive("bo") == "" and reply.starts_with("ERR spaced ")
+          expect receive("Bo") == "" and reply.starts_with("ERR spaced ")
         } else {
           said += 1
-          line = "REMARK {said} ann{regarding}: {heard}"
-          expect receive("bo") == line and reply == "OK\n{line}"
+          line = "REMARK {said} Ann{regarding}: {heard}"
+          expect receive("Bo") == line and reply == "OK\n{line}"
         }
       }
     }
@@ -95,16 +89,17 @@ test "a remark is refused exactly if it spaces out one of the speaker's own labe
 }
 
 test "no kind of space hides a label, wherever it is among a remark's other labels" {
-  with_tables((own, _) => {
+  with_tasting((ann, _) => {
+    own = ann.labels[guji]
     for space in chars_with("White_Space").filter(char => char != '\n') {
       spaced = "{own[..1]}{space}{own[1..]}"
       is_control = space != '\t' and space.is_unsafe_to_print()
       for remark in [spaced, "{spaced} {own}", "{own} {spaced}", "{own}-{spaced}-{own}"] {
-        expect send("ann", "SAY {remark}")
+        expect send("Ann", "SAY {remark}")
           .starts_with(if is_control { "ERR text " } else { "ERR spaced " })
       }
     }
 
-    expect receive("bo") == ""
+    expect receive("Bo") == ""
   })
 }

@@ -1,6 +1,6 @@
 // These tests ask the real main for summaries.
 import server/scenarios
-import ./clients { Cupper, pour, receive, rejection, send, with_server, with_usual_form }
+import ./clients { Cupper, receive, rejection, send, usual_form, with_poured, with_tasting }
 
 with scenarios
 
@@ -20,7 +20,7 @@ fn revealed_summary() -> Text {
 }
 
 test "after the reveal, a taster gets the summary in their own labels" {
-  with_usual_form((ann, bo) => {
+  with_tasting(form: usual_form, (ann, bo) => {
     for cup, marks in ["41 42 0", "44 44 0", "42 42 0"] { ann.mark_all(cup, marks) }
     for cup, marks in ["42 43 0", "44 45.5 -4", "42 42 0"] { bo.mark_all(cup, marks) }
     expect rejection("Ann", "SUMMARY") == "blind" and rejection("hana", "SUMMARY spring") == "blind"
@@ -41,7 +41,7 @@ test "after the reveal, a taster gets the summary in their own labels" {
 }
 
 test "a partly marked cup counts for nothing in the summary" {
-  with_usual_form((ann, bo) => {
+  with_tasting(form: usual_form, (ann, bo) => {
     ann.mark_all(0, "41 42 0")
     ann.mark_all(1, "44 44 0")
     bo.mark_all(1, "45 43 0")
@@ -61,8 +61,7 @@ test "a partly marked cup counts for nothing in the summary" {
 }
 
 test "with no form there's still a summary, and coffees whose means show the same share a rank" {
-  with_server(() => {
-    pour("spring", ["Nyeri", "Guji", "Huila", "Yunnan"])
+  with_poured(["Nyeri", "Guji", "Huila", "Yunnan"], () => {
     score_as("Oslo", "Ann", [84, 84.13, 80])
     score_as("Neiva", "Bo", [84.25, none, 83])
     score_as("Oslo", "Cy", [none, none, 80])
@@ -80,7 +79,7 @@ test "with no form there's still a summary, and coffees whose means show the sam
 }
 
 test "gaps come in the report's order, and list only those who scored the cup" {
-  with_usual_form((ann, bo) => {
+  with_tasting(form: usual_form, (ann, bo) => {
     cy = Cupper("Oslo", "Cy")
     for cup, marks in ["35 45 0", "42 42 0"] { ann.mark_all(cup, marks) }
     for cup, marks in ["45 35 0", "42 42 -1", "42 42 0"] { cy.mark_all(cup, marks) }
@@ -94,7 +93,7 @@ test "gaps come in the report's order, and list only those who scored the cup" {
 }
 
 test "the summary of a tasting with no scores is empty" {
-  with_usual_form((_, _) => {
+  with_tasting(form: usual_form, (_, _) => {
     expect revealed_summary() == "OK 0"
     expect rejection("hana", "SUMMARY") == "usage"
       and rejection("hana", "SUMMARY fall") == "missing"

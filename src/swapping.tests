@@ -3,24 +3,14 @@ import tasks
 import server/scenarios
 import ./characters { widened }
 import ./clients {
-  Cupper, pour, receive, rejection, restart, send, usual_form, wait_for_disk, with_server,
+  Cupper, guji, huila, receive, rejection, restart, send, usual_form, wait_for_disk, with_tasting,
 }
 import ./protocol { refusal }
 
 with scenarios
 
-const huila = 0
-const guji = 1
+const no_duplicates: [Str] = ["Huila", "Guji", "Nyeri"]
 const nyeri = 2
-
-// Pours Huila, Guji and Nyeri, and seats Ann at Oslo and Bo at Neiva.
-fn with_three_cups(has_form: Bool, scenario: fn(Cupper, Cupper)) {
-  with_server(() => {
-    pour("spring", ["Huila", "Guji", "Nyeri"])
-    if has_form { expect send("hana", "FORM spring {usual_form}") == "OK" }
-    scenario(Cupper("Oslo", "Ann"), Cupper("Neiva", "Bo"))
-  })
-}
 
 fn swap_line(cupper: Cupper, one: Size, other: Size) -> Text {
   "SWAP {cupper.labels[one]} {cupper.labels[other]}"
@@ -48,7 +38,7 @@ fn marks(cupper: Cupper, cup: Size) -> Text {
 }
 
 test "a swap exchanges two scores, leaves a neighbor's alone, and outlasts a restart" {
-  with_three_cups(false, (ann, _) => {
+  with_tasting(no_duplicates, (ann, _) => {
     cy = Cupper("Oslo", "Cy")
     score(cy, huila, "80")
     score(ann, huila, "83")
@@ -65,7 +55,7 @@ test "a swap exchanges two scores, leaves a neighbor's alone, and outlasts a res
 }
 
 test "a swap with an untouched cup moves the score across" {
-  with_three_cups(false, (ann, _) => {
+  with_tasting(no_duplicates, (ann, _) => {
     score(ann, guji, "88")
     expect send("Ann", each(swap_line(ann, guji, nyeri), swap_line(ann, nyeri, guji))) == "OK"
     expect scores(ann) == "unscored unscored 88.00"
@@ -79,7 +69,7 @@ test "a swap with an untouched cup moves the score across" {
 }
 
 test "a cup that's partly marked hands over just the marks that it has" {
-  with_three_cups(true, (ann, _) => {
+  with_tasting(no_duplicates, usual_form, (ann, _) => {
     ann.mark_all(huila, "41 42 -2")
     expect send("Ann", "MARK {ann.labels[guji]} aroma 44") == "OK"
     expect send("Ann", swap_line(ann, huila, guji)) == "OK"
@@ -93,7 +83,7 @@ test "a cup that's partly marked hands over just the marks that it has" {
 }
 
 test "a swap needs two different labels of the taster's own, in any case or width" {
-  with_three_cups(false, (ann, bo) => {
+  with_tasting(no_duplicates, (ann, bo) => {
     (cup, foreign) = (ann.labels[huila], bo.labels[guji])
     wide = widened(cup)
     score(ann, huila, "83")
@@ -115,7 +105,7 @@ test "a swap needs two different labels of the taster's own, in any case or widt
 }
 
 test "the report and the summary go by where the scores are now" {
-  with_three_cups(false, (ann, bo) => {
+  with_tasting(no_duplicates, (ann, bo) => {
     for cup, points in ["88", "83", "85"] { score(ann, cup, points) }
     expect send("Ann", swap_line(ann, huila, guji)) == "OK"
     for cup, points in ["83.5", "87", "85"] { score(bo, cup, points) }
@@ -139,7 +129,7 @@ test "the report and the summary go by where the scores are now" {
 // ## Remarks and the reveal
 
 test "a score that's moved releases its new cup's remarks, and is locked there" {
-  with_three_cups(false, (ann, bo) => {
+  with_tasting(no_duplicates, (ann, bo) => {
     score(ann, huila, "83")
     _ = send("Bo", "SAY {bo.labels[huila]} or {bo.labels[guji]}?\nSAY {bo.labels[guji]} is sour")
     expect send("Ann", swap_line(ann, huila, guji)) == "OK\nREMARK 1 Bo: {ann.labels[guji]} is sour"
@@ -152,7 +142,7 @@ test "a score that's moved releases its new cup's remarks, and is locked there" 
 }
 
 test "final marks can't be swapped, even for others with the same sum, unless nothing changes" {
-  with_three_cups(true, (ann, bo) => {
+  with_tasting(no_duplicates, usual_form, (ann, bo) => {
     for cup, given in ["41 42 0", "42 41 0", "41 42 0"] { ann.mark_all(cup, given) }
     (rival, line, reason) = each(
       ("Bo", "SAY {bo.labels[huila]} is sweet", "locked"),
@@ -168,7 +158,7 @@ test "final marks can't be swapped, even for others with the same sum, unless no
 }
 
 test "after the reveal, a score can't be moved to an untouched cup" {
-  with_three_cups(false, (ann, bo) => {
+  with_tasting(no_duplicates, (ann, bo) => {
     score(ann, huila, "83")
     _ = send("Ann", "SAY {ann.labels[huila]} is sweet")
     expect send("hana", "REVEAL spring anyway") == "OK" and receive("Ann") != ""
@@ -183,7 +173,7 @@ test "after the reveal, a score can't be moved to an untouched cup" {
 // ## Races and failures
 
 test "swaps that are sent at once, from two devices and by a neighbor, are each made whole" {
-  with_three_cups(false, (ann, _) => {
+  with_tasting(no_duplicates, (ann, _) => {
     cy = Cupper("Oslo", "Cy")
     score(cy, huila, "80")
     score(ann, huila, "83")
@@ -201,7 +191,7 @@ test "swaps that are sent at once, from two devices and by a neighbor, are each 
 }
 
 test "a swap that races with a remark or the reveal is made first, or is refused" {
-  with_three_cups(false, (ann, bo) => {
+  with_tasting(no_duplicates, (ann, bo) => {
     score(ann, huila, "83")
     (rival, line, reason) = each(
       ("Bo", "SAY {bo.labels[huila]} is sweet", refusal(:locked)),
@@ -224,7 +214,7 @@ test "a swap that races with a remark or the reveal is made first, or is refused
 }
 
 test "whatever fails, a swap moves both cups' marks and releases its remark, or does nothing" {
-  with_three_cups(true, (ann, bo) => {
+  with_tasting(no_duplicates, usual_form, (ann, bo) => {
     ann.mark_all(huila, "41 42 -2")
     _ = send("Ann", "MARK {ann.labels[guji]} aroma 44")
     _ = send("Bo", "SAY {bo.labels[guji]} is sour")
