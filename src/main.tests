@@ -5,7 +5,7 @@ import server/scenarios {
   write_bytes,
 }
 import ./characters { widened }
-import ./clients {
+import ./scenes/clients {
   Cupper, guji, host_again, huila, huila_twin, invite, invite_again, labels_of, pour, receive,
   rejection, restart, send, sign_in, token_of, with_poured, with_server, with_tasting,
 }

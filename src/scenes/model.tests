@@ -4,7 +4,7 @@ import server/scenarios { close, write_bytes }
 import ./clients {
   dealt_labels, invite, invite_again, receive, rejection, restart, send, with_poured,
 }
-import ./protocol { refusal }
+import ../protocol { refusal }
 
 with scenarios
 

@@ -2,7 +2,7 @@
 import json { Json }
 import unicode
 import server/scenarios { close, power_loss, start, stored_rows, wait, write_bytes }
-import ./main
+import ../main
 
 const usual_coffees: [Str] = ["Huila", "Guji", "Huila"]
 pub const usual_form = "Aroma 30 50 | Acidity 30 50 | defects -20 0"

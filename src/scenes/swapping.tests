@@ -1,11 +1,11 @@
 // These tests swap cups on the real main.
 import tasks
 import server/scenarios
-import ./characters { widened }
+import ../characters { widened }
 import ./clients {
   Cupper, guji, huila, receive, rejection, restart, send, usual_form, wait_for_disk, with_tasting,
 }
-import ./protocol { refusal }
+import ../protocol { refusal }
 
 with scenarios
 

@@ -5,7 +5,7 @@ import ./clients {
   Cupper, host_again, invite, invite_again, key_in, receive, rejection, restart, send, sign_in,
   with_poured,
 }
-import ./protocol { refusal }
+import ../protocol { refusal }
 
 with scenarios
 

@@ -1,6 +1,6 @@
 // Tries the ways of spreading a label out, and the near misses that are ordinary talk.
 import server/scenarios
-import ./characters { chars_with, widened }
+import ../characters { chars_with, widened }
 import ./clients { guji, receive, send, with_tasting }
 
 with scenarios

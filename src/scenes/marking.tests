@@ -5,7 +5,7 @@ import ./clients {
   Cupper, guji, huila, receive, rejection, restart, send, usual_form, wait_for_disk, with_poured,
   with_tasting,
 }
-import ./protocol { refusal }
+import ../protocol { refusal }
 
 with scenarios
 

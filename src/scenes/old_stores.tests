@@ -20,7 +20,7 @@ fn with_old_store(files: [(Str, [u8])], scenario: fn()) {
 //     Ann:  SCORE 4A0 88
 //     Ann:  SAY 4A0 is jasmine
 //     Ann:  SAY 4 A 0 is sour
-const folded_names = embed "../test/folded-names/"
+const folded_names = embed "../../test/folded-names/"
 const ann_key = "cf98b32da8424977fc9ef38a6dbcd510"
 const gross_key = "aa19b735199482129376e17ab503f079"
 
@@ -52,7 +52,7 @@ test "names that were saved in lower case stay so, however they're typed again" 
 //     hana: POUR s Guji
 //     hana: SEAT s Oslo Ann        (her Guji is 3J8)
 //     Ann:  SCORE 3J8 85
-const no_form = embed "../test/no-form/"
+const no_form = embed "../../test/no-form/"
 const no_form_key = "d5e5d202ef988bb3b962d8253afd1029"
 
 test "a tasting that was saved before there were forms has none, and is scored as before" {
@@ -79,7 +79,7 @@ test "a tasting that was saved before there were forms has none, and is scored a
 //     hana:   FORM Yaz Tatlılık 0 10 | TATLILIK 0 20
 //     hana:   SEAT Yaz …                   (for each of `yaz_seats`)
 //     Νίκος:  MARK 0N9 Tatlılık 7 TATLILIK 15
-const twin_names = embed "../test/twin-names/"
+const twin_names = embed "../../test/twin-names/"
 const yildiz_key = "e3a003303ee9ed83e9181637891db577"
 const capitals_key = "d2ffeea2bbf65d7a7acf88c65a64af9c"
 
@@ -173,7 +173,7 @@ test "no spelling adds a third to two saved names, and another spelling finds th
 //     hana:  POUR t Nyeri
 //     hana:  SEAT t AGAIN Again
 //     Again: SCORE 2Y6 86
-const named_again = embed "../test/named-again/"
+const named_again = embed "../../test/named-again/"
 
 const again_seats = [
   ("s", "Neiva", "José", "c4e47da3f8ea8f765ccede0f4503fbc5", "2\nCUP 5Q2 84.00\nCUP 5U5 88.00"),
