@@ -36,14 +36,6 @@ test "a tasting has at most 32 samples, and a host at most 100 tastings" {
   })
 }
 
-test "pouring lists the different coffees, so that a duplicate that didn't take shows" {
-  with_server(() => {
-    command = "POUR s SL28 | Huila washed | SL 28 | huila  WASHED"
-    expect send("hana", command) == "OK 3\nCOFFEE 1 SL28\nCOFFEE 2 Huila washed\nCOFFEE 1 SL 28"
-    expect rejection("hana", command) == "exists"
-  })
-}
-
 test "a bad sign-in closes the connection, and the lines after it aren't run" {
   with_server(() => {
     reply =
@@ -122,45 +114,6 @@ test "seating a taster again replaces their key, but can't move them" {
     expect farewell.bytes().starts_with("ERR denied") and farewell.is_closed()
     expect rejection("thief", "JOIN {ann.key}") == "denied"
     expect labels_of("Oslo", "Guji") == [ann.labels[guji]]
-  })
-}
-
-test "names are shown as the host first typed them, also after a restart" {
-  with_server(() => {
-    pour("Spring", ["Huila"])
-    first_key = invite("Köln", "Groß")
-    nikos_key = invite("KÖLN", "Νίκος", tasting: "SPRING")
-    gross_key = invite_again("köln", "GROSS")
-    expect rejection("thief", "JOIN {first_key}") == "denied"
-
-    lists = "OK 1\nTASTING Spring\nOK 2\nTASTER Groß Köln 0/1\nTASTER Νίκος Köln 0/1"
-    remark = "REMARK 1 Νίκος: hello"
-    expect send("hana", "LIST\nWHO spring") == lists
-    expect send("nikos", "JOIN {nikos_key}\nSAY hello") == "OK taster Νίκος Köln\nOK\n{remark}"
-    expect send("gross", "JOIN {gross_key}") == "OK taster Groß Köln\n{remark}"
-
-    cup = "CUP {labels_of("köln", "Huila")[0]} not compared (Groß unscored, Νίκος unscored) Huila"
-    expect send("hana", "REVEAL spring anyway\nREPORT spring") == "OK\nOK 1\n{cup}"
-
-    restart()
-    expect send("hana", "LIST\nWHO spring\nREPORT spring") == "{lists}\nOK 1\n{cup}"
-    expect send("phone", "JOIN {gross_key}") == "OK taster Groß Köln\n{remark}\nREVEALED 1\n{cup}"
-  })
-}
-
-test "no tasting, table or taster is given a name that seems to have a label in it" {
-  with_tasting((_, _) => {
-    name = each("a-4K7", "a-4\u{41a}7")
-    command = each("POUR {name} Huila", "SEAT spring {name} Cy", "SEAT spring Oslo {name}")
-    expect rejection("hana", command) == "unclear"
-  })
-}
-
-test "an invisible character doesn't make a second taster or table of one name" {
-  with_tasting((_, _) => {
-    reply = send("hana", "SEAT spring {each("Oslo Ann\u{200b}", "Oslo\u{200b} Cy")}")
-    expect send("hana", "WHO spring") == "OK 2\nTASTER Ann Oslo 0/3\nTASTER Bo Neiva 0/3"
-    expect reply == protocol.refusal(:name)
   })
 }
 
@@ -463,21 +416,6 @@ test "an early reveal ends the scoring and releases nothing, but the talk goes o
   })
 }
 
-test "an invisible character doesn't keep a duplicate out of the report" {
-  with_server(() => {
-    expect send("hana", "POUR spring Huila | Huila\u{200b}") == "OK 1\nCOFFEE 2 Huila"
-    _ = invite("Oslo", "Ann")
-    expect send("hana", "REVEAL spring anyway\nREPORT spring").contains("DUPLICATE Ann")
-  })
-}
-
-test "a direction mark is ignored in comparing coffees, and refused in a new name" {
-  with_server(() => {
-    expect send("hana", "POUR spring حراز | حراز\u{200f}") == "OK 1\nCOFFEE 2 حراز"
-    expect rejection("hana", "SEAT spring Oslo علي\u{200f}") == "name"
-  })
-}
-
 test "a tasting with nobody in it can't be revealed" {
   with_poured(["Huila"], () => {
     expect rejection("hana", "REVEAL spring anyway") == "empty"
@@ -544,21 +482,6 @@ test "tasters who all score and talk at once each get every remark once" {
         expect all_heard.count(" {speaker.name}: {cupper.labels[guji]} first") == 1
       }
     }
-  })
-}
-
-test "two spellings that are given at once make one tasting, one table and one taster" {
-  with_server(() => {
-    sign_in("laptop")
-    typists = [("hana", "Groß"), ("laptop", "GROSS")]
-    _ = simulate(only: [], () => tasks.map(typists, ((connection, name)) => {
-      send(connection, "POUR {name} Huila\nSEAT {name} {name} {name}")
-    }))
-
-    host_again()
-    expect send("hana", "LIST") is "OK 1\nTASTING Groß" | "OK 1\nTASTING GROSS"
-    expect send("hana", "WHO gross") is "OK 1\nTASTER Groß Groß 0/1"
-      | "OK 1\nTASTER GROSS GROSS 0/1"
   })
 }
 

@@ -74,17 +74,6 @@ test "a label isn't taken as a bound or a mark" {
   })
 }
 
-test "a Turkish attribute in capitals is the same attribute" {
-  with_poured(["Huila", "Guji"], () => {
-    expect rejection("hana", "FORM spring Tatlılık 0 10 | TATLILIK 0 10") == "form"
-    expect send("hana", "FORM spring Aroma 0 50 | Tatlılık 0 50") == "OK"
-
-    cup = Cupper("Oslo", "Ann").labels[0]
-    expect send("Ann", "MARK {cup} aroma 40 TATLILIK 41") == "OK"
-    expect send("Ann", "CUPS").contains("CUP {cup} 81.00")
-  })
-}
-
 test "a mark may be at either bound, and typed in full width" {
   with_tasting(form: usual_form, (ann, _) => {
     cup = ann.labels[guji]

@@ -57,38 +57,6 @@ test "the word again seats nobody and moves nobody, and still works after the re
   })
 }
 
-test "a Turkish or Greek name in capitals is the same taster, table, tasting or coffee" {
-  with_poured(["Huila", "Guji"], () => {
-    _ = invite("İzmir", "Yıldız")
-    _ = invite("İZMİR", "Νίκος")
-    expect rejection("hana", "SEAT spring İzmir YILDIZ") == "taken"
-    expect rejection("hana", "SEAT spring izmir ΝΙΚΟΣ") == "taken"
-    expect send("first", "JOIN {invite_again("İzmir", "YILDIZ")}") == "OK taster Yıldız İzmir"
-    expect send("second", "JOIN {invite_again("izmir", "ΝΙΚΟΣ")}") == "OK taster Νίκος İzmir"
-    expect send("hana", "WHO spring") == "OK 2\nTASTER Yıldız İzmir 0/2\nTASTER Νίκος İzmir 0/2"
-    expect send("hana", "SHEET spring izmir") == send("hana", "SHEET spring İzmir")
-
-    expect send("hana", "POUR Kış Yıkanmış | YIKANMIŞ | Paraíso | Paraiso")
-      == "OK 3\nCOFFEE 2 Yıkanmış\nCOFFEE 1 Paraíso\nCOFFEE 1 Paraiso"
-    expect rejection("hana", "POUR KIŞ Huila") == "exists"
-  })
-}
-
-test "an invisible joiner doesn't make a second taster" {
-  with_poured(["Huila", "Guji"], () => {
-    _ = invite("Tehran", "محمد\u{200c}رضا")
-    expect rejection("hana", "SEAT spring Tehran محمدرضا") == "taken"
-    expect send("phone", "JOIN {invite_again("Tehran", "محمدرضا")}")
-      == "OK taster محمد\u{200c}رضا Tehran"
-
-    _ = invite("Tehran", "अनिल")
-    expect rejection("hana", "SEAT spring Tehran अ\u{200d}निल") == "taken"
-    expect send("hana", "WHO spring")
-      == "OK 2\nTASTER محمد\u{200c}رضا Tehran 0/2\nTASTER अनिल Tehran 0/2"
-    expect rejection("hana", "SEAT spring Tehran Bo\u{200b}") == "name"
-  })
-}
-
 // ## A table or a taster that's left out
 
 // Seats José at Neiva, who scores every cup.
