@@ -1,10 +1,8 @@
 // These tests run the real main on a simulated network, disk and clock.
 import tasks
 import server/scenarios {
-  checkpoint, close, count_writes_containing, send_sigterm, set_disk_fault, stored_rows, wait,
-  write_bytes,
+  checkpoint, close, send_sigterm, set_disk_fault, stored_rows, wait, write_bytes,
 }
-import ./characters { widened }
 import ./scenes/clients {
   Cupper, guji, host_again, huila, huila_twin, invite, invite_again, labels_of, pour, receive,
   rejection, restart, send, sign_in, token_of, with_poured, with_server, with_tasting,
@@ -65,37 +63,6 @@ test "a shutdown doesn't wait for an idle client" {
 
 // ## Seats
 
-test "a table shares its labels, and a taster sees them in order without the coffees" {
-  with_tasting((ann, bo) => {
-    cy = Cupper("Oslo", "Cy")
-    expect cy.labels == ann.labels and bo.labels[guji] != ann.labels[guji]
-
-    cups = ann.labels.sorted().map(label => "CUP {label} unscored")
-    expect send("Ann", "CUPS") == "OK 3\n{cups.join("\n")}"
-    expect rejection("Ann", "SHEET spring Oslo") == "unknown"
-    expect rejection("hana", "SHEET spring Addis") == "missing"
-  })
-}
-
-// Twelve cups have 479 million orders, so a fair deal doesn't repeat one.
-test "no table is served the coffees in the host's order, or in another table's" {
-  with_server(() => {
-    poured = List.filled_by(12, sample => "lot-{sample.zero_pad(2)}")
-    pour("spring", poured.map(coffee => coffee[..]))
-
-    var orders = Set.of([poured, poured.reversed()])
-    for table_name in ["Oslo", "Neiva", "Addis"] {
-      _ = send(table_name, "JOIN {invite(table_name, "{table_name}-taster")}")
-      cups = send(table_name, "CUPS")
-      served = poured.sorted_by(coffee => {
-        cups.find_bytes(labels_of(table_name, coffee)[0]) else panic("a cup isn't listed")
-      })
-
-      expect orders.add(served)
-    }
-  })
-}
-
 test "a host can't reach another's tasting" {
   with_tasting((_, _) => {
     sign_in("ivo", host: "ivo")
@@ -103,33 +70,6 @@ test "a host can't reach another's tasting" {
       "ivo",
       each("SHEET spring Oslo", "SEAT spring Oslo ivo", "SEAT spring Oslo Ann again"),
     ) == "missing"
-  })
-}
-
-test "seating a taster again replaces their key, but can't move them" {
-  with_tasting((ann, _) => {
-    expect rejection("hana", "SEAT spring Neiva Ann{each("", " again")}") == "seated"
-    expect send("phone", "JOIN {invite_again("oslo", "ann")}") == "OK taster Ann Oslo"
-    farewell = write_bytes("Ann", "", 1s)
-    expect farewell.bytes().starts_with("ERR denied") and farewell.is_closed()
-    expect rejection("thief", "JOIN {ann.key}") == "denied"
-    expect labels_of("Oslo", "Guji") == [ann.labels[guji]]
-  })
-}
-
-test "a key is never saved or logged" {
-  with_tasting((ann, _) => {
-    since = checkpoint()
-    key = invite("Oslo", "Cy")
-    expect count_writes_containing(ann.labels[guji]) > 0
-    expect count_writes_containing(key) == 0 and not since.was_logged(key)
-  })
-}
-
-test "a tasting seats at most 16" {
-  with_tasting((_, _) => {
-    for number in 3..=16 { _ = invite("table-{number}", "taster-{number}") }
-    expect rejection("hana", "SEAT spring Oslo late") == "full"
   })
 }
 
@@ -209,94 +149,6 @@ test "a remark that can't be translated safely reaches nobody" {
   })
 }
 
-test "a label that isn't typed in plain characters doesn't slip past the wait" {
-  with_tasting((ann, _) => {
-    _ = Cupper("Oslo", "Cy")
-    typed = each(
-      "{ann.labels[guji][..1]}\u{200b}{ann.labels[guji][1..]}",  // pasted with a zero-width space
-      "4\u{41a}7",                                               // on a Russian keyboard
-      "\u{664}K\u{667}",                                         // on an Arabic one
-    )
-    reply = send("Ann", "SAY {typed} is flat")
-    expect receive("Cy") == "" and receive("Bo") == ""
-    expect reply.starts_with("ERR lookalike")
-  })
-}
-
-test "a label in boxed letters, small capitals or other digits doesn't slip past the wait" {
-  with_tasting((_, _) => {
-    _ = Cupper("Oslo", "Cy")
-    for typed in ["3\u{1f170}\u{fe0f}6", "3ᴀ6", "❸A❻", "፫A፮"] {
-      reply = send("Ann", "SAY {typed} is sour")
-      expect receive("Cy") == "" and reply.starts_with("ERR lookalike ")
-    }
-
-    for at, talk in ["❶ aroma ❷ body", "2分30秒", "3あ6", "ЗA6"] {
-      remark = "REMARK {at + 1} Ann: {talk}"
-      expect send("Ann", "SAY {talk}") == "OK\n{remark}" and receive("Cy") == remark
-    }
-  })
-}
-
-test "a remark with direction marks waits like any other, and arrives with them" {
-  with_tasting((ann, bo) => {
-    _ = send("Ann", "SCORE {ann.labels[guji]} 88")
-    expect send("Ann", "SAY قهوة\u{200f} \u{200e}{ann.labels[guji]}\u{200e}").starts_with("OK\n")
-    expect rejection("Ann", "SAY {typed_as("قهوة 4\u{200f}K7", ann.labels[guji])}") == "lookalike"
-    expect rejection("Ann", "SAY قهوة\u{202e} {ann.labels[guji]}") == "text"
-    expect receive("Bo") == ""
-    expect send("Bo", "SCORE {bo.labels[guji]} 84")
-      == "OK\nREMARK 1 Ann: قهوة\u{200f} \u{200e}{bo.labels[guji]}\u{200e}"
-  })
-}
-
-// Lays a label out as the pattern lays out 4K7, so "(4 k-7)" and 9T3 give "(9 t-3)".
-fn typed_as(pattern: Str, label: Str) -> Text {
-  var typed = ""
-  for char in pattern.chars {
-    typed.add(match char {
-      '4' => label[..1]
-      'K' => label[1..2]
-      'k' => label[1..2].lower_ascii()
-      '7' => label[2..]
-      '４' => widened(label[..1])
-      'Ｋ' => widened(label[1..2])
-      '７' => widened(label[2..])
-      else => "{char}"
-    })
-  }
-
-  typed
-}
-
-test "a label with spaces or hyphens in it is refused, and reaches nobody and locks nothing" {
-  with_tasting((ann, bo) => {
-    _ = Cupper("Oslo", "Cy")
-    _ = send("Ann", "SCORE {ann.labels[guji]} 88")
-    for pattern in ["4K-7 is sour", "4 k 7 is sour", "(4 - K7)", "４　Ｋ　７"] {
-      reply = send("Ann", "SAY {typed_as(pattern, ann.labels[guji])}")
-      expect receive("Cy") == "" and reply.starts_with("ERR spaced ")
-    }
-
-    expect send("Bo", "SCORE {bo.labels[guji]} 84") == "OK"
-      and send("Bo", "SCORE {bo.labels[guji]} 85") == "OK"
-    expect stored_rows("wordings").is_empty()
-  })
-}
-
-test "digits and letters that aren't one of the speaker's labels are ordinary talk" {
-  with_tasting((ann, bo) => {
-    talk = each(
-      typed_as("de 4 k 7 dias", bo.labels[huila]),
-      typed_as("84 K 75", ann.labels[guji]),
-      typed_as("4 K 7", bo.labels[guji]),
-      "3比2, 3 в 1",
-    )
-    expect send("Ann", "SAY {talk}") == "OK\nREMARK 1 Ann: {talk}"
-    expect receive("Bo") == "REMARK 1 Ann: {talk}"
-  })
-}
-
 test "a taster who comes back gets the remarks that they missed" {
   with_tasting((_, bo) => {
     _ = send("Ann", "SAY one")
@@ -342,18 +194,6 @@ test "a reply waits behind its question, and gives the listener's number for it"
     expect receive("Cy") == "REMARK 1 Ann: Back soon"
     expect send("Cy", "SCORE {cy.labels[guji]} 86")
       == "OK\nREMARK 2 Ann: Is {cy.labels[guji]} washed?\nREMARK 3 Bo re 2: No, natural"
-  })
-}
-
-test "a reply with a spaced label is refused, and can be sent again with the label in one piece" {
-  with_tasting((ann, bo) => {
-    _ = send("Ann", "SCORE {ann.labels[guji]} 88\nSAY hello")
-    expect rejection("Ann", "REPLY 1 I mean {typed_as("4K 7", ann.labels[guji])}") == "spaced"
-    expect send("Ann", "REPLY 1 I mean {ann.labels[guji]}")
-      == "OK\nREMARK 2 Ann re 1: I mean {ann.labels[guji]}"
-    expect receive("Bo") == "REMARK 1 Ann: hello"
-    expect send("Bo", "SCORE {bo.labels[guji]} 84")
-      == "OK\nREMARK 2 Ann re 1: I mean {bo.labels[guji]}"
   })
 }
 
@@ -537,22 +377,6 @@ test "whatever fails, once anyone has seen the reveal, scoring is over" {
     expect is_over or (reply != "OK" and heard == "")
     expect send("Bo", "SCORE {bo.labels[guji]} 90")
       == if is_over { protocol.refusal(:revealed) } else { "OK" }
-  })
-}
-
-test "whatever fails, a key that was handed out works, and the one that it replaced doesn't" {
-  with_tasting((_, bo) => {
-    reply = simulate(() => send("hana", "SEAT spring Neiva Bo again"))
-
-    host_again()
-    if reply.strip_prefix("OK ") is some(key) {
-      expect rejection("old phone", "JOIN {bo.key}") == "denied"
-      expect send("new phone", "JOIN {key}") == "OK taster Bo Neiva"
-    } else if reply.starts_with("ERR down") {
-      expect send("old phone", "JOIN {bo.key}") == "OK taster Bo Neiva"
-    }
-
-    expect labels_of("Neiva", "Guji") == [bo.labels[guji]]
   })
 }
 

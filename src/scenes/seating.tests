@@ -1,15 +1,77 @@
-// These tests seat namesakes and replace keys on the real main.
+// Seating tasters, dealing their labels, and handing out and replacing their keys.
 import tasks
-import server/scenarios
+import server/scenarios { checkpoint, count_writes_containing, write_bytes }
 import ./clients {
-  Cupper, host_again, invite, invite_again, key_in, receive, rejection, restart, send, sign_in,
-  with_poured,
+  Cupper, guji, host_again, invite, invite_again, key_in, labels_of, pour, receive, rejection,
+  restart, send, sign_in, with_poured, with_server, with_tasting,
 }
 import ../protocol { refusal }
 
 with scenarios
 
 const two_coffees: [Str] = ["Huila", "Guji"]
+
+// ## Tables and seats
+
+test "a table shares its labels, and a taster sees them in order without the coffees" {
+  with_tasting((ann, bo) => {
+    cy = Cupper("Oslo", "Cy")
+    expect cy.labels == ann.labels and bo.labels[guji] != ann.labels[guji]
+
+    cups = ann.labels.sorted().map(label => "CUP {label} unscored")
+    expect send("Ann", "CUPS") == "OK 3\n{cups.join("\n")}"
+    expect rejection("Ann", "SHEET spring Oslo") == "unknown"
+    expect rejection("hana", "SHEET spring Addis") == "missing"
+  })
+}
+
+// Twelve cups have 479 million orders, so a fair deal doesn't repeat one.
+test "no table is served the coffees in the host's order, or in another table's" {
+  with_server(() => {
+    poured = List.filled_by(12, sample => "lot-{sample.zero_pad(2)}")
+    pour("spring", poured.map(coffee => coffee[..]))
+
+    var orders = Set.of([poured, poured.reversed()])
+    for table_name in ["Oslo", "Neiva", "Addis"] {
+      _ = send(table_name, "JOIN {invite(table_name, "{table_name}-taster")}")
+      cups = send(table_name, "CUPS")
+      served = poured.sorted_by(coffee => {
+        cups.find_bytes(labels_of(table_name, coffee)[0]) else panic("a cup isn't listed")
+      })
+
+      expect orders.add(served)
+    }
+  })
+}
+
+test "a tasting seats at most 16" {
+  with_tasting((_, _) => {
+    for number in 3..=16 { _ = invite("table-{number}", "taster-{number}") }
+    expect rejection("hana", "SEAT spring Oslo late") == "full"
+  })
+}
+
+// ## Keys and namesakes
+
+test "a key is never saved or logged" {
+  with_tasting((ann, _) => {
+    since = checkpoint()
+    key = invite("Oslo", "Cy")
+    expect count_writes_containing(ann.labels[guji]) > 0
+    expect count_writes_containing(key) == 0 and not since.was_logged(key)
+  })
+}
+
+test "seating a taster again replaces their key, but can't move them" {
+  with_tasting((ann, _) => {
+    expect rejection("hana", "SEAT spring Neiva Ann{each("", " again")}") == "seated"
+    expect send("phone", "JOIN {invite_again("oslo", "ann")}") == "OK taster Ann Oslo"
+    farewell = write_bytes("Ann", "", 1s)
+    expect farewell.bytes().starts_with("ERR denied") and farewell.is_closed()
+    expect rejection("thief", "JOIN {ann.key}") == "denied"
+    expect labels_of("Oslo", "Guji") == [ann.labels[guji]]
+  })
+}
 
 test "a namesake is refused, and only the word again replaces a key" {
   with_poured(two_coffees, () => {
@@ -159,5 +221,21 @@ test "whatever fails, a host who follows README.md ends with one new seat and a 
     expect send("Bo", "JOIN {key}\nWHO")
       == "OK taster Bo Lima\nOK 2\nTASTER José Neiva 0/2\nTASTER Bo Lima 0/2"
     expect send("phone", "JOIN {jose.key}") == "OK taster José Neiva"
+  })
+}
+
+test "whatever fails, a key that was handed out works, and the one that it replaced doesn't" {
+  with_tasting((_, bo) => {
+    reply = simulate(() => send("hana", "SEAT spring Neiva Bo again"))
+
+    host_again()
+    if reply.strip_prefix("OK ") is some(key) {
+      expect rejection("old phone", "JOIN {bo.key}") == "denied"
+      expect send("new phone", "JOIN {key}") == "OK taster Bo Neiva"
+    } else if reply.starts_with("ERR down") {
+      expect send("old phone", "JOIN {bo.key}") == "OK taster Bo Neiva"
+    }
+
+    expect labels_of("Neiva", "Guji") == [bo.labels[guji]]
   })
 }
