@@ -145,6 +145,11 @@ pub fn Cupper.rejoin(self) -> Text {
   send(@name, "JOIN {@key}")
 }
 
+// Joins again, and returns just the remarks.
+pub fn Cupper.history(self) -> List<Text> {
+  @rejoin().lines().filter(line => line.starts_with("REMARK")).map(line => Text(line))
+}
+
 // Gives a cup marks such as "41 42 0" for the usual form's three attributes.
 pub fn Cupper.mark_all(self, cup: Size, marks: Str) {
   [aroma, acidity, defects] = marks.words().list() else panic("that isn't three marks")

@@ -1,4 +1,4 @@
-// These tests set forms on the real main.
+// Setting and replacing a cupping form.
 import tasks
 import server/scenarios
 import ./clients { invite, rejection, send, sign_in, usual_form, with_poured }

@@ -1,4 +1,4 @@
-// These tests mark cups on the real main.
+// Marking cups on a form.
 import tasks
 import server/scenarios
 import ./clients {

@@ -1,4 +1,4 @@
-// These tests ask the real main for summaries.
+// The summary. Its rounding is tested in src/summary.tests.
 import server/scenarios
 import ../tasting { Score }
 import ./clients { Cupper, receive, rejection, send, usual_form, with_poured, with_tasting }

@@ -1,4 +1,4 @@
-// These tests swap cups on the real main.
+// Swapping two cups.
 import tasks
 import server/scenarios
 import ../characters { widened }
