@@ -5,6 +5,7 @@ import server/scenarios { close, power_loss, start, stored_rows, wait, write_byt
 import ../main
 
 const usual_coffees: [Str] = ["Huila", "Guji", "Huila"]
+pub const two_coffees: [Str] = ["Huila", "Guji"]
 pub const usual_form = "Aroma 30 50 | Acidity 30 50 | defects -20 0"
 
 // The places of the usual coffees in a Cupper's labels.
@@ -77,6 +78,13 @@ pub fn send(connection: Str, line: Str) -> Text {
 // Returns what has arrived on a connection since it was last read.
 pub fn receive(connection: Str) -> Text {
   write_bytes(connection, "", 1s).bytes().utf8_lossy().trim_end()
+}
+
+// Sends any bytes, and returns what arrives before the relay closes the connection.
+pub fn last_words(connection: Str, sent: Str = "") -> Text {
+  reply = write_bytes(connection, sent, 1s)
+  expect reply.is_closed()
+  reply.bytes().utf8_lossy().strip_suffix("\n") else panic("that isn't a line")
 }
 
 // Sends a line that should be rejected, and returns the word that says why.

@@ -2,8 +2,8 @@
 import tasks
 import server/scenarios
 import ./clients {
-  Cupper, guji, huila, receive, rejection, restart, send, usual_form, wait_for_disk, with_poured,
-  with_tasting,
+  Cupper, guji, huila, receive, rejection, restart, send, two_coffees, usual_form, wait_for_disk,
+  with_poured, with_tasting,
 }
 import ../protocol { refusal }
 
@@ -64,7 +64,7 @@ test "a MARK that's refused sets none of its marks" {
 }
 
 test "a label isn't taken as a bound or a mark" {
-  with_poured(["Huila", "Guji"], () => {
+  with_poured(two_coffees, () => {
     expect rejection("hana", "FORM spring Aroma 0 1e2") == "form"
     expect send("hana", "FORM spring Aroma 0 50 | Tatlılık 0 50") == "OK"
 

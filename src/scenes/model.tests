@@ -1,8 +1,8 @@
 // Compares the whole relay with a plain model of SPEC.md, with a form and without one.
 import unicode
-import server/scenarios { close, write_bytes }
+import server/scenarios { close }
 import ./clients {
-  dealt_labels, invite, invite_again, receive, rejection, restart, send, with_poured,
+  dealt_labels, invite, invite_again, last_words, receive, rejection, restart, send, with_poured,
 }
 import ../protocol { refusal }
 
@@ -421,8 +421,7 @@ fn Model.seat_again(edit self, person: Person, style: Style) {
 
   at = seat else return
   old_key = replace(edit @listeners[at].key, invite_again(style.of(person.table_name), name))
-  farewell = write_bytes(person.name, "", 1s)
-  expect farewell.bytes().utf8_lossy() == "{refusal(:denied)}\n" and farewell.is_closed()
+  expect last_words(person.name) == refusal(:denied)
   close(person.name)
   expect rejection(person.name, "JOIN {old_key}") == "denied"
   close(person.name)

@@ -5,7 +5,7 @@ import server/scenarios
 import ../protocol { refusal }
 import ./clients {
   Cupper, host_again, invite, invite_again, labels_of, pour, rejection, restart, send, sign_in,
-  with_poured, with_server, with_tasting,
+  two_coffees, with_poured, with_server, with_tasting,
 }
 
 with scenarios
@@ -159,7 +159,7 @@ test "other accents, widths and similar letters make a different name everywhere
 }
 
 test "a Turkish or Greek name in capitals is the same taster, table, tasting or coffee" {
-  with_poured(["Huila", "Guji"], () => {
+  with_poured(two_coffees, () => {
     _ = invite("İzmir", "Yıldız")
     _ = invite("İZMİR", "Νίκος")
     expect rejection("hana", "SEAT spring İzmir YILDIZ") == "taken"
@@ -176,7 +176,7 @@ test "a Turkish or Greek name in capitals is the same taster, table, tasting or 
 }
 
 test "a Turkish attribute in capitals is the same attribute" {
-  with_poured(["Huila", "Guji"], () => {
+  with_poured(two_coffees, () => {
     expect rejection("hana", "FORM spring Tatlılık 0 10 | TATLILIK 0 10") == "form"
     expect send("hana", "FORM spring Aroma 0 50 | Tatlılık 0 50") == "OK"
 
@@ -187,7 +187,7 @@ test "a Turkish attribute in capitals is the same attribute" {
 }
 
 test "an invisible joiner doesn't make a second taster" {
-  with_poured(["Huila", "Guji"], () => {
+  with_poured(two_coffees, () => {
     _ = invite("Tehran", "محمد\u{200c}رضا")
     expect rejection("hana", "SEAT spring Tehran محمدرضا") == "taken"
     expect send("phone", "JOIN {invite_again("Tehran", "محمدرضا")}")

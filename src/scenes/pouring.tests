@@ -2,13 +2,13 @@
 import server/scenarios { stored_rows }
 import ./clients {
   Cupper, host_again, invite, pour, receive, rejection, restart, send, sign_in, token_of,
-  with_poured, with_server, with_tasting,
+  two_coffees, with_poured, with_server, with_tasting,
 }
 
 with scenarios
 
 test "each host has their own tastings, which outlast a power failure" {
-  with_poured(["Huila", "Guji"], () => {
+  with_poured(two_coffees, () => {
     expect rejection("hana", "pour Spring Nyeri") == "exists"
 
     restart()
@@ -35,6 +35,31 @@ test "a tasting has at most 32 samples, and a host at most 100 tastings" {
       == "OK 2\nCOFFEE 1 Huila\nCOFFEE 31 Guji"
     for number in 2..=100 { pour("round-{number}", ["Huila"]) }
     expect rejection("hana", "POUR round-101 Huila") == "full"
+  })
+}
+
+test "a host who is full makes room by deleting, which leaves another's tasting of that name" {
+  with_tasting(two_coffees, (_, _) => {
+    sign_in("ivo", host: "ivo")
+    expect send("ivo", "POUR spring Nyeri") == "OK 1\nCOFFEE 1 Nyeri"
+    key = invite("Lima", "Cy", host: "ivo")
+    joined = "OK taster Cy Lima"
+    expect send("Cy", "JOIN {key}\nSAY hello") == "{joined}\nOK\nREMARK 1 Cy: hello"
+
+    for number in 2..=100 { pour("round-{number}", ["Huila"]) }
+    expect rejection("hana", "POUR u Huila") == "full"
+    expect rejection("hana", "POUR SPRING Huila") == "exists"
+
+    expect send("hana", "DELETE spring\nPOUR u Huila") == "OK\nOK 1\nCOFFEE 1 Huila"
+    expect send("phone", "JOIN {key}") == "{joined}\nREMARK 1 Cy: hello"
+  })
+}
+
+test "a coffee has at most 100 bytes, however few characters that is" {
+  with_server(() => {
+    longest = "\u{e9}".repeat(50)
+    pour("t", [longest])
+    expect rejection("hana", "POUR u {longest}a") == "coffees"
   })
 }
 

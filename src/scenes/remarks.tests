@@ -1,7 +1,8 @@
 // Saying remarks and replies, and when and how each listener gets them.
 import tasks
 import server/scenarios { close }
-import ./clients { Cupper, guji, huila, receive, rejection, send, with_tasting }
+import ../protocol { refusal }
+import ./clients { Cupper, guji, huila, receive, rejection, send, two_coffees, with_tasting }
 
 with scenarios
 
@@ -40,6 +41,15 @@ test "a remark that can't be translated safely reaches nobody" {
     expect rejection("Ann", "SAY {"x".repeat(5_000)}") == "long"
     expect rejection("Ann", "SAY ") == "usage"
     expect receive("Bo") == ""
+  })
+}
+
+test "a remark has at most 1,000 bytes, however few characters that is" {
+  with_tasting(two_coffees, (_, _) => {
+    longest = "\u{e9}".repeat(500)
+    remark = "REMARK 1 Ann: {longest}"
+    expect send("Ann", "SAY {longest}") == "OK\n{remark}" and receive("Bo") == remark
+    expect send("Ann", "SAY {longest}a") == refusal(:long) and receive("Bo") == ""
   })
 }
 

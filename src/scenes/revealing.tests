@@ -3,8 +3,8 @@ import tasks
 import server/scenarios
 import ../protocol { refusal }
 import ./clients {
-  guji, host_again, huila, huila_twin, invite_again, labels_of, receive, rejection, send,
-  with_poured, with_tasting,
+  guji, host_again, huila, huila_twin, invite_again, labels_of, last_words, receive, rejection,
+  send, two_coffees, with_poured, with_tasting,
 }
 
 with scenarios
@@ -55,6 +55,42 @@ test "an early reveal ends the scoring and releases nothing, but the talk goes o
       == "OK you won't hear it, since you never scored {bo.labels[guji]}"
     expect send("phone", "JOIN {invite_again("Neiva", "Bo")}")
       .starts_with("OK taster Bo Neiva\nREMARK 1 Bo: Sorry!\nREVEALED 5\n")
+  })
+}
+
+test "only the word anyway, after the tasting's name, reveals early" {
+  with_tasting(two_coffees, (ann, _) => {
+    for words in ["please", "again", "anyway now"] {
+      expect rejection("hana", "REVEAL spring {words}") == "usage"
+    }
+
+    expect rejection("hana", "REVEAL anyway") == "missing"
+    expect rejection("hana", "REPORT spring") == "blind"
+    expect send("Ann", "SCORE {ann.labels[guji]} 84") == "OK"
+
+    expect send("hana", "reveal SPRING ANYWAY") == "OK"
+    cups = [
+      "CUP {ann.labels[huila]} not compared (Ann unscored, Bo unscored) Huila",
+      "CUP {ann.labels[guji]} not compared (Ann 84.00, Bo unscored) Guji",
+    ]
+    expect receive("Ann") == "REVEALED 2\n{cups.sorted().join("\n")}"
+  })
+}
+
+test "a taster who comes back after the reveal gets the results, if their count of remarks is good" {
+  with_tasting(two_coffees, (_, bo) => {
+    _ = send("Ann", "SAY one\nSAY two")
+    expect send("hana", "REVEAL spring anyway") == "OK"
+    cups = [
+      "CUP {bo.labels[huila]} not compared (Ann unscored, Bo unscored) Huila",
+      "CUP {bo.labels[guji]} not compared (Ann unscored, Bo unscored) Guji",
+    ]
+    expect send("phone", "JOIN {bo.key} 2")
+      == "OK taster Bo Neiva\nREVEALED 2\n{cups.sorted().join("\n")}"
+
+    for (count, reason) in [("3", "number"), ("two", "unknown"), ("-1", "unknown")] {
+      expect last_words("tablet {count}", "JOIN {bo.key} {count}\n").starts_with("ERR {reason} ")
+    }
   })
 }
 

@@ -1,15 +1,13 @@
 // Seating tasters, dealing their labels, and handing out and replacing their keys.
 import tasks
-import server/scenarios { checkpoint, count_writes_containing, write_bytes }
+import server/scenarios { checkpoint, count_writes_containing }
 import ./clients {
-  Cupper, guji, host_again, invite, invite_again, key_in, labels_of, pour, receive, rejection,
-  restart, send, sign_in, with_poured, with_server, with_tasting,
+  Cupper, guji, host_again, invite, invite_again, key_in, labels_of, last_words, pour, receive,
+  rejection, restart, send, sign_in, two_coffees, with_poured, with_server, with_tasting,
 }
 import ../protocol { refusal }
 
 with scenarios
-
-const two_coffees: [Str] = ["Huila", "Guji"]
 
 // ## Tables and seats
 
@@ -66,10 +64,20 @@ test "seating a taster again replaces their key, but can't move them" {
   with_tasting((ann, _) => {
     expect rejection("hana", "SEAT spring Neiva Ann{each("", " again")}") == "seated"
     expect send("phone", "JOIN {invite_again("oslo", "ann")}") == "OK taster Ann Oslo"
-    farewell = write_bytes("Ann", "", 1s)
-    expect farewell.bytes().starts_with("ERR denied") and farewell.is_closed()
+    expect last_words("Ann") == refusal(:denied)
     expect rejection("thief", "JOIN {ann.key}") == "denied"
     expect labels_of("Oslo", "Guji") == [ann.labels[guji]]
+  })
+}
+
+test "replacing a key closes each of that taster's connections, and nobody else's" {
+  with_tasting(two_coffees, (ann, _) => {
+    expect send("phone", "JOIN {ann.key}") == "OK taster Ann Oslo"
+    key = invite_again("Oslo", "Ann")
+    for device in ["Ann", "phone"] { expect last_words(device) == refusal(:denied) }
+
+    expect send("Bo", "SAY hello") == "OK\nREMARK 1 Bo: hello"
+    expect send("tablet", "JOIN {key}") == "OK taster Ann Oslo\nREMARK 1 Bo: hello"
   })
 }
 
