@@ -1,5 +1,4 @@
 // The labels on the cups, and which sample each stands for at one table.
-import unicode
 import server/store
 import ./names { Name }
 import ./rejection { Rejection }
@@ -15,7 +14,7 @@ pub type Label = Text where it.size == label_size
 pub const label_size = 3
 
 // This leaves out the letters that look like digits, and those in 2m30s, 3x2 and the like.
-const letters = "ABDEFJKNPQRTUWYZ"
+pub const letters = "ABDEFJKNPQRTUWYZ"
 
 // Whether the text here has the form of a label, in either case. It needn't be on any table.
 pub fn is_label_at(text: Str, at: Int) -> Bool {
@@ -47,81 +46,7 @@ pub fn with_ascii_width(text: Str) -> Text {
   plain
 }
 
-// Whether a reader could find a label here that `is_label_at` can't: one that has another script's
-// digits or letter, styled characters, or something invisible inside it.
-pub fn has_lookalike(text: Str) -> Bool { count_labels(as_read(text)) > count_labels(text) }
-
-fn count_labels(text: Str) -> Int {
-  var count = 0
-  for at in 0..text.size {
-    if is_label_at(text, at) { count += 1 }
-  }
-
-  count
-}
-
-// Only for counting labels, since it doesn't keep track of which digit or letter is which.
-fn as_read(text: Str) -> Text {
-  // Digits come first, since NFKC would turn ⑶ into (3).
-  var zeroed = ""
-  for char in text.chars {
-    zeroed.push_char(if is_any_digit(char) { '0' } else { char })
-  }
-
-  var plain = ""
-  for char in unicode.nfkc(zeroed).chars {
-    is_mark = unicode.category(char) is :nonspacing_mark | :enclosing_mark
-    if is_mark or unicode.is_default_ignorable(char) { continue }
-    plain.push_char(if could_stand_for_a_letter(char) { Char(letters[0]) } else { unstyled(char) })
-  }
-
-  plain
-}
-
-// The library knows only the decimal digits. The rest have Unicode's Numeric_Type of Digit, or are
-// among the later ones that it calls digits without giving them that type.
-fn is_any_digit(char: Char) -> Bool {
-  match char {
-    '⁰' | '¹' | '²' | '³' | '⁴'..='⁹' | '₀'..='₉' => true
-    '⓪' | '①'..='⑨' | '⓵'..='⓽' | '⓿' | '❶'..='❾' | '➀'..='➈' | '➊'..='➒' => true
-    '⑴'..='⑼' | '⒈'..='⒐' | '🄀'..='🄌' => true
-    '\u{1369}'..='\u{1371}' => true                                // Ethiopic
-    '\u{19da}' => true                                             // New Tai Lue
-    '\u{102e1}'..='\u{102e9}' => true                              // Coptic
-    '\u{10a40}'..='\u{10a43}' => true                              // Kharoshthi
-    '\u{10e60}'..='\u{10e68}' => true                              // Rumi
-    '\u{11052}'..='\u{1105a}' => true                              // Brahmi
-    '\u{111e1}'..='\u{111e9}' => true                              // Sinhala
-    '\u{16e80}'..='\u{16e89}' | '\u{16e94}'..='\u{16e96}' => true  // Medefaidrin
-    '\u{1d360}'..='\u{1d368}' => true                              // counting rods
-    '\u{1e8c7}'..='\u{1e8cf}' => true                              // Mende Kikakui
-    else => unicode.is_digit(char)
-  }
-}
-
-// From A to Z. Unicode has none for X.
-const small_capitals = "ᴀʙᴄᴅᴇꜰɢʜɪᴊᴋʟᴍɴᴏᴘꞯʀꜱᴛᴜᴠᴡXʏᴢ".char_list()
-
-// The letter for a circled, boxed or small-capital one that NFKC leaves as it is.
-fn unstyled(char: Char) -> Char {
-  place = match char {
-    '🅐'..='🅩' => Int(char) - Int('🅐')
-    '🅰'..='🆉' => Int(char) - Int('🅰')
-    '🇦'..='🇿' => Int(char) - Int('🇦')  // Outside a flag, these are drawn as boxed letters.
-    '🆊' => return 'P'
-    '🆥' => return 'D'
-    else => small_capitals.find(char) else return char
-  }
-
-  Char(u8(Int('A') + place))
-}
-
-// On a Cyrillic or Greek keyboard, people pick a label's letter by its look or by its sound. As
-// `letters` does, this leaves out those in times and sizes, such as 2м30с, 1ч15 and 3х2.
-fn could_stand_for_a_letter(char: Char) -> Bool {
-  unicode.script(char) is :cyrillic | :greek
-    and unicode.lower_char(char) is not 'м' | 'с' | 'ч' | 'х' | 'μ' | 'χ'
-}
+// ## Sheets
 
 // One table's pour sheet. `labels[sample]` is the label on its cup of that sample.
 pub type Sheet { pub readonly table_name: Name, pub readonly labels: List<Label> }

@@ -2,6 +2,7 @@
 import unicode
 import server/account
 import ./labels
+import ./lookalikes { has_lookalike }
 import ./rejection { Rejection }
 
 // The name of a tasting, a table, a taster or an attribute.
@@ -96,7 +97,7 @@ pub fn TypedName.spelling(self) -> Name {
   check_plain(@typed)
 
   // This waits until now because a saved name may be a look-alike that its build didn't know.
-  if labels.has_lookalike(@typed) or labels.has_lookalike(@folded) { fail Rejection.unclear }
+  if has_lookalike(@typed) or has_lookalike(@folded) { fail Rejection.unclear }
   @typed
 }
 

@@ -1,7 +1,8 @@
 // Takes the labels out of what a taster says, and puts a listener's in their place.
 import unicode
 import server/store
-import ./labels { Label, Sheet, has_label, has_lookalike, is_label_at, label_size, label_starts }
+import ./labels { Label, Sheet, has_label, is_label_at, label_size, label_starts }
+import ./lookalikes { has_lookalike }
 import ./rejection { Rejection }
 
 const max_remark_size = 1_000
