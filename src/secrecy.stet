@@ -1,6 +1,6 @@
 // Proves that what's hidden makes no difference to what anyone is sent. Each proof does the same
 // thing in two tastings that differ only in their secrets, and compares the replies, or the
-// refusals. Nothing calls this code.
+// refusals. Two such tastings are said to be alike. Nothing calls this code.
 import ./feed { Feed, expected_lines }
 import ./form { TypedAttribute, TypedMark }
 import ./host
@@ -22,7 +22,7 @@ fn outcome<T>(run: fn() -> T fails Rejection) -> Outcome<T> {
 
 // Neither is revealed, and they differ at most in the coffees, and so in which cups are duplicates,
 // and in the points and marks that the other tasters gave, even on cups that they haven't finished.
-spec fn look_alike(a: Tasting, b: Tasting, viewer: Seat) -> Bool {
+spec fn differ_only_in_secrets(a: Tasting, b: Tasting, viewer: Seat) -> Bool {
   not a.is_revealed
     and not b.is_revealed
     and a.coffees.size == b.coffees.size
@@ -40,17 +40,17 @@ spec fn look_alike(a: Tasting, b: Tasting, viewer: Seat) -> Bool {
 }
 
 // The two states may also differ in every other tasting.
-spec fn look_alike_to(a: State, b: State, pass: Pass) -> Bool {
+spec fn states_differ_only_in_secrets(a: State, b: State, pass: Pass) -> Bool {
   a.admits(pass) == b.admits(pass)
     and a.tasting_of(pass) is some(in_a)
     and b.tasting_of(pass) is some(in_b)
     and pass.seat < in_a.tasters.size
-    and look_alike(in_a.value, in_b.value, pass.seat)
+    and differ_only_in_secrets(in_a.value, in_b.value, pass.seat)
     and every id: RemarkId { identical(a.wording_of(pass, id), b.wording_of(pass, id)) }
 }
 
 pub fn joining_tells_nothing(a: State, b: State, pass: Pass, received: Size) -> Bool fails nothing {
-  claim if look_alike_to(a, b, pass) { result }
+  claim if states_differ_only_in_secrets(a, b, pass) { result }
 
   outcome(() => Feed(a, pass, received)) == outcome(() => Feed(b, pass, received))
     and outcome(() => taster.greeting(a, pass)) == outcome(() => taster.greeting(b, pass))
@@ -58,7 +58,7 @@ pub fn joining_tells_nothing(a: State, b: State, pass: Pass, received: Size) -> 
 
 pub fn answers_tell_nothing(a: State, b: State, pass: Pass, query: TasterQuery) -> Bool
     fails nothing {
-  claim if look_alike_to(a, b, pass) { result }
+  claim if states_differ_only_in_secrets(a, b, pass) { result }
 
   outcome(() => taster.answer(a, pass, query)) == outcome(() => taster.answer(b, pass, query))
 }
@@ -69,9 +69,9 @@ pub fn own_changes_tell_nothing(
   pass: Pass,
   change: TasterChange,
 ) -> Bool fails nothing {
-  claim if look_alike_to(old a, old b, pass) { result }
+  claim if states_differ_only_in_secrets(old a, old b, pass) { result }
 
-  spec were_alike = look_alike_to(a, b, pass)
+  spec were_alike = states_differ_only_in_secrets(a, b, pass)
   from_a = outcome(() => taster.apply(edit a, pass, change))
   from_b = outcome(() => taster.apply(edit b, pass, change))
   prove if were_alike and change is :say(_, _, _) { give_same_receipts(a, b, pass) }
@@ -90,7 +90,7 @@ spec fn give_same_receipts(a: State, b: State, pass: Pass) -> Bool {
 }
 
 pub fn feed_tells_nothing(a: State, b: State, feed: Feed) -> Bool fails nothing {
-  claim if look_alike_to(a, b, feed.pass) { result }
+  claim if states_differ_only_in_secrets(a, b, feed.pass) { result }
 
   var from_a = copy feed, from_b = copy feed
   lines_from_a = outcome(() => from_a.next_lines(a))
@@ -100,7 +100,7 @@ pub fn feed_tells_nothing(a: State, b: State, feed: Feed) -> Bool fails nothing 
 }
 
 proof fn lines_are_alike(a: State, b: State, pass: Pass, from: Int, to: Int) {
-  claim if look_alike_to(a, b, pass) {
+  claim if states_differ_only_in_secrets(a, b, pass) {
     expected_lines(a, pass, from, to) == expected_lines(b, pass, from, to)
   }
 
@@ -113,7 +113,7 @@ proof fn lines_are_alike(a: State, b: State, pass: Pass, from: Int, to: Int) {
 // alike, so the proofs above hold at every step.
 pub proof fn they_begin_alike(a: List<Coffee>, b: List<Coffee>, viewer: Seat) {
   require 1 <= a.size <= labels.max_samples and a.size == b.size
-  claim look_alike(Tasting(a), Tasting(b), viewer)
+  claim differ_only_in_secrets(Tasting(a), Tasting(b), viewer)
 }
 
 // Another taster may give different points in each.
@@ -127,8 +127,8 @@ pub fn scores_keep_them_alike(
   in_b: Score,
 ) fails nothing {
   require seat < a.tasters.size and seat < b.tasters.size
-  claim if look_alike(old a, old b, viewer) and (seat != viewer or in_a == in_b) {
-    look_alike(a, b, viewer)
+  claim if differ_only_in_secrets(old a, old b, viewer) and (seat != viewer or in_a == in_b) {
+    differ_only_in_secrets(a, b, viewer)
   }
 
   a.score(seat, label, in_a) catch _ {}
@@ -146,9 +146,9 @@ pub fn others_marks_keep_them_alike(
   in_b: (Str, [TypedMark]),
 ) fails nothing {
   require seat < a.tasters.size and seat < b.tasters.size and seat != viewer
-  claim if look_alike(old a, old b, viewer)
+  claim if differ_only_in_secrets(old a, old b, viewer)
       and a.tasters[seat].scores.keys() == b.tasters[seat].scores.keys() {
-    look_alike(a, b, viewer)
+    differ_only_in_secrets(a, b, viewer)
   }
 
   a.mark(seat, in_a.0, in_a.1) catch _ {}
@@ -163,7 +163,7 @@ pub fn own_marks_keep_them_alike(
   marks: [TypedMark],
 ) fails nothing {
   require viewer < a.tasters.size and viewer < b.tasters.size
-  claim if look_alike(old a, old b, viewer) { look_alike(a, b, viewer) }
+  claim if differ_only_in_secrets(old a, old b, viewer) { differ_only_in_secrets(a, b, viewer) }
 
   a.mark(viewer, label, marks) catch _ {}
   b.mark(viewer, label, marks) catch _ {}
@@ -179,7 +179,7 @@ pub fn swaps_keep_them_alike(
   second: Str,
 ) fails nothing {
   require seat < a.tasters.size and seat < b.tasters.size
-  claim if look_alike(old a, old b, viewer) { look_alike(a, b, viewer) }
+  claim if differ_only_in_secrets(old a, old b, viewer) { differ_only_in_secrets(a, b, viewer) }
 
   a.swap_cups(seat, first, second) catch _ {}
   b.swap_cups(seat, first, second) catch _ {}
@@ -191,7 +191,7 @@ pub fn forms_keep_them_alike(
   viewer: Seat,
   typed: [TypedAttribute],
 ) fails nothing {
-  claim if look_alike(old a, old b, viewer) { look_alike(a, b, viewer) }
+  claim if differ_only_in_secrets(old a, old b, viewer) { differ_only_in_secrets(a, b, viewer) }
 
   a.set_form(typed) catch _ {}
   b.set_form(typed) catch _ {}
@@ -206,9 +206,9 @@ pub fn remarks_keep_them_alike(
   answering: Int?,
 ) fails nothing {
   require author < a.tasters.size and author < b.tasters.size
-  claim if look_alike(old a, old b, viewer) { look_alike(a, b, viewer) }
+  claim if differ_only_in_secrets(old a, old b, viewer) { differ_only_in_secrets(a, b, viewer) }
 
-  spec were_alike = look_alike(a, b, viewer)
+  spec were_alike = differ_only_in_secrets(a, b, viewer)
   spec id = a.remarks.size
   _ = a.say(author, mentions, answering) catch _ {}
   _ = b.say(author, mentions, answering) catch _ {}
@@ -224,8 +224,8 @@ pub fn seats_keep_them_alike(
   table_name: TypedName,
   name: TypedName,
 ) fails nothing {
-  claim if look_alike(old a, old b, viewer) and identical(a.sheets, b.sheets) {
-    look_alike(a, b, viewer)
+  claim if differ_only_in_secrets(old a, old b, viewer) and identical(a.sheets, b.sheets) {
+    differ_only_in_secrets(a, b, viewer)
   }
 
   _ = a.seat(table_name, name) catch _ {}
@@ -236,7 +236,7 @@ pub fn seats_keep_them_alike(
 
 // Neither is revealed. They differ at most in the talk, in the marks, and in which cups each taster
 // has scored and how, though not in how many.
-spec fn look_alike_to_host(a: Tasting, b: Tasting) -> Bool {
+spec fn differ_only_in_secrets_from_host(a: Tasting, b: Tasting) -> Bool {
   not a.is_revealed
     and not b.is_revealed
     and a.coffees == b.coffees
@@ -252,7 +252,7 @@ spec fn look_alike_to_host(a: Tasting, b: Tasting) -> Bool {
 
 pub fn answers_tell_the_host_nothing(a: Tasting, b: Tasting, query: HostQuery) -> Bool
     fails nothing {
-  claim if look_alike_to_host(a, b) { result }
+  claim if differ_only_in_secrets_from_host(a, b) { result }
 
   outcome(() => host.answer(a, query)) == outcome(() => host.answer(b, query))
 }
@@ -263,7 +263,7 @@ pub fn seating_tells_the_host_nothing(
   table_name: TypedName,
   name: TypedName,
 ) -> Bool fails nothing {
-  claim if look_alike_to_host(old a, old b) { result }
+  claim if differ_only_in_secrets_from_host(old a, old b) { result }
 
   outcome(() => a.seat(table_name, name)) == outcome(() => b.seat(table_name, name))
 }
@@ -274,7 +274,7 @@ pub fn replacing_a_key_tells_the_host_nothing(
   table_name: TypedName,
   name: TypedName,
 ) -> Bool fails nothing {
-  claim if look_alike_to_host(a, b) { result }
+  claim if differ_only_in_secrets_from_host(a, b) { result }
 
   outcome(() => a.seat_of(table_name, name)) == outcome(() => b.seat_of(table_name, name))
 }
@@ -284,14 +284,14 @@ pub fn forms_tell_the_host_nothing(
   edit b: Tasting,
   typed: [TypedAttribute],
 ) -> Bool fails nothing {
-  claim if look_alike_to_host(old a, old b) { result }
+  claim if differ_only_in_secrets_from_host(old a, old b) { result }
 
   outcome(() => a.set_form(typed)) == outcome(() => b.set_form(typed))
 }
 
 pub fn revealing_tells_the_host_nothing(edit a: Tasting, edit b: Tasting, anyway: Bool) -> Bool
     fails nothing {
-  claim if look_alike_to_host(old a, old b) { result }
+  claim if differ_only_in_secrets_from_host(old a, old b) { result }
 
   outcome(() => a.reveal_coffees(anyway)) == outcome(() => b.reveal_coffees(anyway))
 }
