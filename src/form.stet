@@ -1,6 +1,6 @@
 // A cupping form: the attributes that each cup is marked on.
 import server/store
-import ./names { Name, TypedName, key_of }
+import ./names { Name, TypedName, canonical_of }
 import ./rejection { Rejection }
 import ./tasting { Points, Score }
 
@@ -32,7 +32,9 @@ pub fn Form.new(typed: [TypedAttribute]) -> Form {
   claim if succeeds and result.is_same_as(typed) returns is_same { is_same }
   claim if succeeds {
     every at, each in result.attributes {
-      every earlier in result.attributes[..at] { key_of(earlier.name) != key_of(each.name) }
+      every earlier in result.attributes[..at] {
+        canonical_of(earlier.name) != canonical_of(each.name)
+      }
     }
   }
 
@@ -40,7 +42,10 @@ pub fn Form.new(typed: [TypedAttribute]) -> Form {
 
   var attributes = List<Attribute>()
   for each in typed {
-    if attributes.any(earlier => key_of(earlier.name) == each.name.key) { fail Rejection.form }
+    if attributes.any(earlier => canonical_of(earlier.name) == each.name.canonical) {
+      fail Rejection.form
+    }
+
     if not (-100 <= each.low <= each.high <= 100) { fail Rejection.form }
     attributes.push(Attribute { name: each.name.spelling(), low: each.low, high: each.high })
   }
@@ -55,7 +60,7 @@ pub fn Form.new(typed: [TypedAttribute]) -> Form {
 // Whether the host has sent this form again, in any spelling.
 pub fn Form.is_same_as(self, typed: [TypedAttribute]) -> Bool {
   @attributes.size == typed.size and every at, each in @attributes {
-    key_of(each.name) == typed[at].name.key
+    canonical_of(each.name) == typed[at].name.canonical
       and each.low == typed[at].low
       and each.high == typed[at].high
   }
@@ -67,8 +72,9 @@ pub fn Form.is_same_as(self, typed: [TypedAttribute]) -> Bool {
 pub fn Form.place_of(self, mark: TypedMark) -> Size? {
   // The code and the other claims both call this, so only this claim would notice a slip in it.
   claim match result {
-    some(at) => at < @attributes.size and key_of(@attributes[at].name) == mark.attribute.key
-    none => every each in @attributes { key_of(each.name) != mark.attribute.key }
+    some(at) =>
+      at < @attributes.size and canonical_of(@attributes[at].name) == mark.attribute.canonical
+    none => every each in @attributes { canonical_of(each.name) != mark.attribute.canonical }
   }
 
   mark.attribute.find_in(@attributes.map(each => each.name))

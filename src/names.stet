@@ -10,31 +10,33 @@ pub type Name = Text where 1 <= it.size <= 40
 
 pub type Coffee = Text where 1 <= it.size <= 100
 
+// ## The three forms of a name
+
 // A name in a command. It may be new, or any spelling of one that's in use.
-pub type TypedName { pub readonly key: Text, pub readonly folded: Text, typed: Text }
-  claim @key == key_of(@typed) and @folded == fold(@typed)
+pub type TypedName {
+  // As it was sent, such as "Νίκος". A new name is saved and shown this way.
+  typed: Text,
+
+  // In lower case, such as "νίκοσ". A tasting is saved under this. Earlier builds compared names by
+  // it, so it also tells apart two saved names that now count as the same.
+  pub readonly folded: Text,
+
+  // Without what varies within one name, such as "νικοσ". Two names are the same if these are
+  // equal. It's never saved or shown.
+  pub readonly canonical: Text,
+}
+  claim @canonical == canonical_of(@typed) and @folded == fold(@typed)
 
 pub TypedName is Equal
 
 pub fn TypedName.new(word: Str) -> TypedName {
-  TypedName { key: key_of(word), folded: fold(word), typed: word }
+  folded = fold(word)
+  TypedName { typed: word, canonical: simplified(folded), folded }
 }
 
-// A name in lower case. Tastings are saved under this, and earlier builds compared names by it.
 pub fn fold(name: Str) -> Text { unicode.name_key(name) }
 
-// Names are compared by their keys, so that "Oslo" and "oslo" can't become two tables.
-pub fn key_of(name: Str) -> Text { simplified(fold(name)) }
-
-// The store's rules may only call code that's proved to return, which `key_of` isn't, since it
-// could run out of memory.
-pub spec fn have_different_keys(one: Str, other: Str) -> Bool {
-  if key_of(one) returns first and key_of(other) returns second { first != second }
-}
-
-pub spec fn differs_from_again(name: Str) -> Bool {
-  if key_of(name) returns key { key != "again" }
-}
+pub fn canonical_of(name: Str) -> Text { simplified(fold(name)) }
 
 // Leaves out what varies within one name: Turkish pairs i with İ and ı with I, Greek capitals drop
 // their accents, and Persian and Indic names are typed with and without invisible joiners.
@@ -52,12 +54,22 @@ fn simplified(folded: Str) -> Text {
   unicode.nfc(plain)
 }
 
+// Pasted text can carry a zero-width space or a soft hyphen that the host doesn't see.
+fn visible(text: Str) -> Text {
+  var seen = ""
+  for char in text.chars {
+    if not unicode.is_default_ignorable(char) { seen.push_char(char) }
+  }
+
+  seen
+}
+
 // The position of the name that this is a spelling of. An earlier build may have saved two that now
-// have one key, and then each is found by its own spelling.
+// count as the same, and then each is found by its own spelling.
 pub fn TypedName.find_in(self, names: [Name]) -> Size? {
   claim match result {
-    some(at) => at < names.size and key_of(names[at]) == @key
-    none => every name in names { key_of(name) != @key }
+    some(at) => at < names.size and canonical_of(names[at]) == @canonical
+    none => every name in names { canonical_of(name) != @canonical }
   }
 
   claim if any name in names { fold(name) == @folded } {
@@ -65,8 +77,20 @@ pub fn TypedName.find_in(self, names: [Name]) -> Size? {
   }
 
   names.find_where(name => fold(name) == @folded)
-    else names.find_where(name => key_of(name) == @key)
+    else names.find_where(name => canonical_of(name) == @canonical)
 }
+
+// The store's rules may only call code that's proved to return, which `key_of` isn't, since it
+// could run out of memory.
+pub spec fn are_different_names(one: Str, other: Str) -> Bool {
+  if canonical_of(one) returns first and canonical_of(other) returns second { first != second }
+}
+
+pub spec fn differs_from_again(name: Str) -> Bool {
+  if canonical_of(name) returns canonical { canonical != "again" }
+}
+
+// ## The rules for a name
 
 // Reads a name that's being looked up. That asks less than giving a name does, so that a stricter
 // rule for new ones doesn't put a saved tasting out of reach.
@@ -77,7 +101,7 @@ pub fn read_name(word: Str) -> TypedName {
     if is_separator and char is not '-' | '_' { fail Rejection.name }
   }
 
-  if Name.of(name.folded) is none and Name.of(name.key) is none { fail Rejection.name }
+  if Name.of(name.folded) is none and Name.of(name.canonical) is none { fail Rejection.name }
   name
 }
 
@@ -108,15 +132,17 @@ fn check_plain(name: Str) {
   if labels.has_label(name) { fail Rejection.unclear }
 }
 
+// ## Coffees
+
 // Reads a list such as "Huila | Sidama | huila". A coffee that's repeated keeps its first spelling,
 // so that from here on, duplicates are exactly the coffees that are equal.
 pub fn read_coffees(list: Str) -> List<Coffee> {
   var spellings = Map<Text, Coffee>(), coffees = List<Coffee>()
   for item in list.split('|') {
     coffee = Coffee.of(single_spaced(item)) else fail Rejection.coffees
-    key = key_of(single_spaced(visible(coffee)))
-    if key.is_empty() { fail Rejection.coffees }
-    coffees.push(spellings.get_or_insert(key, coffee))
+    canonical = canonical_of(single_spaced(visible(coffee)))
+    if canonical.is_empty() { fail Rejection.coffees }
+    coffees.push(spellings.get_or_insert(canonical, coffee))
   }
 
   coffees
@@ -124,18 +150,9 @@ pub fn read_coffees(list: Str) -> List<Coffee> {
 
 fn single_spaced(text: Str) -> Text { unicode.words(text).join(" ") }
 
-// Pasted text can carry a zero-width space or a soft hyphen that the host doesn't see.
-fn visible(text: Str) -> Text {
-  var seen = ""
-  for char in text.chars {
-    if not unicode.is_default_ignorable(char) { seen.push_char(char) }
-  }
-
-  seen
-}
-
-expect read_name("José").key == "josé"
-expect read_name("table_2-b").key == "table_2-b"
+expect TypedName("Νίκος") is TypedName { folded: "νίκοσ", canonical: "νικοσ", .. }
+expect read_name("José").canonical == "josé"
+expect read_name("table_2-b").canonical == "table_2-b"
 expect read_new_name("ann-4K7") fails Rejection.unclear
 
 expect read_new_name(each("ann-４Ｋ７", "ann-4\u{41a}7", "ann-4ᴋ7"))

@@ -27,12 +27,14 @@ test "names and coffees in other scripts keep their spelling" {
 expect read_name(each("spring\u{200b}", "3\u{432}1")) succeeds
 
 // A name may be saved in lower case, so that has to find the same name again.
-test "a key is its own key, and a name in lower case is the same name" {
+test "a canonical name is its own canonical form, and a name in lower case is the same name" {
   for char in chars_with("Changes_When_NFKC_Casefolded") {
     for mark in ["", "\u{301}", "\u{307}", "\u{345}"] {
-      key = key_of("{char}{mark}")
+      canonical = canonical_of("{char}{mark}")
       folded = fold("{char}{mark}")
-      expect key_of(key) == key and fold(folded) == folded and key_of(folded) == key
+      expect canonical_of(canonical) == canonical
+        and fold(folded) == folded
+        and canonical_of(folded) == canonical
     }
   }
 }
@@ -54,15 +56,17 @@ test "every letter is the same in either case, with any accent" {
   for char in chars_with("Cased").filter(char => unicode.is_letter(char)) {
     for accent in accents {
       letter = "{char}{accent}"
-      expect key_of(unicode.upper(letter)) == key_of(letter)
-      expect key_of(unicode.lower(letter)) == key_of(letter)
+      expect canonical_of(unicode.upper(letter)) == canonical_of(letter)
+      expect canonical_of(unicode.lower(letter)) == canonical_of(letter)
     }
   }
 }
 
 test "i, I, ı and İ are one letter, with any accent" {
   letter = each("I", "ı", "İ", "I\u{307}")
-  for accent in accents { expect key_of("k{letter}{accent}s") == key_of("ki{accent}s") }
+  for accent in accents {
+    expect canonical_of("k{letter}{accent}s") == canonical_of("ki{accent}s")
+  }
 }
 
 test "an accent makes a different letter, except on a Greek one, and the dot on an i" {
@@ -73,7 +77,7 @@ test "an accent makes a different letter, except on a Greek one, and the dot on 
     base = unicode.fold_full("{char}").char_list().reversed()[0]
     for accent in accents[1..] {
       is_ignored = unicode.script(base) is :greek or (base is 'i' | 'ı' and accent == "\u{307}")
-      expect (key_of("{char}{accent}") == key_of("{char}")) == is_ignored
+      expect (canonical_of("{char}{accent}") == canonical_of("{char}")) == is_ignored
     }
   }
 }
@@ -84,8 +88,8 @@ test "no other two letters become one" {
     if unicode.script(char) is :greek or char is 'ı' | 'İ' { continue }
     if unicode.is_default_ignorable(char) { continue }  // the Hangul fillers
     folded = unicode.name_key("{char}")
-    expect seen.get_or_insert(key_of("{char}"), folded) == folded
+    expect seen.get_or_insert(canonical_of("{char}"), folded) == folded
   }
 
-  expect key_of("ΑΒΓΔΕΖΗΘΙΚΛΜΝΞΟΠΡΣΤΥΦΧΨΩ") == "αβγδεζηθικλμνξοπρστυφχψω"
+  expect canonical_of("ΑΒΓΔΕΖΗΘΙΚΛΜΝΞΟΠΡΣΤΥΦΧΨΩ") == "αβγδεζηθικλμνξοπρστυφχψω"
 }

@@ -2,7 +2,7 @@
 import unicode
 import ./form { TypedAttribute, TypedMark }
 import ./labels { Label }
-import ./names { Coffee, TypedName, key_of, read_coffees, read_name, read_new_name }
+import ./names { Coffee, TypedName, canonical_of, read_coffees, read_name, read_new_name }
 import ./rejection { Rejection }
 import ./tasting { Points, Score }
 import ./wording { Wording }
@@ -62,15 +62,15 @@ pub fn Request.as_host_command(self) -> HostCommand {
   // A line that has "again" anywhere after the tasting's name never asks for a new seat.
   spec words = unicode.words(@rest)
   claim if succeeds and result is :seat(_, _, _) {
-    every at in 1..words.size { key_of(words[at]) != "again" }
+    every at in 1..words.size { canonical_of(words[at]) != "again" }
   }
 
   // A key is only asked for by its table, its taster and then "again", so neither is guessed.
   claim if succeeds and result is :replace_key(_, table_name, taster) {
     @verb == "SEAT"
       and words.size == 4
-      and table_name.key == key_of(words[1])
-      and taster.key == key_of(words[2])
+      and table_name.canonical == canonical_of(words[1])
+      and taster.canonical == canonical_of(words[2])
       and words[3].equals_no_case_ascii("again")
   }
 
@@ -81,7 +81,10 @@ pub fn Request.as_host_command(self) -> HostCommand {
     ("FORM", [tasting, _, ..]) => :set_form(read_name(tasting), read_form(first_word(@rest).1))
     ("SEAT", [tasting, table_name, taster]) => {
       // The host wanted a new key, and left out a word. That comes before any fault in a name.
-      if key_of(table_name) == "again" or key_of(taster) == "again" { fail Rejection.again }
+      if canonical_of(table_name) == "again" or canonical_of(taster) == "again" {
+        fail Rejection.again
+      }
+
       :seat(read_name(tasting), read_new_name(table_name), read_new_name(taster))
     }
     ("SEAT", [tasting, table_name, taster, word]) if word.equals_no_case_ascii("again") =>

@@ -39,7 +39,8 @@ fn meaning(line: Str) -> Text {
   match request.as_taster_command() catch reason { return reason.name } {
     :change(:say(words, mentions, _)) => "{words.fill(mentions)} about {mentions}"
     :change(:score(label, score)) => "{label} {score}"
-    :change(:mark(label, marks)) => "{label} {marks.map(mark => (mark.attribute.key, mark.points))}"
+    :change(:mark(label, marks)) =>
+      "{label} {marks.map(mark => (mark.attribute.canonical, mark.points))}"
     :change(:swap(first, second)) => "{first} {second}"
     :ask(query) => "{query}"
   }

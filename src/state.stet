@@ -4,7 +4,7 @@ import server/saved_state
 import server/store
 import ./form { TypedAttribute, TypedMark }
 import ./labels { Label }
-import ./names { Name, TypedName, fold, have_different_keys }
+import ./names { Name, TypedName, fold, are_different_names }
 import ./rejection { Rejection }
 import ./tasting {
   Delivery, RemarkId, Score, Seat, Tasting, adds_nothing_called_again, adds_only_new_names,
@@ -78,7 +78,7 @@ spec fn keeps_tasting_names(before: State, after: State) -> Bool {
     } else if before.tastings.row(id) is none {
       after.spellings.row(id) is some(name) and fold(name) == id.1 and every other: TastingId {
         if other.0 == id.0 and other != id and after.tastings.row(other) is not none {
-          have_different_keys(other.1, name)
+          are_different_names(other.1, name)
         }
       }
     } else {

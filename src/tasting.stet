@@ -2,7 +2,7 @@
 import server/store
 import ./form { Card, Form, TypedAttribute, TypedMark, adds_up_to }
 import ./labels { Label, Sample, Sheet, max_samples }
-import ./names { Coffee, Name, TypedName, differs_from_again, have_different_keys, key_of }
+import ./names { Coffee, Name, TypedName, differs_from_again, are_different_names, canonical_of }
 import ./rejection { Rejection }
 
 const max_tasters = 16
@@ -158,11 +158,11 @@ pub spec fn keeps_final_scores(before: Tasting, after: Tasting) -> Bool {
 // A new taster's or table's name isn't another spelling of an earlier one's.
 pub spec fn adds_only_new_names(before: Tasting, after: Tasting) -> Bool {
   (every at in before.tasters.size..after.tasters.size {
-    every other in after.tasters[..at] { have_different_keys(other.name, after.tasters[at].name) }
+    every other in after.tasters[..at] { are_different_names(other.name, after.tasters[at].name) }
   })
     and every at in before.sheets.size..after.sheets.size {
       every other in after.sheets[..at] {
-        have_different_keys(other.table_name, after.sheets[at].table_name)
+        are_different_names(other.table_name, after.sheets[at].table_name)
       }
     }
 }
@@ -291,8 +291,8 @@ fn Tasting.find_taster(self, name: TypedName) -> Seat? {
 pub fn Tasting.seat_of(self, table_name: TypedName, name: TypedName) -> Seat {
   claim if succeeds {
     result < @tasters.size
-      and key_of(@tasters[result].name) == name.key
-      and key_of(@sheet_of(result).table_name) == table_name.key
+      and canonical_of(@tasters[result].name) == name.canonical
+      and canonical_of(@sheet_of(result).table_name) == table_name.canonical
   }
 
   seat = @find_taster(name) else fail Rejection.missing
@@ -302,13 +302,13 @@ pub fn Tasting.seat_of(self, table_name: TypedName, name: TypedName) -> Seat {
 
 // Seats a new taster. A table's first taster gets it its labels.
 pub fn Tasting.seat(edit self, table_name: TypedName, name: TypedName) -> Seat {
-  require table_name.key != "again" and name.key != "again"
+  require table_name.canonical != "again" and name.canonical != "again"
   claim if fails { identical(self, old self) }
   claim if succeeds {
     result == old @tasters.size
       and result < @tasters.size
-      and key_of(@tasters[result].name) == name.key
-      and key_of(@sheet_of(result).table_name) == table_name.key
+      and canonical_of(@tasters[result].name) == name.canonical
+      and canonical_of(@sheet_of(result).table_name) == table_name.canonical
   }
 
   // A speaker's name is shown beside their remarks.
