@@ -1,7 +1,7 @@
 // What hosts call things. Each type is checked once, where it's read from a request or the disk.
 import unicode
 import server/account
-import ./labels
+import ./labels { has_label }
 import ./lookalikes { has_lookalike }
 import ./rejection { Rejection }
 
@@ -86,50 +86,79 @@ pub spec fn are_different_names(one: Str, other: Str) -> Bool {
   if canonical_of(one) returns first and canonical_of(other) returns second { first != second }
 }
 
-pub spec fn differs_from_again(name: Str) -> Bool {
-  if canonical_of(name) returns canonical { canonical != "again" }
-}
-
 // ## The rules for a name
 
-// Reads a name that's being looked up. That asks less than giving a name does, so that a stricter
-// rule for new ones doesn't put a saved tasting out of reach.
+// A name passes these in order, as far as its command takes it.
+type Stage =
+  | looked_up   // Any command has it.
+  | may_be_new  // Its command could give it to something, unless it's in use.
+  | is_new      // It isn't in use, so it will be saved and shown as it was typed.
+
+fn TypedName.check(self, stage: Stage) {
+  match stage {
+    // This asks little, so that a stricter rule for new names doesn't put a saved one out of reach.
+    :looked_up => {
+      for char in @folded.chars {
+        is_separator = char.is_space() or unicode.is_punctuation_or_symbol(char)
+        if is_separator and char is not '-' | '_' { fail Rejection.name }
+      }
+
+      if Name.of(@folded) is none and Name.of(@canonical) is none { fail Rejection.name }
+    }
+
+    // A speaker's name is shown beside their remarks, where it mustn't seem to name a cup.
+    :may_be_new => {
+      if not account.is_visible_name(@folded) { fail Rejection.name }
+      if has_label(@folded) { fail Rejection.unclear }
+    }
+
+    // Only now does it matter how the name was typed. Look-alikes wait until now too, because a
+    // saved name may be one that its build didn't know.
+    :is_new => {
+      if Name.of(@typed) is none or Name.of(@folded) is none { fail Rejection.name }
+      if not account.is_visible_name(@typed) { fail Rejection.name }
+      if has_label(@typed) { fail Rejection.unclear }
+      if has_lookalike(@typed) or has_lookalike(@folded) { fail Rejection.unclear }
+    }
+  }
+}
+
+// Reads a name that's only being looked up.
 pub fn read_name(word: Str) -> TypedName {
   name = TypedName(word)
-  for char in name.folded.chars {
-    is_separator = char.is_space() or unicode.is_punctuation_or_symbol(char)
-    if is_separator and char is not '-' | '_' { fail Rejection.name }
-  }
-
-  if Name.of(name.folded) is none and Name.of(name.canonical) is none { fail Rejection.name }
+  name.check(:looked_up)
   name
 }
 
 // Reads a name that a command may give to something.
 pub fn read_new_name(word: Str) -> TypedName {
   name = read_name(word)
-  check_plain(name.folded)
+  name.check(:may_be_new)
   name
 }
 
-// What to show, if the name does turn out to be new. Only then does its spelling matter.
+// What to save and show, once a name from `read_new_name` has turned out to be new.
 pub fn TypedName.spelling(self) -> Name {
-  claim if succeeds { result == @typed and not labels.has_label(result) }
+  claim if succeeds { result == @typed and not has_label(result) }
   claim if succeeds { Name.of(@folded) is not none }
 
-  if Name.of(@typed) is none or Name.of(@folded) is none { fail Rejection.name }
-  check_plain(@typed)
-
-  // This waits until now because a saved name may be a look-alike that its build didn't know.
-  if has_lookalike(@typed) or has_lookalike(@folded) { fail Rejection.unclear }
+  @check(:is_new)
   @typed
 }
 
-fn check_plain(name: Str) {
-  if not account.is_visible_name(name) { fail Rejection.name }
+// ## The word again
 
-  // A speaker's name is shown beside their remarks, where it mustn't seem to name a cup.
-  if labels.has_label(name) { fail Rejection.unclear }
+// A host ends SEAT with this to ask for a new key. If they leave out the table or the taster, the
+// word lands in that one's place. So no new table or taster may have it as a name.
+pub const again = "again"
+
+// Whether this is any spelling of that word.
+pub fn TypedName.is_again(self) -> Bool { @canonical == again }
+
+// What the claims mean by a name that isn't that word. It's written apart from `is_again`, so that
+// a slip there is noticed, and it has `returns` for the same reason as `are_different_names`.
+pub spec fn differs_from_again(name: Str) -> Bool {
+  if canonical_of(name) returns canonical { canonical != "again" }
 }
 
 // ## Coffees

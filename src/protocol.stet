@@ -2,7 +2,9 @@
 import unicode
 import ./form { TypedAttribute, TypedMark }
 import ./labels { Label }
-import ./names { Coffee, TypedName, canonical_of, read_coffees, read_name, read_new_name }
+import ./names {
+  Coffee, TypedName, canonical_of, differs_from_again, read_coffees, read_name, read_new_name,
+}
 import ./rejection { Rejection }
 import ./tasting { Points, Score }
 import ./wording { Wording }
@@ -62,7 +64,7 @@ pub fn Request.as_host_command(self) -> HostCommand {
   // A line that has "again" anywhere after the tasting's name never asks for a new seat.
   spec words = unicode.words(@rest)
   claim if succeeds and result is :seat(_, _, _) {
-    every at in 1..words.size { canonical_of(words[at]) != "again" }
+    every at in 1..words.size { differs_from_again(words[at]) }
   }
 
   // A key is only asked for by its table, its taster and then "again", so neither is guessed.
@@ -81,13 +83,11 @@ pub fn Request.as_host_command(self) -> HostCommand {
     ("FORM", [tasting, _, ..]) => :set_form(read_name(tasting), read_form(first_word(@rest).1))
     ("SEAT", [tasting, table_name, taster]) => {
       // The host wanted a new key, and left out a word. That comes before any fault in a name.
-      if canonical_of(table_name) == "again" or canonical_of(taster) == "again" {
-        fail Rejection.again
-      }
+      if TypedName(table_name).is_again() or TypedName(taster).is_again() { fail Rejection.again }
 
       :seat(read_name(tasting), read_new_name(table_name), read_new_name(taster))
     }
-    ("SEAT", [tasting, table_name, taster, word]) if word.equals_no_case_ascii("again") =>
+    ("SEAT", [tasting, table_name, taster, word]) if word.equals_no_case_ascii(names.again) =>
       :replace_key(read_name(tasting), read_name(table_name), read_name(taster))
     ("SHEET", [tasting, table_name]) => :ask(read_name(tasting), :sheet(read_name(table_name)))
     ("WHO", [tasting]) => :ask(read_name(tasting), :who)

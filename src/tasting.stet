@@ -167,8 +167,7 @@ pub spec fn adds_only_new_names(before: Tasting, after: Tasting) -> Bool {
     }
 }
 
-// A host who says "again" wants a new key, so the word never becomes a taster's or a table's name.
-// This is only about new ones, since an earlier build may have saved some.
+// This is only about new tasters and tables, since an earlier build may have saved some so named.
 pub spec fn adds_nothing_called_again(before: Tasting, after: Tasting) -> Bool {
   (every at in before.tasters.size..after.tasters.size {
     differs_from_again(after.tasters[at].name)
@@ -302,7 +301,7 @@ pub fn Tasting.seat_of(self, table_name: TypedName, name: TypedName) -> Seat {
 
 // Seats a new taster. A table's first taster gets it its labels.
 pub fn Tasting.seat(edit self, table_name: TypedName, name: TypedName) -> Seat {
-  require table_name.canonical != "again" and name.canonical != "again"
+  require not table_name.is_again() and not name.is_again()
   claim if fails { identical(self, old self) }
   claim if succeeds {
     result == old @tasters.size
