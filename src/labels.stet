@@ -84,6 +84,12 @@ fn every_label() -> List<Label> {
   labels
 }
 
+// For claims, the sample in the cup with this label, if the table has one. It's written apart from
+// `sample_of`, so that a slip there is noticed.
+pub spec fn Sheet.cup_labeled(self, label: Str) -> Size? {
+  @labels.find_where(each => each == label)
+}
+
 pub fn Sheet.sample_of(self, label: Str) -> Sample {
   claim succeeds == @labels.any(each => each == label)
   claim if succeeds { result < @labels.size and @labels[result] == label }

@@ -338,6 +338,21 @@ pub fn Tasting.seat(edit self, table_name: TypedName, name: TypedName) -> Seat {
   @tasters.size - 1
 }
 
+// ## Final cups
+
+// Refuses a change to a cup whose score and marks are final. A command that would change nothing
+// doesn't ask, so that a client that lost the reply can send it again.
+fn Taster.check_not_final(self, sample: Sample, remarks: [Remark], is_revealed: Bool) {
+  if is_revealed { fail Rejection.revealed }
+  if @is_locked(sample, remarks) { fail Rejection.locked }
+}
+
+// A score is locked once its remark is in the inbox, even if the taster isn't connected. The relay
+// can't know which of the lines that it sent were read.
+fn Taster.is_locked(self, sample: Sample, remarks: [Remark]) -> Bool {
+  @inbox.any(id => remarks[id].samples.has(sample))
+}
+
 // ## Scores
 
 pub fn Tasting.score(edit self, seat: Seat, label: Str, score: Score) {
@@ -365,7 +380,7 @@ pub fn Tasting.score(edit self, seat: Seat, label: Str, score: Score) {
   claim @tasters[seat].inbox
     == caught_up(old @tasters[seat].inbox, @tasters[seat].scores.keys(), @remarks, @remarks.size)
   spec scored = (old @tasters)[seat].scores.keys()
-  claim if @sheet_of(seat).labels.find_where(each => each == label) is some(sample)
+  claim if @sheet_of(seat).cup_labeled(label) is some(sample)
       and @form is none
       and not @is_revealed
       and not scored.has(sample) {
@@ -378,14 +393,13 @@ pub fn Tasting.score(edit self, seat: Seat, label: Str, score: Score) {
   if @form is not none { fail Rejection.method }
   sample = @sheet_of(seat).sample_of(label)
   edit taster = @tasters[seat]
-
-  // A client that lost the reply can send the same score again.
   if taster.scores.get(sample) == score { return }
-  if @is_revealed { fail Rejection.revealed }
-  if taster.is_locked(sample, @remarks) { fail Rejection.locked }
+  taster.check_not_final(sample, @remarks, @is_revealed)
   taster.scores[sample] = score
   taster.catch_up(@remarks)
 }
+
+// ## Marks
 
 pub fn Taster.card(self, sample: Sample, form: Form) -> Card {
   // The code and the other claims both call this, so only this claim would notice a slip in it.
@@ -395,27 +409,6 @@ pub fn Taster.card(self, sample: Sample, form: Form) -> Card {
   }
 
   @cards.get(sample) else form.blank_card()
-}
-
-// The marks are on this seat's cup with this label, and every other mark is as it was.
-pub spec fn has_marked(
-  before: Tasting,
-  after: Tasting,
-  seat: Seat,
-  label: Str,
-  marks: [TypedMark],
-) -> Bool {
-  before.form is some(form)
-    and after.tasters.size == before.tasters.size
-    and every at, taster in before.tasters {
-      every sample, each in before.sheet_of(at).labels {
-        if at == seat and each == label {
-          form.records(marks, taster.card(sample, form), after.tasters[at].card(sample, form))
-        } else {
-          after.tasters[at].cards.get(sample) == taster.cards.get(sample)
-        }
-      }
-    }
 }
 
 // Sets or changes some of a cup's marks. Its last missing mark scores it.
@@ -450,8 +443,7 @@ pub fn Tasting.mark(edit self, seat: Seat, label: Str, marks: [TypedMark]) {
 
   // This compares the marks and not their totals, since each mark is final when the score is.
   if card == before { return }
-  if @is_revealed { fail Rejection.revealed }
-  if taster.is_locked(sample, @remarks) { fail Rejection.locked }
+  taster.check_not_final(sample, @remarks, @is_revealed)
   taster.cards[sample] = card
   if form.total(card) is some(score) {
     taster.scores[sample] = score
@@ -459,35 +451,28 @@ pub fn Tasting.mark(edit self, seat: Seat, label: Str, marks: [TypedMark]) {
   }
 }
 
-// Each of this seat's two cups has the score and the marks that the other had, or lacks them as the
-// other did. Every other cup's are as they were, and so are everyone else's.
-pub spec fn has_swapped(
+// The marks are on this seat's cup with this label, and every other mark is as it was.
+pub spec fn has_marked(
   before: Tasting,
   after: Tasting,
   seat: Seat,
-  first: Str,
-  second: Str,
+  label: Str,
+  marks: [TypedMark],
 ) -> Bool {
-  seat < before.tasters.size
-    and before.sheet_of(seat).labels.find_where(each => each == first) is some(one)
-    and before.sheet_of(seat).labels.find_where(each => each == second) is some(other)
+  before.form is some(form)
     and after.tasters.size == before.tasters.size
     and every at, taster in before.tasters {
-      every sample: Sample {
-        if at == seat and sample == one {
-          entries_on(after.tasters[at], sample) == entries_on(taster, other)
-        } else if at == seat and sample == other {
-          entries_on(after.tasters[at], sample) == entries_on(taster, one)
+      every sample, each in before.sheet_of(at).labels {
+        if at == seat and each == label {
+          form.records(marks, taster.card(sample, form), after.tasters[at].card(sample, form))
         } else {
-          entries_on(after.tasters[at], sample) == entries_on(taster, sample)
+          after.tasters[at].cards.get(sample) == taster.cards.get(sample)
         }
       }
     }
 }
 
-spec fn entries_on(taster: Taster, sample: Sample) -> (Score?, Card?) {
-  (taster.scores.get(sample), taster.cards.get(sample))
-}
+// ## Swaps
 
 // Exchanges what a taster has entered for the cups with these labels, and what's missing too.
 pub fn Tasting.swap_cups(edit self, seat: Seat, first: Str, second: Str) {
@@ -495,9 +480,8 @@ pub fn Tasting.swap_cups(edit self, seat: Seat, first: Str, second: Str) {
 
   // Any two of the taster's cups can be swapped, unless that would change what's final.
   spec was = old @tasters[seat]
-  spec cups = (old self).sheet_of(seat).labels
-  claim if cups.find_where(each => each == first) is some(one)
-      and cups.find_where(each => each == second) is some(other) {
+  spec sheet = (old self).sheet_of(seat)
+  claim if sheet.cup_labeled(first) is some(one) and sheet.cup_labeled(second) is some(other) {
     succeeds
       == (entries_on(was, one) == entries_on(was, other)
         or not (old @is_revealed
@@ -522,8 +506,8 @@ pub fn Tasting.swap_cups(edit self, seat: Seat, first: Str, second: Str) {
   claim @tasters[seat].inbox
     == caught_up(was.inbox, @tasters[seat].scores.keys(), @remarks, @remarks.size)
   claim if succeeds
-      and cups.find_where(each => each == first) is some(one)
-      and cups.find_where(each => each == second) is some(other) {
+      and sheet.cup_labeled(first) is some(one)
+      and sheet.cup_labeled(second) is some(other) {
     @tasters[seat].scores.keys() == exchanged_keys(was.scores.keys(), one, other)
   }
 
@@ -531,11 +515,9 @@ pub fn Tasting.swap_cups(edit self, seat: Seat, first: Str, second: Str) {
   one = @sheet_of(seat).sample_of(first)
   other = @sheet_of(seat).sample_of(second)
   edit taster = @tasters[seat]
-
-  // As with a score that's sent again, changing nothing is allowed even once it's final.
   if taster.has_same_entries(one, other) { return }
-  if @is_revealed { fail Rejection.revealed }
-  if taster.is_locked(one, @remarks) or taster.is_locked(other, @remarks) { fail Rejection.locked }
+  taster.check_not_final(one, @remarks, @is_revealed)
+  taster.check_not_final(other, @remarks, @is_revealed)
   prove not has_heard_of(was, one, @remarks) and not has_heard_of(was, other, @remarks)
   exchange(edit taster.scores, one, other)
   exchange(edit taster.cards, one, other)
@@ -576,6 +558,47 @@ fn exchange<T: Copy>(edit entries: Map<Sample, T>, one: Sample, other: Sample) {
   }
 }
 
+// ## What the claims about swaps mean, and why they hold
+
+// Each of this seat's two cups has the score and the marks that the other had, or lacks them as the
+// other did. Every other cup's are as they were, and so are everyone else's.
+pub spec fn has_swapped(
+  before: Tasting,
+  after: Tasting,
+  seat: Seat,
+  first: Str,
+  second: Str,
+) -> Bool {
+  opaque  // The proof of `swaps_keep_them_alike` takes minutes if it looks inside this early.
+
+  seat < before.tasters.size
+    and before.sheet_of(seat).cup_labeled(first) is some(one)
+    and before.sheet_of(seat).cup_labeled(second) is some(other)
+    and after.tasters.size == before.tasters.size
+    and every at, taster in before.tasters {
+      every sample: Sample {
+        if at == seat and sample == one {
+          entries_on(after.tasters[at], sample) == entries_on(taster, other)
+        } else if at == seat and sample == other {
+          entries_on(after.tasters[at], sample) == entries_on(taster, one)
+        } else {
+          entries_on(after.tasters[at], sample) == entries_on(taster, sample)
+        }
+      }
+    }
+}
+
+spec fn entries_on(taster: Taster, sample: Sample) -> (Score?, Card?) {
+  (taster.scores.get(sample), taster.cards.get(sample))
+}
+
+// A Map fills a removed key's place with its last key, and adds a new one at the end.
+spec fn exchanged_keys(keys: [Sample], one: Sample, other: Sample) -> [Sample] {
+  if keys.has(one) == keys.has(other) { return keys }
+  (from, to) = if keys.has(one) { (one, other) } else { (other, one) }
+  keys[..keys.size - 1].map(key => if key == from { keys[keys.size - 1] } else { key }) + [to]
+}
+
 // Each score moves with its marks, so it's still their sum.
 proof fn swapping_keeps_sums(
   before: Taster,
@@ -601,19 +624,6 @@ proof fn swapping_keeps_sums(
       }
     }
   }
-}
-
-// A Map fills a removed key's place with its last key, and adds a new one at the end.
-spec fn exchanged_keys(keys: [Sample], one: Sample, other: Sample) -> [Sample] {
-  if keys.has(one) == keys.has(other) { return keys }
-  (from, to) = if keys.has(one) { (one, other) } else { (other, one) }
-  keys[..keys.size - 1].map(key => if key == from { keys[keys.size - 1] } else { key }) + [to]
-}
-
-// A score is locked once its remark is in the inbox, even if the taster isn't connected. The relay
-// can't know which of the lines that it sent were read.
-fn Taster.is_locked(self, sample: Sample, remarks: [Remark]) -> Bool {
-  @inbox.any(id => remarks[id].samples.has(sample))
 }
 
 // ## Remarks
