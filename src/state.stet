@@ -14,11 +14,36 @@ import ./wording { Wording, has_only_labels }
 
 const max_tastings_per_host = 100
 
-// A host and their name for the tasting in lower case, so no host can name another's.
+// ## The ids of rows
+
+// A host and the folded form of their name for the tasting, so no host can name another's.
 pub type TastingId = (Text, Name)
 
+// These begin with the parts of their tasting's id, so that its rows can be walked together.
 type SeatId = (Text, Name, Seat)
 type WordingId = (Text, Name, RemarkId)
+
+fn seat_id(tasting_id: TastingId, seat: Seat) -> SeatId {
+  claim split_id(result) == (tasting_id, seat)
+
+  (host, name) = tasting_id
+  (host, name, seat)
+}
+
+fn wording_id(tasting_id: TastingId, remark_id: RemarkId) -> WordingId {
+  claim split_id(result) == (tasting_id, remark_id)
+
+  (host, name) = tasting_id
+  (host, name, remark_id)
+}
+
+// Takes a SeatId or a WordingId apart, into its tasting's id and the seat or the remark.
+fn split_id(id: (Text, Name, Size)) -> (TastingId, Size) {
+  (host, name, position) = id
+  ((host, name), position)
+}
+
+// ## The tables
 
 // A seat's key is shown to the host once, and only its hash is kept.
 type KeyHash = [u8; 32]
@@ -73,12 +98,14 @@ spec fn keeps_tastings(before: State, after: State) -> Bool {
 // it began with.
 spec fn keeps_tasting_names(before: State, after: State) -> Bool {
   every id: TastingId {
+    (host, folded) = id
     if after.tastings.row(id) is none {
       before.tastings.row(id) is none or after.spellings.row(id) is none
     } else if before.tastings.row(id) is none {
-      after.spellings.row(id) is some(name) and fold(name) == id.1 and every other: TastingId {
-        if other.0 == id.0 and other != id and after.tastings.row(other) is not none {
-          are_different_names(other.1, name)
+      after.spellings.row(id) is some(name) and fold(name) == folded and every other: TastingId {
+        (other_host, other_name) = other
+        if other_host == host and other != id and after.tastings.row(other) is not none {
+          are_different_names(other_name, name)
         }
       }
     } else {
@@ -89,19 +116,21 @@ spec fn keeps_tasting_names(before: State, after: State) -> Bool {
 
 // A remark's words stay as they are until its tasting is deleted.
 spec fn keeps_wordings(before: State, after: State) -> Bool {
-  every key: WordingId {
-    if before.wordings.row(key) is some(was) and after.tastings.row((key.0, key.1)) is not none {
-      after.wordings.row(key) is some(now) and identical(now, was)
+  every id: WordingId {
+    (tasting_id, _) = split_id(id)
+    if before.wordings.row(id) is some(was) and after.tastings.row(tasting_id) is not none {
+      after.wordings.row(id) is some(now) and identical(now, was)
     }
   }
 }
 
 // No new remark is saved, and so none is sent, with one of its speaker's labels spaced out.
 spec fn adds_no_spaced_labels(before: State, after: State) -> Bool {
-  every key: WordingId {
-    if before.wordings.row(key) is none and after.wordings.row(key) is some(wording) {
-      after.tastings.row((key.0, key.1)) is some(tasting)
-        and tasting.remarks.get(key.2) is some(remark)
+  every id: WordingId {
+    (tasting_id, remark_id) = split_id(id)
+    if before.wordings.row(id) is none and after.wordings.row(id) is some(wording) {
+      after.tastings.row(tasting_id) is some(tasting)
+        and tasting.remarks.get(remark_id) is some(remark)
         and not wording.has_spaced_label(tasting.sheet_of(remark.author))
     }
   }
@@ -109,21 +138,23 @@ spec fn adds_no_spaced_labels(before: State, after: State) -> Bool {
 
 // Each remark has a wording with a blank for each of its samples, and there are no other wordings.
 pub spec fn State.has_fitting_wordings(self) -> Bool {
-  every key: WordingId {
-    if @tastings.row((key.0, key.1)) is some(tasting) and key.2 < tasting.remarks.size {
-      @wordings.row(key) is some(wording)
-        and wording.blanks() == tasting.remarks[key.2].samples.size
+  every id: WordingId {
+    (tasting_id, remark_id) = split_id(id)
+    if @tastings.row(tasting_id) is some(tasting) and remark_id < tasting.remarks.size {
+      @wordings.row(id) is some(wording)
+        and wording.blanks() == tasting.remarks[remark_id].samples.size
     } else {
-      @wordings.row(key) is none
+      @wordings.row(id) is none
     }
   }
 }
 
 // A key that outlived its tasting would open a seat at the next one of that name.
 pub spec fn State.has_no_stray_keys(self) -> Bool {
-  every key: SeatId {
-    if @keys.row(key) is not none {
-      @tastings.row((key.0, key.1)) is some(tasting) and key.2 < tasting.tasters.size
+  every id: SeatId {
+    (tasting_id, seat) = split_id(id)
+    if @keys.row(id) is not none {
+      @tastings.row(tasting_id) is some(tasting) and seat < tasting.tasters.size
     }
   }
 }
@@ -136,6 +167,8 @@ pub proof fn new_state_is_sound() {
 
 // The host's tasting of this name, in any spelling.
 pub fn State.id_of(self, host: Str, name: TypedName) -> TastingId {
+  // `find_in` would give the same answer. This is the usual case, and one lookup is quicker than
+  // listing and folding up to 100 names for each command.
   if Name.of(name.folded) is some(folded) and @tastings.has((host, folded)) {
     return (host, folded)
   }
@@ -146,10 +179,11 @@ pub fn State.id_of(self, host: Str, name: TypedName) -> TastingId {
 
 fn State.saved_names(self, host: Str) -> List<Name> {
   claim every id: TastingId {
-    if id.0 == host and @tastings.row(id) is not none { result.has(id.1) }
+    (owner, name) = id
+    if owner == host and @tastings.row(id) is not none { result.has(name) }
   }
 
-  @tastings.all().under(host).keys().map(id => id.1)
+  @tastings.all().under(host).keys().map(((_, name)) => name)
 }
 
 pub fn State.tasting(self, id: TastingId) -> Frozen<Tasting> {
@@ -181,7 +215,7 @@ pub fn State.remove_tasting(edit self, id: TastingId) {
   if not @tastings.has(id) { fail Rejection.missing }
   @tastings.remove(id)
   @spellings.remove(id)
-  for key in @wordings.all().under(id).keys() { @wordings.remove(key) }
+  for wording in @wordings.all().under(id).keys() { @wordings.remove(wording) }
   for seat in @keys.all().under(id).keys() { @keys.remove(seat) }
 }
 
@@ -194,7 +228,10 @@ pub fn State.reveal_coffees(edit self, id: TastingId, even_if_unfinished: Bool) 
 }
 
 pub fn State.tasting_names(self, host: Str) -> List<Name> {
-  @tastings.all().under(host).keys().map(id => @spellings.get(id) else id.1)
+  @tastings.all().under(host).keys().map(id => {
+    (_, folded) = id
+    @spellings.get(id) else folded
+  })
 }
 
 // ## Keys
@@ -211,7 +248,7 @@ pub fn State.seat(edit self, id: TastingId, table_name: TypedName, taster: Typed
   }
 
   seat = @edit_tasting(id, it => it.seat(table_name, taster))
-  @keys.put((id.0, id.1, seat), sha256.sha256(key))
+  @keys.put(seat_id(id, seat), sha256.sha256(key))
 }
 
 // The seat's earlier key stops working.
@@ -226,26 +263,24 @@ pub fn State.replace_key(
   claim identical(@tastings, old @tastings)
   claim every each: SeatId {
     @keys.row(each) == (old self).keys.row(each)
-      or (succeeds
-        and (each.0, each.1) == id
-        and each.2 == @tasting(id).seat_of(table_name, taster))
+      or (succeeds and split_id(each) == (id, @tasting(id).seat_of(table_name, taster)))
   }
 
-  @keys.put((id.0, id.1, @tasting(id).seat_of(table_name, taster)), sha256.sha256(key))
+  @keys.put(seat_id(id, @tasting(id).seat_of(table_name, taster)), sha256.sha256(key))
 }
 
 pub fn State.pass_for(self, key: Str) -> Pass {
-  ((host, name, seat), hash) =
-    @keys.find(it => it.hash, sha256.sha256(key)) else fail Rejection.denied
-  Pass { tasting: (host, name), seat, hash }
+  (id, hash) = @keys.find(it => it.hash, sha256.sha256(key)) else fail Rejection.denied
+  (tasting_id, seat) = split_id(id)
+  Pass { tasting: tasting_id, seat, hash }
 }
 
 pub spec fn State.admits(self, pass: Pass) -> Bool {
-  @keys.row((pass.tasting.0, pass.tasting.1, pass.seat)) == pass.hash
+  @keys.row(seat_id(pass.tasting, pass.seat)) == pass.hash
 }
 
 fn State.check_pass(self, pass: Pass) {
-  if @keys.get((pass.tasting.0, pass.tasting.1, pass.seat)) != pass.hash { fail Rejection.denied }
+  if @keys.get(seat_id(pass.tasting, pass.seat)) != pass.hash { fail Rejection.denied }
 }
 
 pub spec fn State.tasting_of(self, pass: Pass) -> Frozen<Tasting>? { @tastings.row(pass.tasting) }
@@ -325,11 +360,11 @@ pub fn State.say(edit self, pass: Pass, take wording: Wording, mentions: [Label]
 
   if wording.has_spaced_label(@tasting_for(pass).sheet_of(pass.seat)) { fail Rejection.spaced }
   id = @edit_tasting(pass.tasting, it => it.say(pass.seat, mentions, answering))
-  @wordings.insert((pass.tasting.0, pass.tasting.1, id), wording)
+  @wordings.insert(wording_id(pass.tasting, id), wording)
 }
 
 pub spec fn State.wording_of(self, pass: Pass, id: RemarkId) -> Wording? {
-  @wordings.row((pass.tasting.0, pass.tasting.1, id))
+  @wordings.row(wording_id(pass.tasting, id))
 }
 
 // A remark's words only leave here for a Delivery, which only a taster's inbox can give.
@@ -339,7 +374,7 @@ pub fn State.text_of(self, pass: Pass, delivery: Delivery) -> Text {
     and result.bytes == words.filled(delivery.mentions)
   claim has_only_labels(result.bytes, delivery.mentions)
 
-  wording = @wordings.get((pass.tasting.0, pass.tasting.1, delivery.id))
+  wording = @wordings.get(wording_id(pass.tasting, delivery.id))
     else panic("a remark is saved with its wording")
   wording.fill(delivery.mentions)
 }
