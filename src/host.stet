@@ -1,10 +1,12 @@
 // What a host can do. A host knows the coffees, and so neither scores nor talks.
 import codec
+import server/marks
 import server/rules
+import ./names { TypedName }
 import ./protocol { HostCommand, HostQuery, listing }
 import ./rejection { Rejection }
 import ./report
-import ./state { State, database }
+import ./state { State, TastingId, database }
 import ./summary
 import ./tasting { Tasting }
 
@@ -23,26 +25,17 @@ pub fn run(host: Str, command: HostCommand) -> Text {
     }
     :list => listing(database.state().tasting_names(host).map(name => "TASTING {name}"))
     :set_form(name, attributes) => {
-      database.change(
-        rules.no_caller(),
-        (state, _) => state.set_form(state.id_of(host, name), attributes),
-      )
+      change_tasting(host, name, (state, id) => state.set_form(id, attributes))
       "OK"
     }
     :seat(name, table_name, taster) => {
       key = new_key()
-      database.change(rules.no_caller(), (state, _) => {
-        state.seat(state.id_of(host, name), table_name, taster, key)
-      })
-
+      change_tasting(host, name, (state, id) => state.seat(id, table_name, taster, key))
       "OK {key}"
     }
     :replace_key(name, table_name, taster) => {
       key = new_key()
-      database.change(rules.no_caller(), (state, _) => {
-        state.replace_key(state.id_of(host, name), table_name, taster, key)
-      })
-
+      change_tasting(host, name, (state, id) => state.replace_key(id, table_name, taster, key))
       "OK {key}"
     }
     :ask(name, query) => {
@@ -50,20 +43,23 @@ pub fn run(host: Str, command: HostCommand) -> Text {
       answer(state.tasting(state.id_of(host, name)), query)
     }
     :reveal_coffees(name, even_if_unfinished) => {
-      database.change(rules.no_caller(), (state, _) => {
-        state.reveal_coffees(state.id_of(host, name), even_if_unfinished)
-      })
-
+      change_tasting(host, name, (state, id) => state.reveal_coffees(id, even_if_unfinished))
       "OK"
     }
     :delete(name) => {
-      database.change(
-        rules.no_caller(),
-        (state, _) => state.remove_tasting(state.id_of(host, name)),
-      )
+      change_tasting(host, name, (state, id) => state.remove_tasting(id))
       "OK"
     }
   }
+}
+
+// Finds the host's tasting and changes it in one step, so that nothing can come between the two.
+fn change_tasting(
+  host: Str,
+  name: TypedName,
+  change: pure fn(edit State, TastingId) fails Rejection allowing marks.InTx,
+) {
+  database.change(rules.no_caller(), (state, _) => change(edit state, state.id_of(host, name)))
 }
 
 fn new_key() -> Text { codec.hex(Random.bytes(16)) }
