@@ -68,12 +68,14 @@ fn compare_duplicates(tasting: Tasting, cups: [Cup]) -> List<Comparison> {
   comparisons
 }
 
-// A key to sort by.
+// What to sort by.
 fn Comparison.widest_first(self) -> (Bool, Int) { (@gap() is none, -(@gap() else 0).units) }
 
-// From the lowest score to the highest, or none if there are fewer than two.
-fn Comparison.gap(self) -> Points? {
-  given = @scores.filter_map(((_, score)) => score).sorted()
+fn Comparison.gap(self) -> Points? { gap_of(@scores.filter_map(((_, score)) => score)) }
+
+// From the lowest of these scores or marks to the highest, or none if there are fewer than two.
+pub fn gap_of(take given: List<Points>) -> Points? {
+  given.sort()
   if given.size < 2 { none } else { given[given.size - 1] - given[0] }
 }
 

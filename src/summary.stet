@@ -120,26 +120,22 @@ fn gaps(tasting: Tasting, sheets: [Sheet]) -> List<Text> {
   form = tasting.form else return []
   var found = List<Text>()
   for cup in report.ordered_cups(tasting, sheets) {
-    widths = List.filled_by(form.attributes.size, at => {
-      width(tasting.tasters.filter_map(taster => counted_mark(taster, cup.sample, at)))
+    // With fewer than two scorers, no marks differ.
+    gap_on = List.filled_by(form.attributes.size, at => {
+      report.gap_of(tasting.tasters.filter_map(taster => counted_mark(taster, cup.sample, at)))
+        else 0
     })
 
-    widest = widths.find_max_by(each => each.units) else panic("a form has an attribute")
-    if widths[widest] == 0 { continue }
+    widest = gap_on.find_max_by(each => each.units) else panic("a form has an attribute")
+    if gap_on[widest] == 0 { continue }
 
     marks = tasting.tasters.filter_map(taster => {
       counted_mark(taster, cup.sample, widest).map(mark => "{taster.name} {mark}")
     })
 
     subject = "GAP {cup.name} {form.attributes[widest].name}"
-    found.push("{subject} {widths[widest]} ({marks.join(", ")}) {tasting.coffees[cup.sample]}")
+    found.push("{subject} {gap_on[widest]} ({marks.join(", ")}) {tasting.coffees[cup.sample]}")
   }
 
   found
-}
-
-// From the lowest mark to the highest.
-fn width(marks: [Mark]) -> Points {
-  ordered = marks.sorted()
-  if ordered.is_empty() { 0 } else { ordered[ordered.size - 1] - ordered[0] }
 }
