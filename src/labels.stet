@@ -14,7 +14,10 @@ pub type Label = Text where it.size == label_size
 pub const label_size = 3
 
 // This leaves out the letters that look like digits, and those in 2m30s, 3x2 and the like.
-pub const letters = "ABDEFJKNPQRTUWYZ"
+const letters = "ABDEFJKNPQRTUWYZ"
+
+// For where it only matters that a label may have the letter, and not which one it is.
+pub const any_label_letter = Char(letters[0])
 
 // Whether the text here has the form of a label, in either case. It needn't be on any table.
 pub fn is_label_at(text: Str, at: Int) -> Bool {

@@ -1,6 +1,6 @@
 // Spots what a reader would take for a label, though it isn't typed as one.
 import unicode
-import ./labels { is_label_at }
+import ./labels { any_label_letter, is_label_at }
 
 // Whether a reader could find a label here that `is_label_at` can't: one that has another script's
 // digits or letter, styled characters, or something invisible inside it.
@@ -15,11 +15,8 @@ fn count_labels(text: Str) -> Int {
   count
 }
 
-// A Cyrillic or Greek letter could mean several of ours. Labels are only counted here, and never
-// looked up, so any letter that a label may have can take its place.
-const any_label_letter = Char(labels.letters[0])
-
-// The text as a reader sees it. It's only for counting labels, since every digit becomes 0.
+// The text as a reader sees it. A Cyrillic or Greek letter could mean several of ours, but this is
+// only for counting labels. So any label's letter will do for it, and 0 will do for any digit.
 fn as_read(text: Str) -> Text {
   // Digits come first, since NFKC would turn ⑶ into (3).
   var zeroed = ""
@@ -76,7 +73,7 @@ fn unstyled(char: Char) -> Char {
 }
 
 // On a Cyrillic or Greek keyboard, people pick a label's letter by its look or by its sound. As
-// `labels.letters` does, this leaves out those in times and sizes, such as 2м30с, 1ч15 and 3х2.
+// labels.stet does, this leaves out those in times and sizes, such as 2м30с, 1ч15 and 3х2.
 fn could_stand_for_a_letter(char: Char) -> Bool {
   unicode.script(char) is :cyrillic | :greek
     and unicode.lower_char(char) is not 'м' | 'с' | 'ч' | 'х' | 'μ' | 'χ'
