@@ -34,7 +34,7 @@ None.
 These are the ones that neither SPEC.md nor README.md gives.
 
 ### Connections and tastings
-- A connection is closed if it takes over a minute to sign in, or to finish a line that it has begun.
+- A connection is closed if it takes over a minute to finish a line that it has begun.
 - A command that can't be read is refused before the tasting is looked at. That's `ERR form` for a
   bound that isn't a number with at most two decimals and no exponent, and `ERR score` for such a mark.
 - Labels and numbers may be typed in full-width characters, and a score, a bound or a mark with a
@@ -55,7 +55,8 @@ These are the ones that neither SPEC.md nor README.md gives.
   in it gets `ERR name` even if the name is in use. Where a name is only looked up, as with `again`,
   those rules don't apply, and the space is ignored.
 - A name that an earlier build saved in lower case is shown that way. Of two saved names that now count
-  as the same, a spelling that's neither one's own reaches the first in `LIST`, `WHO` or `FORM`.
+  as the same, a spelling reaches the one that it matches in lower case, or else the first in `LIST`,
+  `WHO` or `FORM`.
 - Coffees are the same if they differ only as names may, or in how much space is between their words.
   They keep their first spelling. So `SL28` and `SL 28` differ.
 
