@@ -80,8 +80,8 @@ pub fn TypedName.find_in(self, names: [Name]) -> Size? {
     else names.find_where(name => canonical_of(name) == @canonical)
 }
 
-// The store's rules may only call code that's proved to return, which `key_of` isn't, since it
-// could run out of memory.
+// The store's rules may only call code that's proved to return, which `canonical_of` isn't, since
+// it could run out of memory.
 pub spec fn are_different_names(one: Str, other: Str) -> Bool {
   if canonical_of(one) returns first and canonical_of(other) returns second { first != second }
 }
